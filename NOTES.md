@@ -1,0 +1,26 @@
+# Notes
+
+## Open questions
+SPEC.md is silent on these. Each has the answer that the service gives today.
+
+1. **One test passes and another fails: is the condition met?** No. A test that failed holds its
+   condition back until that same test passes, even if the condition is reworded or merged
+   meanwhile. A linked test that hasn't run, or whose pass is stale, doesn't hold it back.
+2. **Does evidence go stale only when a limit changes?** It goes stale on any change to the text or
+   the limit, even a looser limit. Changing the wording back doesn't revive it.
+3. **When are two conditions identical?** When their text, bounds and unit are the same, apart from
+   spacing and Unicode's equivalent spellings. Case matters, as in mA and MA, and units aren't
+   converted. A title isn't part of the wording, so a condition has to make sense by itself.
+4. **Do reviews count toward verification?** No, and a rejection doesn't block it. They follow
+   their conditions and go stale as results do.
+5. **Can a condition or a requirement be withdrawn?** No. A requirement only retires by a split or
+   a merge, so that its number always leads somewhere.
+
+## Rules that must always hold
+1. When I split a requirement, each of its conditions ends up in exactly one successor.
+2. A requirement is verified only when every condition has a passing result against its current
+   wording.
+3. A retired number is never reused, and always leads me to its successors.
+4. Splitting or merging never makes up evidence, loses a link or hides a failure.
+5. When a limit changes, the evidence from before the change stops counting.
+6. The lead's list has every live condition that isn't passing, and no other.
