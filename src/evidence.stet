@@ -1,0 +1,77 @@
+// What a condition's tests say about it, and when a requirement counts as verified.
+import json { Json }
+import sql { Row }
+
+pub type Outcome = passed | failed
+pub Outcome is Json
+pub Outcome is Row
+
+// A test's latest result for one condition. `wording` is the one that it ran against.
+pub data Evidence { result_id: Int, wording: Int, outcome: Outcome, is_stale: Bool = false }
+
+pub type Link = not_run | ran(Evidence)
+
+// Identical wordings share an id, so comparing two ids compares the text and the limit. `links` has
+// each test that covers the condition, by name.
+pub data Condition { id: Int, wording: Int, links: Map<Text, Link> = Map() }
+
+// Where two links disagree, the one with the greater weight decides. A stale failure outweighs a
+// pass, or rewording a condition would be a way to bury a test that fails.
+pub table Status | weight: Int {
+  unlinked       | 0
+  not_run        | 1
+  stale          | 2
+  passing        | 3
+  stale_failure  | 4
+  failing        | 5
+}
+
+pub Status is Json
+pub Status is Row
+
+// ## The words that the claims use
+
+pub spec fn is_pass_against(link: Link, wording: Int) -> Bool {
+  link is :ran(it) and it.outcome is :passed and it.wording == wording and not it.is_stale
+}
+
+pub spec fn is_failure(link: Link) -> Bool { link is :ran(it) and it.outcome is :failed }
+
+pub spec fn has_current_pass(condition: Condition) -> Bool {
+  any _, link in condition.links { is_pass_against(link, condition.wording) }
+}
+
+pub spec fn has_failure(condition: Condition) -> Bool {
+  any _, link in condition.links { is_failure(link) }
+}
+
+// ## Verification
+
+pub fn Link.status(self, wording: Int) -> Status {
+  :ran(evidence) = self else return :not_run
+  is_current = evidence.wording == wording and not evidence.is_stale
+  match evidence.outcome {
+    :passed => if is_current { :passing } else { :stale }
+    :failed => if is_current { :failing } else { :stale_failure }
+  }
+}
+
+pub fn Condition.status(self) -> Status {
+  claim (result is :passing) == (has_current_pass(self) and not has_failure(self))
+
+  statuses = @links.values().map(link => link.status(@wording))
+  statuses.max_by(status => status.weight) else :unlinked
+}
+
+pub fn is_verified(conditions: [Condition]) -> Bool {
+  claim if result {
+    every condition in conditions { has_current_pass(condition) }
+  }
+
+  claim result
+    == (conditions.size > 0 and every condition in conditions {
+      has_current_pass(condition) and not has_failure(condition)
+    })
+
+  not conditions.is_empty() and conditions.all(condition => condition.status() is :passing)
+}

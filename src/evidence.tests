@@ -1,0 +1,34 @@
+const wording = 7
+
+fn ran(outcome: Outcome, against: Int = wording, is_stale: Bool = false) -> Link {
+  :ran(Evidence { result_id: 1, wording: against, outcome, is_stale })
+}
+
+fn with_links(links: [Link]) -> Condition {
+  var condition = Condition { id: 1, wording }
+  for at, link in links { condition.links["T{at}"] = link }
+  condition
+}
+
+test "a condition's status says what its tests still have to do" {
+  expect with_links([]).status() == :unlinked
+  expect with_links([:not_run]).status() == :not_run
+  expect with_links([ran(:passed)]).status() == :passing
+  expect with_links([ran(:failed)]).status() == :failing
+  expect with_links([ran(:passed, against: 6)]).status() == :stale
+  expect with_links([ran(:passed, is_stale: true)]).status() == :stale
+  expect with_links([ran(:failed, is_stale: true)]).status() == :stale_failure
+}
+
+test "one current pass is enough, unless another test has failed" {
+  expect with_links([:not_run, ran(:passed), ran(:passed, against: 6)]).status() == :passing
+  expect with_links([ran(:failed), ran(:passed)]).status() == :failing
+  expect with_links([ran(:passed), ran(:failed, against: 6)]).status() == :stale_failure
+}
+
+test "a requirement needs every condition to pass" {
+  passing = with_links([ran(:passed)])
+  expect is_verified([passing, passing])
+  expect not is_verified([passing, with_links([:not_run])])
+  expect not is_verified([])
+}
