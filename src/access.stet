@@ -5,6 +5,7 @@ import keys
 import sql { Row }
 import server/auth
 import server/http { MaybeStaff, SignedIn, Staff }
+import server/row_ids
 import server/tables
 
 // ## Callers
@@ -47,3 +48,42 @@ Accounts is tables.OfMember {
 pub fn accounts(lead: Staff<Text>) -> sql.Writable<Accounts, sql.Everyone> {
   Accounts.whole().for_staff(lead)
 }
+
+// The rest are the whole team's, so anyone who is signed in reaches every row.
+
+pub type Wordings {}
+
+Wordings is tables.Shared {
+  name = "wording"
+  fixed = ["text", "low", "high", "unit"]
+}
+
+pub Wordings is row_ids.Table {
+  Key = Int
+  fn column() -> row_ids.Column { Wordings.whole().ids_in("id") }
+}
+
+pub fn wordings() -> sql.Writable<Wordings, sql.Everyone> { Wordings.rows() }
+
+pub type Requirements {}
+
+Requirements is tables.Shared {
+  name = "requirement"
+  fixed = ["number"]
+}
+
+pub Requirements is row_ids.Table {
+  Key = Int
+  fn column() -> row_ids.Column { Requirements.whole().ids_in("number") }
+}
+
+pub fn requirements() -> sql.Writable<Requirements, sql.Everyone> { Requirements.rows() }
+
+pub type Conditions {}
+
+Conditions is tables.Shared {
+  name = "condition"
+  fixed = ["requirement"]
+}
+
+pub fn conditions() -> sql.Writable<Conditions, sql.Everyone> { Conditions.rows() }

@@ -12,9 +12,13 @@ import server/http
 import ./access { Role }
 import ./accounts
 import ./database
+import ./requirements
+import ./wordings
 
 fn add_routes(edit router: http.Router<Text>) {
   accounts.add_routes(edit router)
+  wordings.add_routes(edit router)
+  requirements.add_routes(edit router)
   router.health("/healthz", () => true)
 }
 

@@ -1,0 +1,85 @@
+// The routes that add and show requirements.
+import error
+import json { Json }
+import sql { Row }
+import server/db { Page, Tx }
+import server/http { Created, SignedIn }
+import server/owned
+import server/row
+import server/row_ids { Id }
+import server/verbs { Verbs }
+import ./access { Requirements }
+import ./conditions { ConditionView }
+import ./evidence
+import ./wordings { NewWording, Sentence }
+
+pub fn add_routes(edit router: http.Router<Text>) {
+  router.read("GET /requirements", list_requirements)
+  router.query("GET /requirements/:number", show_requirement)
+  router.with(http.Options { max_body: 2_000_000 }, large => {
+    large.change("POST /requirements", add_requirement)
+  })
+}
+
+data Heading { number: Id<Requirements>, title: Text }
+Heading is Json
+Heading is Row { keyed_by = ["number"] }
+
+fn find(edit tx: Tx, number: Int) -> Heading {
+  error.found(tx.find<Heading>(access.requirements(), number))
+}
+
+pub data RequirementView {
+  number: Id<Requirements>,
+  title: Text,
+  is_verified: Bool,
+  conditions: List<ConditionView>,
+}
+
+pub RequirementView is Json
+
+pub fn view(edit tx: Tx, number: Int) -> RequirementView {
+  heading = find(edit tx, number)
+  rows = conditions.rows_of(edit tx, number)
+  loaded = conditions.load(edit tx, rows)
+  RequirementView {
+    number: heading.number,
+    title: heading.title,
+    is_verified: evidence.is_verified(loaded),
+    conditions: conditions.views(edit tx, rows, loaded),
+  }
+}
+
+// Returns a number that has never been used. The caller has to give it a condition.
+pub fn add(edit tx: Tx, title: Sentence) -> Int {
+  row.required(
+    tx.execute_one<Int>(
+      "insert into {access.requirements()} (title) values ({wordings.tidy(title)}) returning number"
+    )
+  )
+}
+
+fn list_requirements(_: SignedIn<Text>, paging: owned.Wanted<100>) -> Page<Heading> {
+  db.page<Heading>(access.requirements(), "number", paging.page())
+}
+
+fn show_requirement(_: SignedIn<Text>, edit tx: Tx, number: Int) -> RequirementView {
+  view(edit tx, number)
+}
+
+type NewConditions = List<NewWording> where 1 <= it.size <= conditions.max_per_requirement
+data NewRequirement is Json { title: Sentence, conditions: NewConditions }
+
+fn add_requirement(
+  _: SignedIn<Text>,
+  edit tx: Tx,
+  new: NewRequirement,
+) -> Created<RequirementView> {
+  number = add(edit tx, new.title)
+  for wording in new.conditions {
+    wording_id = wordings.id_of(edit tx, wording)
+    _ = conditions.add(edit tx, number, wording_id)
+  }
+
+  Created(view(edit tx, number))
+}

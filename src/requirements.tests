@@ -1,0 +1,61 @@
+import keys
+import server/scenarios { Reply, anonymous, kill, start }
+import ./helpers { add_engineer, lead, test_keys, with_server }
+
+with scenarios
+with Keys, keys.KeyChecks = test_keys()
+
+test "a new requirement is numbered, unverified, and outlasts a restart" {
+  with_server(() => {
+    ann = add_engineer("ann")
+    added = ann.post(
+      "/requirements",
+      `
+        {"title":"Overspeed","conditions":[
+          {"text":"Fuel is cut off","limit":{"max":20,"unit":"ms"}}, {"text":"A fault is logged"}]}
+        `,
+    )
+    expect added.status() == 201 and added.int_at("number") == 1
+    expect added.json_at("is_verified") == "false"
+    expect added.json_at("conditions.0.wording.limit") == `{"max":20.000000,"unit":"ms"}`
+    expect added.text_at("conditions.1.status") == "unlinked"
+
+    kill()
+    start([])
+    expect ann.get("/requirements/1").body == added.body
+    expect ann.get("/requirements").text_at("items.0.title") == "Overspeed"
+    expect ann.get("/wordings/2").text_at("text") == "A fault is logged"
+    expect ann.get("/requirements/2").status() == 404
+    expect anonymous().get("/requirements/1").status() == 401
+  })
+}
+
+fn add_with(conditions_json: Str) -> Reply {
+  lead().post("/requirements", `{"title":"Overspeed","conditions":[` + conditions_json + "]}")
+}
+
+test "wordings share an id only if they're identical" {
+  with_server(() => {
+    id_for = [
+      `{"text":"Fuel is off","limit":{"max":20,"unit":"ms"}}`,
+      `{"text":" Fuel  is off","limit":{"max":20.0,"unit":"ms "}}`,
+      `{"text":"Fuel is off","limit":{"max":21,"unit":"ms"}}`,
+      `{"text":"Fuel is off","limit":{"min":20,"unit":"ms"}}`,
+      `{"text":"Fuel is off","limit":{"min":0,"max":20,"unit":"ms"}}`,
+      `{"text":"Fuel is off","limit":{"max":20,"unit":"Ms"}}`,
+      `{"text":"Fuel is off"}`,
+    ].map(wording => add_with(wording).int_at("conditions.0.wording.id"))
+    expect id_for[0] == id_for[1] and Set.of(id_for).size == 6
+  })
+}
+
+test "a requirement needs conditions that say something, and that differ" {
+  with_server(() => {
+    expect add_with("").status() == 400
+    expect add_with(`{"text":" "}`).status() == 400
+    expect add_with(`{"text":"a\u0000"}`).status() == 400
+    expect add_with(`{"text":"a","limit":{"min":2,"max":1}}`).status() == 400
+    expect add_with(`{"text":"a"},{"text":"a "}`).text_at("code") == "duplicate_condition"
+    expect lead().get("/requirements").int_at("items.size") == 0
+  })
+}

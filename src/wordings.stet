@@ -1,0 +1,78 @@
+// What a condition says: its text and its limit. Each distinct wording is stored once and never
+// changes, so its id stands for exactly what a test ran against.
+import error
+import json { Json }
+import sql { Row }
+import unicode
+import server/db { Tx }
+import server/http { SignedIn }
+import server/row
+import server/row_ids { Id }
+import server/verbs { Verbs }
+import ./access { Wordings }
+
+pub fn add_routes(edit router: http.Router<Text>) {
+  router.query("GET /wordings/:id", show_wording)
+}
+
+// Evens out only what can't change the meaning. Case is kept, since mA isn't MA, and so are
+// compatibility forms, since 10³ isn't 103.
+pub fn tidy(text: Str) -> Text { unicode.words(unicode.nfc(text)).join(" ") }
+
+// These sizes keep a wording within what Postgres can index.
+pub type Sentence = Text where 1 <= tidy(it).size <= 2000, "must have 1 to 2000 bytes"
+pub type Unit = Text where tidy(it).size <= 40, "must have at most 40 bytes"
+pub type Bound = Decimal(6)
+
+// Both bounds are inclusive.
+pub data Limit { min: Bound? = none, max: Bound? = none, unit: Unit = "" }
+  where is_range(min, max), "needs a min or a max, and the min can't be above the max"
+
+pub Limit is Json
+
+fn is_range(low: Bound?, high: Bound?) -> Bool {
+  if low is some(least) and high is some(most) { return least <= most }
+  low is not none or high is not none
+}
+
+pub data NewWording { text: Sentence, limit: Limit? = none }
+pub NewWording is Json
+
+pub data Wording { id: Id<Wordings>, text: Text, limit: Limit? }
+pub Wording is Json
+pub Wording is row_ids.Searchable { skip limit }
+
+data WordingRow is Row { id: Int, text: Text, low: Bound?, high: Bound?, unit: Unit }
+
+fn WordingRow.wording(self) -> Wording {
+  has_limit = @low is not none or @high is not none
+  Wording {
+    id: Id<Wordings>(@id),
+    text: @text,
+    limit: if has_limit { Limit { min: @low, max: @high, unit: @unit } } else { none },
+  }
+}
+
+// Returns the id that all identical wordings share, and stores this one if it's the first.
+pub fn id_of(edit tx: Tx, new: NewWording) -> Int {
+  (text, unit) = (tidy(new.text), tidy(new.limit?.unit else ""))
+  (low, high) = (new.limit?.min, new.limit?.max)
+  added = tx.execute_one<Int>("""
+    insert into {access.wordings()} (text, low, high, unit) values ({text}, {low}, {high}, {unit})
+    on conflict do nothing returning id
+    """)
+
+  added else row.required(tx.one<Int>("""
+    select id from {access.wordings()} where text = {text} and unit = {unit}
+    and low is not distinct from {low} and high is not distinct from {high}
+    """))
+}
+
+pub fn load(edit tx: Tx, ids: [Int]) -> Map<Int, Wording> {
+  rows = tx.all<WordingRow>("select * from {access.wordings()} where id = any({ids})")
+  Map.of(rows, stored => (stored.id, stored.wording()))
+}
+
+fn show_wording(_: SignedIn<Text>, edit tx: Tx, id: Int) -> Wording {
+  error.found(tx.find<WordingRow>(access.wordings(), id)).wording()
+}
