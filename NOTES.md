@@ -24,3 +24,9 @@ SPEC.md is silent on these. Each has the answer that the service gives today.
 4. Splitting or merging never makes up evidence, loses a link or hides a failure.
 5. When a limit changes, the evidence from before the change stops counting.
 6. The lead's list has every live condition that isn't passing, and no other.
+
+## Other rules
+- The team shares everything, so anyone who's signed in can read and change any requirement.
+- A test's latest result is the one that was reported last, whenever it ran.
+- Unlinking a test drops its result from the condition, so it has to run again if it's linked again.
+  The result stays in the test's history.

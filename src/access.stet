@@ -36,6 +36,10 @@ pub fn sign_in(request: http.SignInRequest, admin_token: keys.Key) -> auth.SignI
   })
 }
 
+pub fn account_id(caller: SignedIn<Text>) -> Int {
+  caller.id.to_int() else panic("sign_in gives each caller the number of their account")
+}
+
 // ## Tables
 
 pub type Accounts {}
@@ -87,3 +91,26 @@ Conditions is tables.Shared {
 }
 
 pub fn conditions() -> sql.Writable<Conditions, sql.Everyone> { Conditions.rows() }
+
+pub type Results {}
+
+Results is tables.Shared {
+  name = "result"
+  fixed = ["test", "condition_id", "wording_id", "outcome"]
+}
+
+pub Results is row_ids.Table {
+  Key = Int
+  fn column() -> row_ids.Column { Results.whole().ids_in("id") }
+}
+
+pub fn results() -> sql.Writable<Results, sql.Everyone> { Results.rows() }
+
+pub type Links {}
+
+Links is tables.Shared {
+  name = "link"
+  fixed = ["condition_id", "test"]
+}
+
+pub fn links() -> sql.Writable<Links, sql.Everyone> { Links.rows() }

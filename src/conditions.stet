@@ -3,11 +3,13 @@ import error
 import json { Json }
 import sql { Row }
 import server/db { Tx }
+import server/row_ids
 import ./access
-import ./evidence { Condition, Status }
+import ./evidence { Condition, Evidence, Link, Outcome, Refusal, Status }
 import ./wordings { Wording }
 
 pub const max_per_requirement = 200
+pub const max_links = 50
 
 pub data ConditionRow { id: Int, requirement: Int, wording_id: Int }
 pub ConditionRow is Row
@@ -18,8 +20,86 @@ pub fn rows_of(edit tx: Tx, requirement: Int) -> List<ConditionRow> {
   )
 }
 
+data LinkRow is Row {
+  condition_id: Int,
+  test: Text,
+  is_stale: Bool,
+  result_id: Int?,
+  wording_id: Int?,
+  outcome: Outcome?,
+}
+
+fn LinkRow.link(self) -> Link {
+  result_id = @result_id else return :not_run
+  :ran(Evidence {
+    result_id,
+    wording: @wording_id else panic("a foreign key keeps each result"),
+    outcome: @outcome else panic("a foreign key keeps each result"),
+    is_stale: @is_stale,
+  })
+}
+
+// Returns the condition for each row, with its evidence.
 pub fn load(edit tx: Tx, rows: [ConditionRow]) -> List<Condition> {
-  rows.map(stored => Condition { id: stored.id, wording: stored.wording_id })
+  ids = rows.map(stored => stored.id)
+  links = tx.all<LinkRow>("""
+    select link.*, result.wording_id, result.outcome
+    from {access.links()} left join {access.results()} on result.id = link.result_id
+    where link.condition_id = any({ids}) order by link.test
+    """)
+
+  var by_id = Map.of(rows, stored => {
+    (stored.id, Condition { id: stored.id, wording: stored.wording_id })
+  })
+
+  for stored in links {
+    edit condition = by_id.get(stored.condition_id) else panic("only these ids were asked for")
+    condition.links[stored.test] = stored.link()
+  }
+
+  by_id.values()
+}
+
+data NewLink is Row { condition_id: Int, test: Text, result_id: Int?, is_stale: Bool }
+
+fn insert_links(edit tx: Tx, condition_id: Int, links: Map<Text, Link>) {
+  if links.size > max_links {
+    fail error.conflict("A condition can have at most {max_links} tests.", code: "too_many_tests")
+  }
+
+  _ = tx.insert_all(
+    access.links(),
+    links.map((test, link) => match link {
+      :not_run => NewLink { condition_id, test, result_id: none, is_stale: false }
+      :ran(it) => NewLink { condition_id, test, result_id: it.result_id, is_stale: it.is_stale }
+    }),
+  )
+}
+
+pub fn find(edit tx: Tx, id: Int) -> ConditionRow {
+  error.found(tx.find<ConditionRow>(access.conditions(), id))
+}
+
+// Every change to a condition's tests or wording goes through here, so that its stored status keeps
+// up.
+pub fn change(edit tx: Tx, stored: ConditionRow, apply: fn(edit Condition) fails Refusal) {
+  var condition = copy load(edit tx, [stored])[0]
+  apply(edit condition) catch refusal { fail error_for(refusal) }
+
+  tx.execute("delete from {access.links()} where condition_id = {stored.id}")
+  insert_links(edit tx, stored.id, condition.links)
+  tx.must_change("""
+    update {access.conditions()}
+    set wording_id = {condition.wording}, status = {condition.status()} where id = {stored.id}
+    """)
+}
+
+fn error_for(refusal: Refusal) -> error.Error {
+  match refusal {
+    :not_linked => error.conflict("That test doesn't cover the condition.", code: "{refusal}")
+    :wording_changed => error.conflict("That isn't the condition's wording.", code: "{refusal}")
+    :has_failed => error.new(403, "Only a lead can unlink a test that failed.", code: "{refusal}")
+  }
 }
 
 // Adds a condition that no test covers yet, and returns its id.
@@ -36,8 +116,25 @@ fn duplicate() -> error.Error {
   error.conflict("A requirement can't have the same condition twice.", code: "duplicate_condition")
 }
 
-pub data ConditionView { id: Int, requirement: Int, wording: Wording, status: Status }
+pub data LinkView { test: Text, status: Status, result_id: Int? }
+pub LinkView is Json
+pub LinkView is row_ids.Searchable { skip test }
+
+pub data ConditionView {
+  id: Int,
+  requirement: Int,
+  wording: Wording,
+  status: Status,
+  tests: List<LinkView>,
+}
+
 pub ConditionView is Json
+
+pub fn view(edit tx: Tx, id: Int) -> ConditionView {
+  rows = [find(edit tx, id)]
+  loaded = load(edit tx, rows)
+  views(edit tx, rows, loaded)[0]
+}
 
 // `loaded` is what `load` returned for these rows.
 pub fn views(edit tx: Tx, rows: [ConditionRow], loaded: [Condition]) -> List<ConditionView> {
@@ -49,5 +146,10 @@ pub fn views(edit tx: Tx, rows: [ConditionRow], loaded: [Condition]) -> List<Con
     requirement: rows[at].requirement,
     wording: texts.get(rows[at].wording_id) else panic("a foreign key keeps each wording"),
     status: loaded[at].status(),
+    tests: loaded[at].links.map((test, link) => LinkView {
+      test,
+      status: link.status(loaded[at].wording),
+      result_id: if link is :ran(latest) { latest.result_id } else { none },
+    }),
   })
 }

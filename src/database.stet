@@ -59,5 +59,46 @@ pub Migrations is db.Schema {
       "requirement",
       "exists (select 1 from condition where condition.requirement = new.number)",
     ),
+    // A link names its test's latest result. A result is history, and never changes.
+    db.step(
+      "create_link",
+      """
+        create table result (
+          id bigserial primary key,
+          test text not null,
+          condition_id bigint not null references condition,
+          wording_id bigint not null references wording,
+          outcome text not null check (outcome in ('passed', 'failed')),
+          reference text,
+          reported_by bigint not null references account,
+          reported_at timestamptz not null default now(),
+          unique (test, id));
+        create table link (
+          condition_id bigint not null references condition,
+          test text not null,
+          result_id bigint,
+          is_stale boolean not null,
+          primary key (condition_id, test),
+          foreign key (test, result_id) references result (test, id));
+        create index link_by_test on link (test, condition_id);
+        create index link_by_result on link (result_id)
+        """,
+    ),
+    db_rules.on_update("result_is_final", "result", "false"),
+    db_rules.on_delete("result_is_kept", "result", "false"),
+    db_rules.always(
+      "passing_matches_the_evidence",
+      "condition",
+      """
+        (status = 'passing') = (
+          exists (
+            select 1 from link join result on result.id = link.result_id
+            where link.condition_id = condition.id and result.outcome = 'passed'
+              and result.wording_id = condition.wording_id and not link.is_stale)
+          and not exists (
+            select 1 from link join result on result.id = link.result_id
+            where link.condition_id = condition.id and result.outcome = 'failed'))
+        """,
+    ),
   ]
 }

@@ -75,3 +75,45 @@ pub fn is_verified(conditions: [Condition]) -> Bool {
 
   not conditions.is_empty() and conditions.all(condition => condition.status() is :passing)
 }
+
+// ## Changes
+
+pub type Refusal = not_linked | wording_changed | has_failed
+
+pub spec fn same_links_but(before: Condition, after: Condition, test: Text) -> Bool {
+  every other: Text {
+    other == test or after.links.get(other) == before.links.get(other)
+  }
+}
+
+// Linking a test again keeps its result.
+pub fn Condition.link(edit self, test: Text) {
+  claim @links.get(test) == some((old @links).get(test) else :not_run)
+  claim same_links_but(old self, self, test)
+
+  if not @links.has(test) { @links[test] = :not_run }
+}
+
+pub fn Condition.unlink(edit self, test: Text, may_drop_failure: Bool) {
+  claim if succeeds { not @links.has(test) }
+  claim same_links_but(old self, self, test)
+  claim if has_failure(old self) and not may_drop_failure { has_failure(self) }
+
+  link = @links.get(test) else fail Refusal.not_linked
+  if link is :ran(latest) and latest.outcome is :failed and not may_drop_failure {
+    fail Refusal.has_failed
+  }
+
+  _ = @links.swap_remove(test)
+}
+
+// A run that began before a rewording says nothing about the new wording, so it's refused.
+pub fn Condition.record(edit self, test: Text, latest: Evidence) {
+  claim succeeds == ((old @links).has(test) and latest.wording == @wording)
+  claim if succeeds { @links.get(test) == some(:ran(latest)) }
+  claim same_links_but(old self, self, test)
+
+  if not @links.has(test) { fail Refusal.not_linked }
+  if latest.wording != @wording { fail Refusal.wording_changed }
+  @links[test] = :ran(latest)
+}

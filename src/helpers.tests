@@ -3,7 +3,7 @@
 import json
 import keys { FakeKeys }
 import server/db { Schema }
-import server/scenarios { TestClient, as_user }
+import server/scenarios { Reply, TestClient, as_user }
 import server/test_db
 import ./database
 import ./main
@@ -28,3 +28,35 @@ pub fn add_engineer(name: Str) -> TestClient {
 }
 
 pub fn with_server(scene: fn()) { test_db.run(main.main, database.Migrations.steps, scene) }
+
+// Adds a requirement with a condition for each text, and returns its number and their ids.
+pub fn add_requirement(texts: [Str]) -> (Int, List<Int>) {
+  stated = texts.map(text => json.object().put("text", text).finish()).join(",")
+  added = lead().post("/requirements", `{"title":"Overspeed","conditions":[` + stated + "]}")
+  (added.int_at("number"), List.filled_by(texts.size, at => added.int_at("conditions.{at}.id")))
+}
+
+pub fn wording_of(condition: Int) -> Int {
+  lead().get("/conditions/{condition}").int_at("wording.id")
+}
+
+pub fn status_of(condition: Int) -> Text { lead().get("/conditions/{condition}").text_at("status") }
+
+pub fn is_verified(number: Int) -> Bool {
+  lead().get("/requirements/{number}").json_at("is_verified") == "true"
+}
+
+pub fn link(condition: Int, test: Str) -> Reply {
+  lead().put("/conditions/{condition}/tests/{test}", "")
+}
+
+pub fn report(condition: Int, test: Str, wording: Int, outcome: Str) -> Reply {
+  body = json.object().put("wording_id", wording).put("outcome", outcome).finish()
+  lead().post("/conditions/{condition}/tests/{test}/results", body)
+}
+
+// Links the test, and reports its result against the condition's current wording.
+pub fn run_test(condition: Int, test: Str, outcome: Str) {
+  expect link(condition, test).status() == 200
+  expect report(condition, test, wording_of(condition), outcome).status() == 201
+}

@@ -16,6 +16,7 @@ import ./wordings { NewWording, Sentence }
 pub fn add_routes(edit router: http.Router<Text>) {
   router.read("GET /requirements", list_requirements)
   router.query("GET /requirements/:number", show_requirement)
+  router.query("GET /conditions/:id", show_condition)
   router.with(http.Options { max_body: 2_000_000 }, large => {
     large.change("POST /requirements", add_requirement)
   })
@@ -65,6 +66,10 @@ fn list_requirements(_: SignedIn<Text>, paging: owned.Wanted<100>) -> Page<Headi
 
 fn show_requirement(_: SignedIn<Text>, edit tx: Tx, number: Int) -> RequirementView {
   view(edit tx, number)
+}
+
+fn show_condition(_: SignedIn<Text>, edit tx: Tx, id: Int) -> ConditionView {
+  conditions.view(edit tx, id)
 }
 
 type NewConditions = List<NewWording> where 1 <= it.size <= conditions.max_per_requirement

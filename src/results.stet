@@ -1,0 +1,87 @@
+// The routes that link tests to conditions, and record their results.
+import error
+import json { Json }
+import sql { Row }
+import server/db { Page, Tx }
+import server/http { Created, MaybeStaff, SignedIn }
+import server/owned
+import server/row
+import server/row_ids { Id }
+import server/verbs { Verbs }
+import ./access { Results }
+import ./conditions { ConditionView }
+import ./evidence { Evidence, Outcome }
+import ./wordings { Sentence }
+
+pub fn add_routes(edit router: http.Router<Text>) {
+  router.change("PUT /conditions/:id/tests/:test", link_test)
+  router.change("DELETE /conditions/:id/tests/:test", unlink_test)
+  router.change("POST /conditions/:id/tests/:test/results", record_result)
+  router.query("GET /results/:id", show_result)
+  router.read("GET /tests/:test/results", list_results)
+}
+
+// Tests live in other tools, and are known here by their names there, such as HIL-204.
+pub type TestName = Text where is_test_name(it)
+
+fn is_test_name(name: Str) -> Bool {
+  1 <= name.size <= 100
+    and name.bytes.all(byte => byte.is_letter() or byte.is_digit() or byte is '-' | '_' | '.' | ':')
+}
+
+fn link_test(_: SignedIn<Text>, edit tx: Tx, id: Int, test: TestName) -> ConditionView {
+  stored = conditions.find(edit tx, id)
+  conditions.change(edit tx, stored, condition => condition.link(test))
+  conditions.view(edit tx, id)
+}
+
+fn unlink_test(user: MaybeStaff<Text>, edit tx: Tx, id: Int, test: TestName) -> ConditionView {
+  stored = conditions.find(edit tx, id)
+  is_lead = user.staff is not none
+  conditions.change(edit tx, stored, condition => condition.unlink(test, may_drop_failure: is_lead))
+  conditions.view(edit tx, id)
+}
+
+// `reference` says where to find the run, as by a build number or the address of its log.
+data NewResult is Json { wording_id: Int, outcome: Outcome, reference: Sentence? = none }
+
+data TestResult is Json, Row {
+  id: Id<Results>,
+  test: Text,
+  condition_id: Int,
+  wording_id: Int,
+  outcome: Outcome,
+  reference: Text?,
+  reported_by: Int,
+  reported_at: Moment,
+}
+
+fn record_result(
+  caller: SignedIn<Text>,
+  edit tx: Tx,
+  id: Int,
+  test: TestName,
+  new: NewResult,
+) -> Created<TestResult> {
+  stored = conditions.find(edit tx, id)
+
+  // If the run was against another wording, `record` refuses it, and this is rolled back.
+  added = row.required(tx.execute_one<TestResult>("""
+    insert into {access.results()} (test, condition_id, wording_id, outcome, reference, reported_by)
+    values (
+      {test}, {id}, {stored.wording_id}, {new.outcome}, {new.reference}, {access.account_id(caller)})
+    returning *
+    """))
+
+  latest = Evidence { result_id: added.id.value, wording: new.wording_id, outcome: new.outcome }
+  conditions.change(edit tx, stored, condition => condition.record(test, latest))
+  Created(added)
+}
+
+fn show_result(_: SignedIn<Text>, edit tx: Tx, id: Int) -> TestResult {
+  error.found(tx.find<TestResult>(access.results(), id))
+}
+
+fn list_results(_: SignedIn<Text>, test: TestName, paging: owned.Wanted<100>) -> Page<TestResult> {
+  db.page<TestResult>(access.results().where("test = {test}"), "id desc", paging.page())
+}

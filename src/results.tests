@@ -1,0 +1,71 @@
+import keys
+import tasks
+import server/scenarios
+import ./helpers {
+  add_engineer, add_requirement, is_verified, lead, link, report, run_test, status_of, test_keys,
+  with_server, wording_of,
+}
+
+with scenarios
+with Keys, keys.KeyChecks = test_keys()
+
+test "a requirement is verified while every condition passes" {
+  with_server(() => {
+    (number, ids) = add_requirement(["Fuel is cut off", "A fault is logged"])
+    run_test(ids[0], "HIL-1", "passed")
+
+    // A pass only counts for the condition that it was reported for.
+    expect link(ids[1], "HIL-1").text_at("status") == "not_run" and not is_verified(number)
+    run_test(ids[1], "HIL-1", "passed")
+    expect is_verified(number)
+    expect link(ids[1], "HIL-1").text_at("tests.0.status") == "passing"
+
+    run_test(ids[0], "HIL-1", "failed")
+    expect status_of(ids[0]) == "failing" and not is_verified(number)
+
+    history = lead().get("/tests/HIL-1/results")
+    expect history.int_at("items.size") == 3 and history.text_at("items.0.outcome") == "failed"
+    expect lead().get("/results/3").body == history.json_at("items.0")
+  })
+}
+
+test "a result has to be from a linked test, and against the condition's wording" {
+  with_server(() => {
+    (_, ids) = add_requirement(["Fuel is cut off", "A fault is logged"])
+    expect report(ids[0], "HIL-1", wording_of(ids[0]), "passed").text_at("code") == "not_linked"
+    _ = link(ids[0], "HIL-1")
+    for wording in [wording_of(ids[1]), 999] {
+      expect report(ids[0], "HIL-1", wording, "passed").text_at("code") == "wording_changed"
+    }
+
+    expect report(999, "HIL-1", 1, "passed").status() == 404
+    expect link(ids[0], "HIL%201").status() == 404
+    expect lead().get("/tests/HIL-1/results").int_at("items.size") == 0
+  })
+}
+
+test "only a lead can unlink a test that failed" {
+  with_server(() => {
+    (ann, (number, ids)) = (add_engineer("ann"), add_requirement(["Fuel is cut off"]))
+    run_test(ids[0], "HIL-1", "failed")
+    run_test(ids[0], "HIL-2", "passed")
+    expect ann.delete("/conditions/{ids[0]}/tests/HIL-1").status() == 403
+    expect not is_verified(number)
+    expect lead().delete("/conditions/{ids[0]}/tests/HIL-1").text_at("status") == "passing"
+    expect ann.delete("/conditions/{ids[0]}/tests/HIL-2").text_at("status") == "unlinked"
+    expect link(ids[0], "HIL-2").text_at("status") == "not_run"
+  })
+}
+
+test "results that arrive together are all kept" {
+  with_server(() => {
+    (_, ids) = add_requirement(["Fuel is cut off"])
+    _ = tasks.map_index(
+      3,
+      at => run_test(ids[0], "T{at}", if at == 1 { "failed" } else { "passed" }),
+    )
+    shown = lead().get("/conditions/{ids[0]}")
+    expect [0, 1, 2].map(at => shown.text_at("tests.{at}.status"))
+      == ["passing", "failing", "passing"]
+  })
+}
