@@ -30,3 +30,5 @@ SPEC.md is silent on these. Each has the answer that the service gives today.
 - A test's latest result is the one that was reported last, whenever it ran.
 - Unlinking a test drops its result from the condition, so it has to run again if it's linked again.
   The result stays in the test's history.
+- A requirement can't have two identical conditions, so adding or rewording one into a copy of
+  another is refused.

@@ -86,6 +86,11 @@ pub fn change(edit tx: Tx, stored: ConditionRow, apply: fn(edit Condition) fails
   var condition = copy load(edit tx, [stored])[0]
   apply(edit condition) catch refusal { fail error_for(refusal) }
 
+  if condition.wording != stored.wording_id {
+    siblings = rows_of(edit tx, stored.requirement)
+    if siblings.any(sibling => sibling.wording_id == condition.wording) { fail duplicate() }
+  }
+
   tx.execute("delete from {access.links()} where condition_id = {stored.id}")
   insert_links(edit tx, stored.id, condition.links)
   tx.must_change("""
@@ -110,6 +115,15 @@ pub fn add(edit tx: Tx, requirement: Int, wording: Int) -> Int {
     on conflict (requirement, wording_id) do nothing returning id
     """)
     else fail duplicate()
+}
+
+pub fn check_count(count: Int) {
+  if count > max_per_requirement {
+    fail error.conflict(
+      "A requirement can have at most {max_per_requirement} conditions.",
+      code: "too_many_conditions",
+    )
+  }
 }
 
 fn duplicate() -> error.Error {

@@ -117,3 +117,27 @@ pub fn Condition.record(edit self, test: Text, latest: Evidence) {
   if latest.wording != @wording { fail Refusal.wording_changed }
   @links[test] = :ran(latest)
 }
+
+fn Link.as_stale(self) -> Link {
+  :ran(latest) = self else return :not_run
+  :ran(Evidence { ..latest, is_stale: true })
+}
+
+pub fn Condition.reword(edit self, wording: Int) {
+  claim @wording == wording
+  claim if wording == old @wording { identical(self, old self) }
+
+  // No earlier pass counts, even if the wording is later changed back.
+  claim if wording != old @wording {
+    every later: Int {
+      every _, link in @links { not is_pass_against(link, later) }
+    }
+  }
+
+  claim every test: Text { @links.has(test) == (old @links).has(test) }
+  claim has_failure(self) == has_failure(old self)
+
+  if wording == @wording { return }
+  @wording = wording
+  for _, edit link in @links { link = link.as_stale() }
+}

@@ -60,3 +60,12 @@ pub fn run_test(condition: Int, test: Str, outcome: Str) {
   expect link(condition, test).status() == 200
   expect report(condition, test, wording_of(condition), outcome).status() == 201
 }
+
+pub fn reword(condition: Int, text: Str, most_ms: Int? = none) -> Reply {
+  var body = json.object().put("text", text)
+  if most_ms is some(most) {
+    body = body.object("limit", json.object().put("max", most).put("unit", "ms"))
+  }
+
+  lead().put("/conditions/{condition}/wording", body.finish())
+}

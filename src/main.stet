@@ -12,6 +12,7 @@ import server/http
 import ./access { Role }
 import ./accounts
 import ./database
+import ./editing
 import ./results
 import ./requirements
 import ./wordings
@@ -21,6 +22,7 @@ fn add_routes(edit router: http.Router<Text>) {
   wordings.add_routes(edit router)
   requirements.add_routes(edit router)
   results.add_routes(edit router)
+  editing.add_routes(edit router)
   router.health("/healthz", () => true)
 }
 

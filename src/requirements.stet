@@ -22,11 +22,11 @@ pub fn add_routes(edit router: http.Router<Text>) {
   })
 }
 
-data Heading { number: Id<Requirements>, title: Text }
+pub data Heading { number: Id<Requirements>, title: Text }
 Heading is Json
 Heading is Row { keyed_by = ["number"] }
 
-fn find(edit tx: Tx, number: Int) -> Heading {
+pub fn find(edit tx: Tx, number: Int) -> Heading {
   error.found(tx.find<Heading>(access.requirements(), number))
 }
 

@@ -1,0 +1,45 @@
+// The routes that change what a requirement says.
+import json { Json }
+import server/db { Tx }
+import server/http { Created, SignedIn }
+import server/verbs { Verbs }
+import ./access
+import ./conditions { ConditionView }
+import ./requirements { RequirementView }
+import ./wordings { NewWording, Sentence }
+
+pub fn add_routes(edit router: http.Router<Text>) {
+  router.change("PUT /requirements/:number/title", retitle)
+  router.change("POST /requirements/:number/conditions", add_condition)
+  router.change("PUT /conditions/:id/wording", reword_condition)
+}
+
+data NewTitle is Json { title: Sentence }
+
+fn retitle(_: SignedIn<Text>, edit tx: Tx, number: Int, new: NewTitle) -> RequirementView {
+  _ = requirements.find(edit tx, number)
+  tx.must_change(
+    "update {access.requirements()} set title = {wordings.tidy(new.title)} where number = {number}"
+  )
+  requirements.view(edit tx, number)
+}
+
+fn add_condition(
+  _: SignedIn<Text>,
+  edit tx: Tx,
+  number: Int,
+  new: NewWording,
+) -> Created<ConditionView> {
+  _ = requirements.find(edit tx, number)
+  conditions.check_count(conditions.rows_of(edit tx, number).size + 1)
+  wording = wordings.id_of(edit tx, new)
+  id = conditions.add(edit tx, number, wording)
+  Created(conditions.view(edit tx, id))
+}
+
+fn reword_condition(_: SignedIn<Text>, edit tx: Tx, id: Int, new: NewWording) -> ConditionView {
+  stored = conditions.find(edit tx, id)
+  wording = wordings.id_of(edit tx, new)
+  conditions.change(edit tx, stored, condition => condition.reword(wording))
+  conditions.view(edit tx, id)
+}
