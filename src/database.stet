@@ -100,5 +100,6 @@ pub Migrations is db.Schema {
             where link.condition_id = condition.id and result.outcome = 'failed'))
         """,
     ),
+    db.step("index_gaps", "create index gap on condition (id) where status <> 'passing'"),
   ]
 }

@@ -69,3 +69,10 @@ pub fn reword(condition: Int, text: Str, most_ms: Int? = none) -> Reply {
 
   lead().put("/conditions/{condition}/wording", body.finish())
 }
+
+// Returns the number in `field` of each item of a list in the reply.
+pub fn ints_in(reply: Reply, list: Str, field: Str = "id") -> List<Int> {
+  List.filled_by(reply.int_at("{list}.size"), at => reply.int_at("{list}.{at}.{field}"))
+}
+
+pub fn listed(path: Str) -> List<Int> { ints_in(lead().get(path), "items") }

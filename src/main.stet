@@ -12,6 +12,7 @@ import server/http
 import ./access { Role }
 import ./accounts
 import ./database
+import ./coverage
 import ./editing
 import ./results
 import ./requirements
@@ -23,6 +24,7 @@ fn add_routes(edit router: http.Router<Text>) {
   requirements.add_routes(edit router)
   results.add_routes(edit router)
   editing.add_routes(edit router)
+  coverage.add_routes(edit router)
   router.health("/healthz", () => true)
 }
 
