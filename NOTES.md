@@ -32,3 +32,5 @@ SPEC.md is silent on these. Each has the answer that the service gives today.
   The result stays in the test's history.
 - A requirement can't have two identical conditions, so adding or rewording one into a copy of
   another is refused.
+- A retired requirement is never verified, and nothing about it can change. A result that comes for
+  one of its conditions is refused, and has to be sent again to the condition that it became.

@@ -11,7 +11,7 @@ import ./wordings { Wording }
 pub const max_per_requirement = 200
 pub const max_links = 50
 
-pub data ConditionRow { id: Int, requirement: Int, wording_id: Int }
+pub data ConditionRow { id: Int, requirement: Int, wording_id: Int, became: Int? }
 pub ConditionRow is Row
 
 pub fn rows_of(edit tx: Tx, requirement: Int) -> List<ConditionRow> {
@@ -83,6 +83,10 @@ pub fn find(edit tx: Tx, id: Int) -> ConditionRow {
 // Every change to a condition's tests or wording goes through here, so that its stored status keeps
 // up.
 pub fn change(edit tx: Tx, stored: ConditionRow, apply: fn(edit Condition) fails Refusal) {
+  if stored.became is some(heir) {
+    fail error.conflict("That condition was retired, and became {heir}.", code: "retired")
+  }
+
   var condition = copy load(edit tx, [stored])[0]
   apply(edit condition) catch refusal { fail error_for(refusal) }
 
@@ -109,12 +113,20 @@ fn error_for(refusal: Refusal) -> error.Error {
 
 // Adds a condition that no test covers yet, and returns its id.
 pub fn add(edit tx: Tx, requirement: Int, wording: Int) -> Int {
-  tx.execute_one<Int>("""
+  add_copy(edit tx, requirement, Condition { id: 0, wording })
+}
+
+// Adds a condition with the same wording and links, and returns the id that it's given.
+pub fn add_copy(edit tx: Tx, requirement: Int, condition: Condition) -> Int {
+  id = tx.execute_one<Int>("""
     insert into {access.conditions()} (requirement, wording_id, status)
-    values ({requirement}, {wording}, {Status.unlinked})
+    values ({requirement}, {condition.wording}, {condition.status()})
     on conflict (requirement, wording_id) do nothing returning id
     """)
     else fail duplicate()
+
+  insert_links(edit tx, id, condition.links)
+  id
 }
 
 pub fn check_count(count: Int) {
@@ -140,6 +152,7 @@ pub data ConditionView {
   wording: Wording,
   status: Status,
   tests: List<LinkView>,
+  became: Int?,
 }
 
 pub ConditionView is Json
@@ -159,6 +172,7 @@ pub fn views(edit tx: Tx, rows: [ConditionRow], loaded: [Condition]) -> List<Con
     id: rows[at].id,
     requirement: rows[at].requirement,
     wording: texts.get(rows[at].wording_id) else panic("a foreign key keeps each wording"),
+    became: rows[at].became,
     status: loaded[at].status(),
     tests: loaded[at].links.map((test, link) => LinkView {
       test,

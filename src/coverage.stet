@@ -17,6 +17,8 @@ pub fn add_routes(edit router: http.Router<Text>) {
 
 type Paging = owned.Wanted<100>
 
+fn live() -> sql.Rows<Conditions> { access.conditions().read_only().where("became is null") }
+
 fn page_of(edit tx: Tx, rows: sql.Rows<Conditions>, paging: Paging) -> Page<ConditionView> {
   page = tx.page<ConditionRow>(rows, "id", paging.page())
   loaded = conditions.load(edit tx, page.items)
@@ -31,11 +33,11 @@ fn list_gaps(
   filter: GapFilter,
   paging: Paging,
 ) -> Page<ConditionView> {
-  var rows = access.conditions().read_only().where("status <> 'passing'")
+  var rows = live().where("status <> 'passing'")
   if filter.status is some(status) { rows = rows.where("status = {status}") }
   if filter.requirement is some(number) {
-    // An empty list would tell the lead that all is well, so a wrong number is refused.
-    _ = requirements.find(edit tx, number)
+    // An empty list would tell the lead that all is well, so a wrong or retired number is refused.
+    requirements.check_live(edit tx, number)
     rows = rows.where("requirement = {number}")
   }
 
@@ -48,9 +50,8 @@ fn list_covered(
   test: TestName,
   paging: Paging,
 ) -> Page<ConditionView> {
-  rows = access.conditions()
-    .read_only()
-    .where("id in (select link.condition_id from {access.links()} where link.test = {test})")
+  rows =
+    live().where("id in (select link.condition_id from {access.links()} where link.test = {test})")
 
   page_of(edit tx, rows, paging)
 }

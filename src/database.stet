@@ -101,5 +101,40 @@ pub Migrations is db.Schema {
         """,
     ),
     db.step("index_gaps", "create index gap on condition (id) where status <> 'passing'"),
+    db.step(
+      "add_retirement",
+      """
+        alter table requirement
+          add retired_by text check (retired_by in ('split', 'merge')),
+          add retired_at timestamptz,
+          add check ((retired_by is null) = (retired_at is null));
+        alter table condition add became bigint references condition;
+        create index condition_by_heir on condition (became) where became is not null;
+        drop index gap;
+        create index live_gap on condition (id) where status <> 'passing' and became is null
+        """,
+    ),
+    db_rules.on_update("retirement_is_final", "requirement", "old.retired_by is null"),
+    db_rules.always(
+      "retired_conditions_lead_on",
+      "condition",
+      """
+        (became is not null) = exists (
+          select 1 from requirement
+          where requirement.number = condition.requirement and requirement.retired_by is not null)
+        """,
+    ),
+
+    // An heir always has a higher number, so following them can't go round in a circle.
+    db_rules.on_update(
+      "heir_is_final_later_and_identical",
+      "condition",
+      """
+        old.became is null and (new.became is null or exists (
+          select 1 from condition heir
+          where heir.id = new.became and heir.requirement > new.requirement
+            and heir.wording_id = new.wording_id))
+        """,
+    ),
   ]
 }

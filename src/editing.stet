@@ -17,7 +17,7 @@ pub fn add_routes(edit router: http.Router<Text>) {
 data NewTitle is Json { title: Sentence }
 
 fn retitle(_: SignedIn<Text>, edit tx: Tx, number: Int, new: NewTitle) -> RequirementView {
-  _ = requirements.find(edit tx, number)
+  requirements.check_live(edit tx, number)
   tx.must_change(
     "update {access.requirements()} set title = {wordings.tidy(new.title)} where number = {number}"
   )
@@ -30,7 +30,7 @@ fn add_condition(
   number: Int,
   new: NewWording,
 ) -> Created<ConditionView> {
-  _ = requirements.find(edit tx, number)
+  requirements.check_live(edit tx, number)
   conditions.check_count(conditions.rows_of(edit tx, number).size + 1)
   wording = wordings.id_of(edit tx, new)
   id = conditions.add(edit tx, number, wording)

@@ -76,3 +76,12 @@ pub fn ints_in(reply: Reply, list: Str, field: Str = "id") -> List<Int> {
 }
 
 pub fn listed(path: Str) -> List<Int> { ints_in(lead().get(path), "items") }
+
+pub fn split_into(number: Int, parts: [List<Int>], client: TestClient = lead()) -> Reply {
+  stated = parts.map(ids => json.object().put("title", "Part").put("conditions", ids).finish())
+  client.post("/requirements/{number}/split", `{"into":[` + stated.join(",") + "]}")
+}
+
+pub fn shown(number: Int) -> Reply { lead().get("/requirements/{number}") }
+
+pub fn heir_of(condition: Int) -> Int { lead().get("/conditions/{condition}").int_at("became") }

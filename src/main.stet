@@ -12,6 +12,7 @@ import server/http
 import ./access { Role }
 import ./accounts
 import ./database
+import ./restructuring
 import ./coverage
 import ./editing
 import ./results
@@ -25,6 +26,7 @@ fn add_routes(edit router: http.Router<Text>) {
   results.add_routes(edit router)
   editing.add_routes(edit router)
   coverage.add_routes(edit router)
+  restructuring.add_routes(edit router)
   router.health("/healthz", () => true)
 }
 

@@ -11,6 +11,7 @@ import server/verbs { Verbs }
 import ./access { Requirements }
 import ./conditions { ConditionView }
 import ./evidence
+import ./lineage
 import ./wordings { NewWording, Sentence }
 
 pub fn add_routes(edit router: http.Router<Text>) {
@@ -22,7 +23,17 @@ pub fn add_routes(edit router: http.Router<Text>) {
   })
 }
 
-pub data Heading { number: Id<Requirements>, title: Text }
+pub type Retirement = split | merge
+pub Retirement is Json
+pub Retirement is Row
+
+pub data Heading {
+  number: Id<Requirements>,
+  title: Text,
+  retired_by: Retirement?,
+  retired_at: Moment?,
+}
+
 Heading is Json
 Heading is Row { keyed_by = ["number"] }
 
@@ -30,10 +41,21 @@ pub fn find(edit tx: Tx, number: Int) -> Heading {
   error.found(tx.find<Heading>(access.requirements(), number))
 }
 
+pub fn check_live(edit tx: Tx, number: Int) {
+  if find(edit tx, number).retired_by is not none {
+    fail error.conflict("Requirement {number} is retired. Use its successors.", code: "retired")
+  }
+}
+
 pub data RequirementView {
   number: Id<Requirements>,
   title: Text,
   is_verified: Bool,
+  retired_by: Retirement?,
+  retired_at: Moment?,
+  predecessors: List<Int>,
+  successors: List<Int>,
+  leads_to: List<Int>,
   conditions: List<ConditionView>,
 }
 
@@ -46,7 +68,13 @@ pub fn view(edit tx: Tx, number: Int) -> RequirementView {
   RequirementView {
     number: heading.number,
     title: heading.title,
-    is_verified: evidence.is_verified(loaded),
+    // A retired requirement's evidence is no longer kept up, so only its successors can say.
+    is_verified: heading.retired_by is none and evidence.is_verified(loaded),
+    retired_by: heading.retired_by,
+    retired_at: heading.retired_at,
+    predecessors: lineage.predecessors(edit tx, number),
+    successors: lineage.successors(edit tx, number),
+    leads_to: lineage.leads_to(edit tx, number),
     conditions: conditions.views(edit tx, rows, loaded),
   }
 }
@@ -60,8 +88,15 @@ pub fn add(edit tx: Tx, title: Sentence) -> Int {
   )
 }
 
-fn list_requirements(_: SignedIn<Text>, paging: owned.Wanted<100>) -> Page<Heading> {
-  db.page<Heading>(access.requirements(), "number", paging.page())
+data Filter is http.Query { retired: Bool = false }
+
+fn list_requirements(
+  _: SignedIn<Text>,
+  filter: Filter,
+  paging: owned.Wanted<100>,
+) -> Page<Heading> {
+  rows = access.requirements().where("(retired_by is not null) = {filter.retired}")
+  db.page<Heading>(rows, "number", paging.page())
 }
 
 fn show_requirement(_: SignedIn<Text>, edit tx: Tx, number: Int) -> RequirementView {

@@ -1,0 +1,79 @@
+// The routes that retire requirements in favor of new ones. A successor gets its own copies of the
+// conditions, so a retired requirement stays as it was on the day that it retired.
+import error
+import json { Json }
+import server/db { Tx }
+import server/http { Created, SignedIn }
+import server/verbs { Verbs }
+import ./access
+import ./conditions
+import ./dealing { BadSplit }
+import ./evidence { Condition }
+import ./requirements { RequirementView, Retirement }
+import ./wordings { Sentence }
+
+pub fn add_routes(edit router: http.Router<Text>) {
+  router.with(http.Options { max_body: 2_000_000 }, large => {
+    large.change("POST /requirements/:number/split", split)
+  })
+}
+
+fn load_live(edit tx: Tx, number: Int) -> List<Condition> {
+  requirements.check_live(edit tx, number)
+  rows = conditions.rows_of(edit tx, number)
+  conditions.load(edit tx, rows)
+}
+
+// Adds a requirement with these conditions, and returns its number. Each of the predecessors'
+// conditions that has one of their wordings is marked as having become the new one.
+fn add_successor(edit tx: Tx, predecessors: [Int], title: Sentence, heirs: [Condition]) -> Int {
+  conditions.check_count(heirs.size)
+  number = requirements.add(edit tx, title)
+  for heir in heirs {
+    id = conditions.add_copy(edit tx, number, heir)
+    tx.must_change("""
+      update {access.conditions()} set became = {id}
+      where requirement = any({predecessors}) and wording_id = {heir.wording}
+      """)
+  }
+
+  number
+}
+
+fn retire(edit tx: Tx, numbers: [Int], retirement: Retirement) {
+  tx.must_change("""
+    update {access.requirements()} set retired_by = {retirement}, retired_at = now()
+    where number = any({numbers})
+    """)
+}
+
+type Ids = List<Int> where it.size <= conditions.max_per_requirement
+data Part is Json { title: Sentence, conditions: Ids }
+type Parts = List<Part> where it.size <= conditions.max_per_requirement
+data Split is Json { into: Parts }
+data Successors is Json { successors: List<RequirementView> }
+
+fn split(_: SignedIn<Text>, edit tx: Tx, number: Int, wanted: Split) -> Created<Successors> {
+  held = load_live(edit tx, number)
+  dealt = dealing.split(held, wanted.into.map(part => part.conditions)) catch mistake {
+    fail error_for(mistake)
+  }
+
+  var added = List<Int>()
+  for at, heirs in dealt {
+    added.push(add_successor(edit tx, [number], wanted.into[at].title, heirs))
+  }
+
+  retire(edit tx, [number], :split)
+  Created(Successors { successors: added.map(successor => requirements.view(edit tx, successor)) })
+}
+
+fn error_for(mistake: BadSplit) -> error.Error {
+  match mistake {
+    :too_few_parts => error.bad_request("A split needs two or more parts.", code: "too_few_parts")
+    :empty_part => error.bad_request("Each part needs a condition.", code: "empty_part")
+    :unknown(id) => error.bad_request("Condition {id} isn't this requirement's.", code: "unknown")
+    :left_out(id) => error.bad_request("Condition {id} is in no part.", code: "left_out")
+    :repeated(id) => error.bad_request("Condition {id} is in several parts.", code: "repeated")
+  }
+}
