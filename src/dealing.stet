@@ -1,5 +1,7 @@
 // Decides which conditions, and which evidence, the successors of a requirement get.
-import ./evidence { Condition }
+import ./evidence { Condition, Link, has_current_pass, has_failure, is_failure, is_pass_against }
+
+// ## Splitting
 
 // A case that has a number names the condition at fault.
 pub type BadSplit = too_few_parts | empty_part | unknown(Int) | left_out(Int) | repeated(Int)
@@ -45,4 +47,112 @@ pub fn split(conditions: [Condition], parts: [List<Int>]) -> List<List<Condition
   }
 
   parts.map(part => conditions.filter(condition => part.has(condition.id)))
+}
+
+// ## Merging
+
+// Chooses between one test's results for two identical conditions. A failure wins even if the pass
+// is newer, since the two ran for different requirements. Otherwise a current result wins, and then
+// the newer.
+fn prevailing(ours: Link, theirs: Link, wording: Int) -> Link {
+  :ran(our) = ours else return theirs
+  :ran(their) = theirs else return ours
+  our_rank = (ours.status(wording).weight, our.result_id)
+  their_rank = (theirs.status(wording).weight, their.result_id)
+  if their_rank > our_rank { theirs } else { ours }
+}
+
+// The heir has each of the source's tests, and keeps each failure. It keeps each current pass too,
+// unless that same test also failed.
+pub spec fn inherits(heir: Condition, source: Condition) -> Bool {
+  heir.wording == source.wording and every test, link in source.links {
+    heir.links.get(test) is some(kept)
+      and (not is_failure(link) or is_failure(kept))
+      and (not is_pass_against(link, source.wording)
+        or is_pass_against(kept, heir.wording)
+        or is_failure(kept))
+  }
+}
+
+fn fold(ours: Condition, theirs: Condition) -> Condition {
+  require ours.wording == theirs.wording
+  claim inherits(result, ours) and inherits(result, theirs)
+  claim every test, link in result.links {
+    ours.links.get(test) == some(link) or theirs.links.get(test) == some(link)
+  }
+
+  var folded = ours
+  for test, link in theirs.links {
+    folded.links[test] = prevailing(ours.links.get(test) else :not_run, link, ours.wording)
+  }
+
+  folded
+}
+
+pub fn are_distinct(conditions: [Condition]) -> Bool {
+  every i in 0..conditions.size {
+    every j in 0..i { conditions[i].wording != conditions[j].wording }
+  }
+}
+
+// Identical conditions are folded into one. Any others are all kept, even two that differ only in
+// their limits.
+pub fn merge(first: [Condition], second: [Condition]) -> List<Condition> {
+  require are_distinct(first), are_distinct(second)
+  claim are_distinct(result)
+
+  // Nothing is lost.
+  claim every source in first + second {
+    any heir in result { inherits(heir, source) }
+  }
+
+  // Nothing is made up: each condition, link and result was there before, under the same wording.
+  claim every heir in result {
+    any source in first + second { source.wording == heir.wording }
+  }
+
+  claim every heir in result {
+    every test, link in heir.links {
+      any source in first + second {
+        source.wording == heir.wording and source.links.get(test) == some(link)
+      }
+    }
+  }
+
+  folded = first.map(ours => {
+    if second.first_where(it => it.wording == ours.wording) is some(twin) {
+      fold(ours, twin)
+    } else {
+      ours
+    }
+  })
+
+  folded + second.filter(theirs => not first.any(it => it.wording == theirs.wording))
+}
+
+// A merge never verifies what the evidence didn't, and never undoes what it did.
+pub proof fn merging_keeps_verification_honest(first: [Condition], second: [Condition]) {
+  require are_distinct(first), are_distinct(second)
+
+  claim if evidence.is_verified(merge(first, second)) {
+    every source in first + second {
+      not has_failure(source)
+        and any twin in first + second { twin.wording == source.wording and has_current_pass(twin) }
+    }
+  }
+
+  claim if evidence.is_verified(first) and evidence.is_verified(second) {
+    evidence.is_verified(merge(first, second))
+  }
+
+  if evidence.is_verified(first) and evidence.is_verified(second) {
+    merged = merge(first, second)
+    prove every source in first + second { has_current_pass(source) and not has_failure(source) }
+    prove every heir in merged { not has_failure(heir) }
+    prove every heir in merged {
+      any source in first + second { inherits(heir, source) }
+    }
+
+    prove every heir in merged { has_current_pass(heir) }
+  }
 }

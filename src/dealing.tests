@@ -13,3 +13,30 @@ test "a split that would lose, repeat or invent a condition is refused" {
   expect split(conditions, [[1, 2], [2, 3]]) fails :repeated(2)
   expect split([], [[], []]) fails :empty_part
 }
+
+fn ran(result_id: Int, outcome: evidence.Outcome, is_stale: Bool = false) -> Link {
+  :ran(evidence.Evidence { result_id, wording: 1, outcome, is_stale })
+}
+
+fn tested_by(links: [(Text, Link)]) -> List<Condition> {
+  [Condition { id: 1, wording: 1, links: Map.of_pairs(links) }]
+}
+
+test "a merge folds identical conditions, and pools their tests" {
+  expect merge(numbered([1, 2]), numbered([3, 2])) == numbered([1, 2, 3])
+  expect merge(tested_by([("A", ran(1, :passed))]), tested_by([("B", :not_run)]))
+    == tested_by([("A", ran(1, :passed)), ("B", :not_run)])
+}
+
+test "where a test has two results, a failure wins, then a current one, then the newer" {
+  (winner, loser) = each(
+    (ran(1, :failed), ran(2, :passed)),
+    (ran(1, :failed, is_stale: true), ran(2, :passed)),
+    (ran(1, :passed), ran(2, :passed, is_stale: true)),
+    (ran(2, :passed), ran(1, :passed)),
+    (ran(1, :passed, is_stale: true), Link.not_run),
+  )
+
+  (kept, dropped) = (tested_by([("A", winner)]), tested_by([("A", loser)]))
+  expect merge(kept, dropped) == kept and merge(dropped, kept) == kept
+}
