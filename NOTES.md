@@ -34,3 +34,7 @@ SPEC.md is silent on these. Each has the answer that the service gives today.
   another is refused.
 - A retired requirement is never verified, and nothing about it can change. A result that comes for
   one of its conditions is refused, and has to be sent again to the condition that it became.
+- A merge keeps two conditions that differ only in their limits. To settle on one limit, reword one
+  of them before the merge.
+- If a test has results for both of two folded conditions, one is kept: a failure if there is one,
+  then a current result, and then the newer.

@@ -85,3 +85,8 @@ pub fn split_into(number: Int, parts: [List<Int>], client: TestClient = lead()) 
 pub fn shown(number: Int) -> Reply { lead().get("/requirements/{number}") }
 
 pub fn heir_of(condition: Int) -> Int { lead().get("/conditions/{condition}").int_at("became") }
+
+pub fn merge_pair(first: Int, second: Int) -> Reply {
+  body = json.object().put("requirements", [first, second]).put("title", "Merged").finish()
+  lead().post("/requirements/merge", body)
+}

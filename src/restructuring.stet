@@ -13,6 +13,7 @@ import ./requirements { RequirementView, Retirement }
 import ./wordings { Sentence }
 
 pub fn add_routes(edit router: http.Router<Text>) {
+  router.change("POST /requirements/merge", merge)
   router.with(http.Options { max_body: 2_000_000 }, large => {
     large.change("POST /requirements/:number/split", split)
   })
@@ -76,4 +77,15 @@ fn error_for(mistake: BadSplit) -> error.Error {
     :left_out(id) => error.bad_request("Condition {id} is in no part.", code: "left_out")
     :repeated(id) => error.bad_request("Condition {id} is in several parts.", code: "repeated")
   }
+}
+
+type Pair = List<Int> where it.size == 2 and it[0] != it[1], "must be two different numbers"
+data Merge is Json { requirements: Pair, title: Sentence }
+
+fn merge(_: SignedIn<Text>, edit tx: Tx, wanted: Merge) -> Created<RequirementView> {
+  first = load_live(edit tx, wanted.requirements[0])
+  second = load_live(edit tx, wanted.requirements[1])
+  number = add_successor(edit tx, wanted.requirements, wanted.title, dealing.merge(first, second))
+  retire(edit tx, wanted.requirements, :merge)
+  Created(requirements.view(edit tx, number))
 }

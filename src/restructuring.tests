@@ -2,8 +2,8 @@ import keys
 import tasks
 import server/scenarios
 import ./helpers {
-  add_requirement, heir_of, ints_in, is_verified, lead, link, listed, report, reword, run_test,
-  shown, split_into, status_of, test_keys, with_server, wording_of,
+  add_requirement, heir_of, ints_in, is_verified, lead, link, listed, merge_pair, report, reword,
+  run_test, shown, split_into, status_of, test_keys, with_server, wording_of,
 }
 
 with scenarios
@@ -101,5 +101,70 @@ test "whatever fails, a split that's sent again happens once and in full" {
     successors = ints_in(split_into(number, [[ids[0]], [ids[1]]], client), "successors", "number")
     expect successors.size == 2 and is_verified(successors[0])
     expect ints_in(lead().get("/requirements"), "items", "number") == successors
+  })
+}
+
+test "a merge folds identical conditions, and either one's pass counts" {
+  with_server(() => {
+    ((first, ours), (second, theirs)) = (add_requirement(["a", "b"]), add_requirement(["b", "c"]))
+    for id in [ours[0], theirs[0], theirs[1]] { run_test(id, "HIL-1", "passed") }
+    _ = link(ours[1], "HIL-2")
+
+    merged = merge_pair(first, second)
+    expect merged.status() == 201 and merged.int_at("number") == 3 and is_verified(3)
+    expect merged.json_at("predecessors") == "[1,2]"
+    expect ints_in(merged, "conditions") == [ours[0], ours[1], theirs[1]].map(id => heir_of(id))
+    expect heir_of(ours[1]) == heir_of(theirs[0])
+    expect merged.int_at("conditions.1.tests.size") == 2
+    expect shown(second).text_at("retired_by") == "merge"
+
+    // A number leads to where its own conditions went, and not to all that they once sat beside.
+    _ = split_into(3, [[heir_of(ours[0]), heir_of(ours[1])], [heir_of(theirs[1])]])
+    expect shown(first).json_at("leads_to") == "[4]"
+      and shown(second).json_at("leads_to") == "[4,5]"
+  })
+}
+
+test "a pass at one limit never counts for another" {
+  with_server(() => {
+    ((first, ours), (second, theirs)) = (add_requirement(["a"]), add_requirement(["a"]))
+    (third, others) = add_requirement(["a"])
+    for (id, most_ms) in [(ours[0], 20), (theirs[0], 15), (others[0], 30)] {
+      _ = reword(id, "a", most_ms)
+    }
+
+    for id in [ours[0], others[0]] { run_test(id, "HIL-1", "passed") }
+    merged = merge_pair(first, second)
+    expect [0, 1].map(at => merged.text_at("conditions.{at}.status")) == ["passing", "unlinked"]
+
+    // Once its limit is tightened to match, it folds in, but its evidence stays stale.
+    _ = reword(others[0], "a", 15)
+    again = merge_pair(merged.int_at("number"), third)
+    expect again.int_at("conditions.size") == 2 and again.text_at("conditions.1.status") == "stale"
+  })
+}
+
+test "a merge takes two different live requirements" {
+  with_server(() => {
+    for text in ["a", "b", "c"] { _ = add_requirement([text]) }
+    expect merge_pair(1, 1).status() == 400 and merge_pair(1, 99).status() == 404
+    expect lead().post("/requirements/merge", `{"requirements":[],"title":"a"}`).status() == 400
+    expect merge_pair(1, 2).status() == 201
+    expect merge_pair(3, 2).text_at("code") == "retired"
+    expect shown(3).json_at("leads_to") == "[3]"
+  })
+}
+
+test "when a split and two merges race for a requirement, only one gets it" {
+  with_server(() => {
+    (number, ids) = add_requirement(["a", "b"])
+    for text in ["b", "c"] { _ = add_requirement([text]) }
+    statuses = simulate(only: [], () => tasks.map_index(3, at => {
+      if at == 0 { return split_into(number, [[ids[0]], [ids[1]]]).status() }
+      merge_pair(number, number + at).status()
+    }))
+
+    expect statuses.sorted() == [201, 409, 409]
+    expect listed("/gaps").size == if statuses[1] == 201 { 3 } else { 4 }
   })
 }
