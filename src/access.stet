@@ -114,3 +114,26 @@ Links is tables.Shared {
 }
 
 pub fn links() -> sql.Writable<Links, sql.Everyone> { Links.rows() }
+
+pub type Reviews {}
+
+Reviews is tables.Shared {
+  name = "review"
+  fixed = ["verdict", "reviewed_by"]
+}
+
+pub Reviews is row_ids.Table {
+  Key = Int
+  fn column() -> row_ids.Column { Reviews.whole().ids_in("id") }
+}
+
+pub fn reviews() -> sql.Writable<Reviews, sql.Everyone> { Reviews.rows() }
+
+pub type ReviewLinks {}
+
+ReviewLinks is tables.Shared {
+  name = "review_link"
+  fixed = ["condition_id", "review_id"]
+}
+
+pub fn review_links() -> sql.Writable<ReviewLinks, sql.Everyone> { ReviewLinks.rows() }

@@ -7,6 +7,7 @@ import server/row_ids
 import ./access
 import ./evidence { Condition, Evidence, Link, Outcome, Refusal, Status }
 import ./wordings { Wording }
+import ./reviews
 
 pub const max_per_requirement = 200
 pub const max_links = 50
@@ -93,6 +94,7 @@ pub fn change(edit tx: Tx, stored: ConditionRow, apply: fn(edit Condition) fails
   if condition.wording != stored.wording_id {
     siblings = rows_of(edit tx, stored.requirement)
     if siblings.any(sibling => sibling.wording_id == condition.wording) { fail duplicate() }
+    reviews.mark_stale(edit tx, stored.id)
   }
 
   tx.execute("delete from {access.links()} where condition_id = {stored.id}")

@@ -136,5 +136,21 @@ pub Migrations is db.Schema {
             and heir.wording_id = new.wording_id))
         """,
     ),
+    db.step(
+      "create_review",
+      """
+        create table review (
+          id bigserial primary key,
+          verdict text not null check (verdict in ('approved', 'rejected')),
+          note text,
+          reviewed_by bigint not null references account,
+          reviewed_at timestamptz not null default now());
+        create table review_link (
+          condition_id bigint not null references condition,
+          review_id bigint not null references review,
+          is_stale boolean not null,
+          primary key (condition_id, review_id))
+        """,
+    ),
   ]
 }

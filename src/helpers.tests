@@ -90,3 +90,13 @@ pub fn merge_pair(first: Int, second: Int) -> Reply {
   body = json.object().put("requirements", [first, second]).put("title", "Merged").finish()
   lead().post("/requirements/merge", body)
 }
+
+// Each item of `seen` is a condition, and the wording that the reviewer read.
+pub fn review(number: Int, seen: [(Int, Int)], verdict: Str = "approved") -> Reply {
+  scope =
+    seen.map(((id, wording)) => json.object().put("id", id).put("wording_id", wording).finish())
+  lead().post(
+    "/requirements/{number}/reviews",
+    `{"verdict":"` + verdict + `","conditions":[` + scope.join(",") + "]}",
+  )
+}

@@ -12,6 +12,7 @@ import server/http
 import ./access { Role }
 import ./accounts
 import ./database
+import ./reviews
 import ./restructuring
 import ./coverage
 import ./editing
@@ -27,6 +28,7 @@ fn add_routes(edit router: http.Router<Text>) {
   editing.add_routes(edit router)
   coverage.add_routes(edit router)
   restructuring.add_routes(edit router)
+  reviews.add_routes(edit router)
   router.health("/healthz", () => true)
 }
 

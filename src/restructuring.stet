@@ -11,6 +11,7 @@ import ./dealing { BadSplit }
 import ./evidence { Condition }
 import ./requirements { RequirementView, Retirement }
 import ./wordings { Sentence }
+import ./reviews
 
 pub fn add_routes(edit router: http.Router<Text>) {
   router.change("POST /requirements/merge", merge)
@@ -36,6 +37,7 @@ fn add_successor(edit tx: Tx, predecessors: [Int], title: Sentence, heirs: [Cond
       update {access.conditions()} set became = {id}
       where requirement = any({predecessors}) and wording_id = {heir.wording}
       """)
+    reviews.carry_to(edit tx, id)
   }
 
   number
