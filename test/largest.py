@@ -1,0 +1,143 @@
+#!/usr/bin/env python3
+"""Takes the largest requirement through each route of the built program, on two copies of it that
+share a database, and races the two for one split.
+
+Linking every test to every condition takes minutes, so by default only a few conditions get them
+all. FULL_CONDITIONS=200 fills the rest.
+"""
+import http.client
+import json
+import os
+import random
+import secrets
+import string
+import subprocess
+import time
+from concurrent.futures import ThreadPoolExecutor
+
+MAX_CONDITIONS, MAX_TESTS, MAX_TEXT = 200, 50, 2000
+FULL_CONDITIONS = int(os.environ.get("FULL_CONDITIONS", 4))
+PORTS = [int(os.environ["PORT"]), int(os.environ["PORT"]) + 1]
+TOKEN = secrets.token_hex(16)
+TESTS = [f"HIL-{n:096}" for n in range(MAX_TESTS)]
+slowest = {}
+
+
+def send(method, path, body=None, port=PORTS[0]):
+    connection = http.client.HTTPConnection("127.0.0.1", port, timeout=60)
+    headers = {"Authorization": f"Bearer {TOKEN}", "Content-Type": "application/json"}
+    began = time.monotonic()
+    connection.request(method, path, None if body is None else json.dumps(body), headers)
+    reply = connection.getresponse()
+    status, text = reply.status, reply.read()
+    connection.close()
+    route = f"{method} " + "/".join(part if part.isalpha() else "_" for part in path[1:].split("/"))
+    slowest[route] = max(slowest.get(route, 0), time.monotonic() - began)
+    return status, text
+
+
+def call(expected, method, path, body=None, port=PORTS[0]):
+    status, text = send(method, path, body, port)
+    assert status == expected, (method, path, status, text[:300])
+    return json.loads(text)
+
+
+def wait_for(port):
+    for _ in range(600):
+        try:
+            if send("GET", "/healthz", port=port)[0] == 200:
+                return
+        except OSError:
+            pass
+        time.sleep(0.1)
+    raise TimeoutError("the server didn't start")
+
+
+def long_text():
+    # It's random so that Postgres can't compress it to fit an index.
+    return "".join(random.choices(string.ascii_letters + string.digits, k=MAX_TEXT))
+
+
+def long_wording():
+    return {"text": long_text(), "limit": {"min": -9e12, "max": 9e12, "unit": "u" * 40}}
+
+
+def pass_tests(at, condition):
+    for test in TESTS if at < FULL_CONDITIONS else TESTS[:1]:
+        path = f"/conditions/{condition['id']}/tests/{test}"
+        result = {"wording_id": condition["wording"]["id"], "outcome": "passed"}
+        call(200, "PUT", path, port=PORTS[at % 2])
+        call(201, "POST", f"{path}/results", result, PORTS[at % 2])
+
+
+def merge(expected, *requirements):
+    numbers = [requirement["number"] for requirement in requirements]
+    return call(expected, "POST", "/requirements/merge", {"requirements": numbers, "title": "Both"})
+
+
+def exercise():
+    stated = {"title": long_text(), "conditions": [long_wording() for _ in range(MAX_CONDITIONS)]}
+    first = call(201, "POST", "/requirements", stated)
+    twin = call(201, "POST", "/requirements", stated)
+    extra = call(201, "POST", "/requirements", {"title": "Extra", "conditions": [long_wording()]})
+    conditions, path = first["conditions"], f"/requirements/{first['number']}"
+    assert len(call(200, "GET", "/gaps")["items"]) == 100
+
+    with ThreadPoolExecutor(4) as pool:
+        list(pool.map(pass_tests, range(MAX_CONDITIONS), conditions))
+    seen = [{"id": it["id"], "wording_id": it["wording"]["id"]} for it in conditions]
+    review = {"verdict": "approved", "note": long_text(), "conditions": seen}
+    for _ in range(100):
+        call(201, "POST", f"{path}/reviews", review)
+    assert call(200, "GET", path)["is_verified"]
+    assert len(call(200, "GET", f"/tests/{TESTS[0]}/conditions")["items"]) == 100
+
+    # One more of anything is refused, and isn't dropped to make room.
+    stated["conditions"].append(long_wording())
+    call(400, "POST", "/requirements", stated)
+    assert call(409, "POST", f"{path}/conditions", long_wording())["code"] == "too_many_conditions"
+    assert merge(409, first, extra)["code"] == "too_many_conditions"
+    assert call(409, "PUT", f"/conditions/{conditions[0]['id']}/tests/X")["code"] == "too_many_tests"
+    twins_link = f"/conditions/{twin['conditions'][0]['id']}/tests/X"
+    call(200, "PUT", twins_link)
+    assert merge(409, first, twin)["code"] == "too_many_tests"
+    call(200, "DELETE", twins_link)
+
+    merged = merge(201, first, twin)
+    assert merged["is_verified"] and len(merged["conditions"]) == MAX_CONDITIONS
+    merged_path = f"/requirements/{merged['number']}"
+    reviews = call(200, "GET", f"{merged_path}/reviews")["items"]
+    assert [len(it["current"]) for it in reviews] == [MAX_CONDITIONS] * 100
+
+    parts = {"into": [{"title": long_text(), "conditions": [it["id"]]} for it in merged["conditions"]]}
+    with ThreadPoolExecutor(2) as pool:
+        replies = sorted(pool.map(lambda at: send("POST", f"{merged_path}/split", parts, at), PORTS))
+    assert [status for status, _ in replies] == [201, 409], [(s, t[:300]) for s, t in replies]
+    successors = json.loads(replies[0][1])["successors"]
+    assert all(it["is_verified"] for it in successors)
+    assert [it["conditions"][0]["tests"] for it in successors] == [
+        it["tests"] for it in merged["conditions"]
+    ]
+    assert call(200, "GET", path)["leads_to"] == [it["number"] for it in successors]
+
+    heir = successors[0]["conditions"][0]["id"]
+    reworded = call(200, "PUT", f"/conditions/{heir}/wording", long_wording())
+    assert [it["status"] for it in reworded["tests"]] == ["stale"] * MAX_TESTS
+    gaps = call(200, "GET", "/gaps")["items"]
+    assert [it["id"] for it in gaps] == [extra["conditions"][0]["id"], heir]
+
+
+servers = [
+    subprocess.Popen([os.environ["PROGRAM"]], env={**os.environ, "PORT": str(port), "ADMIN_TOKEN": TOKEN})
+    for port in PORTS
+]
+try:
+    for port in PORTS:
+        wait_for(port)
+    exercise()
+finally:
+    for route, seconds in slowest.items():
+        print(f"{seconds:6.2f} s  {route}")
+    for server in servers:
+        server.terminate()
+        server.wait()
