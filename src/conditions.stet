@@ -63,11 +63,21 @@ pub fn load(edit tx: Tx, rows: [ConditionRow]) -> List<Condition> {
 
 data NewLink is Row { condition_id: Int, test: Text, result_id: Int?, is_stale: Bool }
 
-fn insert_links(edit tx: Tx, condition_id: Int, links: Map<Text, Link>) {
-  if links.size > max_links {
+// Writes only the links that differ, since the database checks its rules for each row that's
+// written.
+fn save_links(edit tx: Tx, condition_id: Int, before: Map<Text, Link>, after: Map<Text, Link>) {
+  if after.size > max_links {
     fail error.conflict("A condition can have at most {max_links} tests.", code: "too_many_tests")
   }
 
+  outdated = before.keys().filter(test => after.get(test) != before.get(test))
+  if not outdated.is_empty() {
+    tx.execute(
+      "delete from {access.links()} where condition_id = {condition_id} and test = any({outdated})"
+    )
+  }
+
+  links = after.filter((test, link) => before.get(test) != some(link))
   _ = tx.insert_all(
     access.links(),
     links.map((test, link) => match link {
@@ -88,7 +98,8 @@ pub fn change(edit tx: Tx, stored: ConditionRow, apply: fn(edit Condition) fails
     fail error.conflict("That condition was retired, and became {heir}.", code: "retired")
   }
 
-  var condition = copy load(edit tx, [stored])[0]
+  before = load(edit tx, [stored])[0]
+  var condition = copy before
   apply(edit condition) catch refusal { fail error_for(refusal) }
 
   if condition.wording != stored.wording_id {
@@ -97,8 +108,7 @@ pub fn change(edit tx: Tx, stored: ConditionRow, apply: fn(edit Condition) fails
     reviews.mark_stale(edit tx, stored.id)
   }
 
-  tx.execute("delete from {access.links()} where condition_id = {stored.id}")
-  insert_links(edit tx, stored.id, condition.links)
+  save_links(edit tx, stored.id, before.links, condition.links)
   tx.must_change("""
     update {access.conditions()}
     set wording_id = {condition.wording}, status = {condition.status()} where id = {stored.id}
@@ -127,7 +137,7 @@ pub fn add_copy(edit tx: Tx, requirement: Int, condition: Condition) -> Int {
     """)
     else fail duplicate()
 
-  insert_links(edit tx, id, condition.links)
+  save_links(edit tx, id, Map(), condition.links)
   id
 }
 

@@ -3,7 +3,7 @@
 share a database, and races the two for one split.
 
 Linking every test to every condition takes minutes, so by default only a few conditions get them
-all. FULL_CONDITIONS=200 fills the rest.
+all. slow/largest.sh fills the rest.
 """
 import http.client
 import json
