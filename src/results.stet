@@ -11,7 +11,7 @@ import server/verbs { Verbs }
 import ./access { Results }
 import ./conditions { ConditionView }
 import ./evidence { Evidence, Outcome }
-import ./wordings { Sentence }
+import ./wordings { Remark }
 
 pub fn add_routes(edit router: http.Router<Text>) {
   router.change("PUT /conditions/:id/tests/:test", link_test)
@@ -43,7 +43,7 @@ fn unlink_test(user: MaybeStaff<Text>, edit tx: Tx, id: Int, test: TestName) -> 
 }
 
 // `reference` says where to find the run, as by a build number or the address of its log.
-data NewResult is Json { wording_id: Int, outcome: Outcome, reference: Sentence? = none }
+data NewResult is Json { wording_id: Int, outcome: Outcome, reference: Remark? = none }
 
 data TestResult is Json, Row {
   id: Id<Results>,

@@ -12,7 +12,7 @@ import server/verbs { Verbs }
 import ./access { Reviews }
 import ./conditions
 import ./requirements
-import ./wordings { Sentence }
+import ./wordings { Remark }
 
 pub fn add_routes(edit router: http.Router<Text>) {
   router.change("POST /requirements/:number/reviews", add_review)
@@ -82,7 +82,7 @@ fn list_reviews(
 
 data Reviewed is Json { id: Int, wording_id: Int }
 type Scope = List<Reviewed> where 1 <= it.size <= conditions.max_per_requirement
-data NewReview is Json { verdict: Verdict, note: Sentence? = none, conditions: Scope }
+data NewReview is Json { verdict: Verdict, note: Remark? = none, conditions: Scope }
 
 fn add_review(caller: SignedIn<Text>, edit tx: Tx, number: Int, new: NewReview) -> Created<Review> {
   requirements.check_live(edit tx, number)

@@ -59,3 +59,13 @@ test "a review neither verifies a requirement nor blocks it" {
     expect review(number, as_worded(ids), "rejected").status() == 201 and is_verified(number)
   })
 }
+
+test "a note is kept as it was written, and its spaces count toward its size" {
+  with_server(() => {
+    _ = add_requirement(["a"])
+    before = `{"verdict":"rejected","conditions":[{"id":1,"wording_id":1}],"note":"Too`
+    path = "/requirements/1/reviews"
+    expect lead().post(path, before + `\n  vague"}`).text_at("note") == "Too\n  vague"
+    expect lead().post(path, before + " ".repeat(2000) + `vague"}`).status() == 400
+  })
+}

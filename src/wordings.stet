@@ -24,6 +24,9 @@ pub type Sentence = Text where 1 <= tidy(it).size <= 2000, "must have 1 to 2000 
 pub type Unit = Text where tidy(it).size <= 40, "must have at most 40 bytes"
 pub type Bound = Decimal(6)
 
+// Free text, which is kept as it was sent.
+pub type Remark = Text where 1 <= it.size <= 2000, "must have 1 to 2000 bytes"
+
 // Both bounds are inclusive.
 pub data Limit { min: Bound? = none, max: Bound? = none, unit: Unit = "" }
   where is_range(min, max), "needs a min or a max, and the min can't be above the max"
