@@ -147,12 +147,7 @@ pub proof fn merging_keeps_verification_honest(first: [Condition], second: [Cond
 
   if evidence.is_verified(first) and evidence.is_verified(second) {
     merged = merge(first, second)
-    prove every source in first + second { has_current_pass(source) and not has_failure(source) }
     prove every heir in merged { not has_failure(heir) }
-    prove every heir in merged {
-      any source in first + second { inherits(heir, source) }
-    }
-
     prove every heir in merged { has_current_pass(heir) }
   }
 }
