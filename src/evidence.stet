@@ -80,8 +80,8 @@ pub fn is_verified(conditions: [Condition]) -> Bool {
 
 pub type Refusal = not_linked | wording_changed | has_failed
 
-pub spec fn same_links_but(before: Condition, after: Condition, test: Text) -> Bool {
-  every other: Text {
+pub spec fn changes_only(before: Condition, after: Condition, test: Text) -> Bool {
+  after.wording == before.wording and every other: Text {
     other == test or after.links.get(other) == before.links.get(other)
   }
 }
@@ -89,14 +89,14 @@ pub spec fn same_links_but(before: Condition, after: Condition, test: Text) -> B
 // Linking a test again keeps its result.
 pub fn Condition.link(edit self, test: Text) {
   claim @links.get(test) == some((old @links).get(test) else :not_run)
-  claim same_links_but(old self, self, test)
+  claim changes_only(old self, self, test)
 
   if not @links.has(test) { @links[test] = :not_run }
 }
 
 pub fn Condition.unlink(edit self, test: Text, may_drop_failure: Bool) {
   claim if succeeds { not @links.has(test) }
-  claim same_links_but(old self, self, test)
+  claim changes_only(old self, self, test)
   claim if has_failure(old self) and not may_drop_failure { has_failure(self) }
 
   link = @links.get(test) else fail Refusal.not_linked
@@ -111,7 +111,7 @@ pub fn Condition.unlink(edit self, test: Text, may_drop_failure: Bool) {
 pub fn Condition.record(edit self, test: Text, latest: Evidence) {
   claim succeeds == ((old @links).has(test) and latest.wording == @wording)
   claim if succeeds { @links.get(test) == some(:ran(latest)) }
-  claim same_links_but(old self, self, test)
+  claim changes_only(old self, self, test)
 
   if not @links.has(test) { fail Refusal.not_linked }
   if latest.wording != @wording { fail Refusal.wording_changed }
