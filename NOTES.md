@@ -4,8 +4,9 @@
 SPEC.md is silent on these. Each has the answer that the service gives today.
 
 1. **One test passes and another fails: is the condition met?** No. A test that failed holds its
-   condition back until that same test passes, even if the condition is reworded or merged
-   meanwhile. A linked test that hasn't run, or whose pass is stale, doesn't hold it back.
+   condition back until that same test passes or a lead unlinks it, even if the condition is
+   reworded or merged meanwhile. A linked test that hasn't run, or whose pass is stale, doesn't hold
+   it back.
 2. **Does evidence go stale only when a limit changes?** It goes stale on any change to the text or
    the limit, even a looser limit. Changing the wording back doesn't revive it.
 3. **When are two conditions identical?** When their text, bounds and unit are the same, apart from

@@ -1,4 +1,114 @@
 # Splitting engineering requirements
 
-An HTTP service on Postgres that keeps requirements, and splits and merges them along with their
-test evidence.
+An HTTP service on Postgres that keeps requirements, each made of separately checkable conditions.
+When a requirement is split or two are merged, tests and reviews follow the conditions that they
+cover, identical conditions fold into one, and the old numbers lead to the new. When a condition's
+text or limit changes, its evidence goes stale. NOTES.md has the rules and the open questions.
+
+## Running it
+
+Build it with `stet build`, and run `tmp/main` with these settings. It creates its own tables, and
+any number of copies can share a database.
+
+| Setting | |
+|-|-|
+| `DATABASE_URL` | A database on Postgres 14 or later |
+| `ADMIN_TOKEN` | The first lead's token, of 16 bytes or more |
+| `HOST`, `PORT` | Where to listen, which is 127.0.0.1:8080 by default |
+
+To try it on a development database:
+
+    export ADMIN_TOKEN=$(openssl rand -hex 16)
+    kit/bin/with-database tmp/main &
+
+Then, once it's listening:
+
+    api() { curl -s -w '\n' -H "Authorization: Bearer $ADMIN_TOKEN" "127.0.0.1:8080$@"; }
+
+    # Requirement 1 has conditions 1 and 2, and a test passes the first.
+    api /requirements --json '{"title": "Overspeed protection", "conditions": [
+      {"text": "Fuel is cut off after an overspeed", "limit": {"max": 20, "unit": "ms"}},
+      {"text": "An overspeed is logged"}]}'
+    api /conditions/1/tests/HIL-204 -X PUT
+    api /conditions/1/tests/HIL-204/results --json '{"wording_id": 1, "outcome": "passed"}'
+
+    # Requirement 2 gets the test, and is verified. Requirement 3 isn't.
+    api /requirements/1/split --json '{"into": [
+      {"title": "Overspeed cutoff", "conditions": [1]}, {"title": "Logging", "conditions": [2]}]}'
+
+    # A tighter limit makes the pass stale, so the lead's list has both conditions.
+    api /conditions/3/wording -X PUT --json '{
+      "text": "Fuel is cut off after an overspeed", "limit": {"max": 15, "unit": "ms"}}'
+    api /gaps
+
+    # Merge them again. Number 1 now leads to 4.
+    api /requirements/merge --json '{"requirements": [2, 3], "title": "Overspeed"}'
+    api /requirements/1
+
+## Routes
+
+Each needs a bearer token, apart from `GET /healthz`. A write that's sent again with the same
+`Idempotency-Key` header isn't done twice. A list has `items`, and a `next` to pass as `?after=`.
+
+| Route | Body, or what it gives |
+|-|-|
+| `POST /accounts` | `{name, role}`, where the role is `engineer` or `lead`. For leads only |
+| `POST /accounts/:id/token` | A new token, which ends the last one. For leads only |
+| `POST /requirements` | `{title, conditions: [wording]}` |
+| `GET /requirements` | The live ones, or with `?retired=true` the others |
+| `GET /requirements/:number` | Its conditions, `is_verified`, `predecessors` and `successors`. `leads_to` has the live requirements that hold its conditions today |
+| `PUT /requirements/:number/title` | `{title}` |
+| `POST /requirements/:number/conditions` | A wording |
+| `POST /requirements/:number/split` | `{into: [{title, conditions: [id]}]}` |
+| `POST /requirements/merge` | `{requirements: [number, number], title}` |
+| `POST /requirements/:number/reviews` | `{verdict, note?, conditions: [{id, wording_id}]}`, where the verdict is `approved` or `rejected` |
+| `GET /requirements/:number/reviews` | Each review, with the conditions for which it's `current` or `stale` |
+| `GET /conditions/:id` | Its wording, status and tests, and if it's retired, the condition that it `became` |
+| `PUT /conditions/:id/wording` | A wording |
+| `PUT`, `DELETE /conditions/:id/tests/:test` | Links or unlinks a test. Only a lead can unlink one that failed |
+| `POST /conditions/:id/tests/:test/results` | `{wording_id, outcome, reference?}`, where the outcome is `passed` or `failed` |
+| `GET /tests/:test/conditions` | The live conditions that a test covers |
+| `GET /tests/:test/results`, `GET /results/:id` | Results as they were reported, newest first |
+| `GET /wordings/:id` | A wording, such as the one that a stale result ran against |
+| `GET /gaps` | The lead's list: live conditions that aren't passing. It takes `?requirement=` and `?status=` |
+
+A wording is `{text, limit?: {min?, max?, unit?}}`, and its bounds are inclusive. A result or a
+review names the wording that it saw, and gets 409 `wording_changed` if that isn't the current one.
+A write to anything retired gets 409 `retired`.
+
+| A condition's status (the first that fits) | |
+|-|-|
+| `failing` | A test failed against the current wording |
+| `stale_failure` | A test failed before a rewording, and hasn't run since |
+| `passing` | A test passed against the current wording |
+| `stale` | A test passed before a rewording |
+| `not_run` | It has tests, and none has a result |
+| `unlinked` | No test covers it |
+
+A requirement can have 200 conditions, and a condition 50 tests. A text can have 2,000 bytes, a unit
+40, and a bound six decimal places. A test's name has up to 100 ASCII letters, digits and `-_.:`.
+
+## What's proved, and what isn't
+
+**Proved,** of the functions that make the decisions (src/evidence.stet and src/dealing.stet):
+- A split is accepted exactly when two or more parts, none empty, share out the requirement's
+  conditions. Each condition is then in exactly one successor, with its wording, tests and results.
+- Conditions are verified exactly when there's at least one, each has a current pass against its
+  wording, and none has a test whose latest result is a failure.
+- A merge leaves one condition for each wording. It keeps every link to a test, and a test that had
+  failed still has. A current pass is kept unless the same test also failed. Every result that it
+  keeps was there before, for the same wording. Two verified requirements merge into a verified one.
+- After a rewording no earlier pass counts, even if the wording is changed back, and a condition
+  that had a failure still has one.
+- A result is accepted exactly when its test is linked and it names the current wording.
+
+**Checked by the database at every commit,** whichever route writes:
+- A requirement is never deleted, and its number is never given out again.
+- Each condition of a retired requirement names an identical one in a later requirement, for good.
+- The status that the lead's list searches is `passing` exactly when the stored results say so.
+- Wordings and results never change.
+
+**Only tested:** loading and saving, what the replies show, which wordings are identical, which
+status other than `passing` a condition gets, following a number to its successors, the lead's list,
+reviews, and who may do what. The tests compare the server with a plain model, race splits, merges
+and results, crash it during a split, and take large requirements through two real copies.
