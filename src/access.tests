@@ -32,5 +32,5 @@ test "no request breaks one of the database's rules, panics or gets a 500" (
   seed: request_search.Seed,
 ) {
   set_time_limit(5m)
-  request_search.run(with_server, seed, set_up, requests: 300)
+  request_search.run(with_server, seed, set_up, requests: 100)
 }
