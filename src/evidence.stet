@@ -35,6 +35,10 @@ pub spec fn is_pass_against(link: Link, wording: Int) -> Bool {
   link is :ran(it) and it.outcome is :passed and it.wording == wording and not it.is_stale
 }
 
+pub spec fn is_failure_against(link: Link, wording: Int) -> Bool {
+  link is :ran(it) and it.outcome is :failed and it.wording == wording and not it.is_stale
+}
+
 pub spec fn is_failure(link: Link) -> Bool { link is :ran(it) and it.outcome is :failed }
 
 pub spec fn has_current_pass(condition: Condition) -> Bool {
@@ -43,6 +47,18 @@ pub spec fn has_current_pass(condition: Condition) -> Bool {
 
 pub spec fn has_failure(condition: Condition) -> Bool {
   any _, link in condition.links { is_failure(link) }
+}
+
+// README.md's table of statuses, where the first that fits applies.
+pub spec fn expected_status(condition: Condition) -> Status {
+  if any _, link in condition.links { is_failure_against(link, condition.wording) } {
+    return :failing
+  }
+
+  if has_failure(condition) { return :stale_failure }
+  if has_current_pass(condition) { return :passing }
+  if any _, link in condition.links { link is :ran(_) } { return :stale }
+  if condition.links.size > 0 { :not_run } else { :unlinked }
 }
 
 // ## Verification
@@ -58,6 +74,7 @@ pub fn Link.status(self, wording: Int) -> Status {
 
 pub fn Condition.status(self) -> Status {
   claim (result is :passing) == (has_current_pass(self) and not has_failure(self))
+  claim result == expected_status(self)
 
   statuses = @links.values().map(link => link.status(@wording))
   statuses.max_by(status => status.weight) else :unlinked
@@ -95,7 +112,10 @@ pub fn Condition.link(edit self, test: Text) {
 }
 
 pub fn Condition.unlink(edit self, test: Text, may_drop_failure: Bool) {
-  claim if succeeds { not @links.has(test) }
+  claim succeeds
+    == ((old @links).get(test) is some(held) and (may_drop_failure or not is_failure(held)))
+
+  claim if succeeds { not @links.has(test) } else { identical(self, old self) }
   claim changes_only(old self, self, test)
   claim if has_failure(old self) and not may_drop_failure { has_failure(self) }
 
@@ -110,7 +130,7 @@ pub fn Condition.unlink(edit self, test: Text, may_drop_failure: Bool) {
 // A run that began before a rewording says nothing about the new wording, so it's refused.
 pub fn Condition.record(edit self, test: Text, latest: Evidence) {
   claim succeeds == ((old @links).has(test) and latest.wording == @wording)
-  claim if succeeds { @links.get(test) == some(:ran(latest)) }
+  claim if succeeds { @links.get(test) == some(:ran(latest)) } else { identical(self, old self) }
   claim changes_only(old self, self, test)
 
   if not @links.has(test) { fail Refusal.not_linked }
@@ -136,6 +156,16 @@ pub fn Condition.reword(edit self, wording: Int) {
 
   claim every test: Text { @links.has(test) == (old @links).has(test) }
   claim has_failure(self) == has_failure(old self)
+
+  // Each test keeps its result, or its lack of one, and only the mark is new.
+  claim if wording != old @wording {
+    every test, link in old @links {
+      match link {
+        :not_run => @links.get(test) == some(:not_run)
+        :ran(it) => @links.get(test) == some(:ran(Evidence { ..it, is_stale: true }))
+      }
+    }
+  }
 
   if wording == @wording { return }
   @wording = wording

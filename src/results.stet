@@ -10,7 +10,7 @@ import server/row_ids { Id }
 import server/verbs { Verbs }
 import ./access { Results }
 import ./conditions { ConditionView }
-import ./evidence { Evidence, Outcome }
+import ./evidence { Condition, Evidence, Outcome }
 import ./wordings { Remark }
 
 pub fn add_routes(edit router: http.Router<Text>) {
@@ -36,6 +36,10 @@ fn link_test(_: SignedIn<Text>, edit tx: Tx, id: Int, test: TestName) -> Conditi
 }
 
 fn unlink_test(user: MaybeStaff<Text>, edit tx: Tx, id: Int, test: TestName) -> ConditionView {
+  claim before Condition.unlink(_, named, may_drop_failure) {
+    named == test and may_drop_failure == (user.staff is not none)
+  }
+
   stored = conditions.find(edit tx, id)
   is_lead = user.staff is not none
   conditions.change(edit tx, stored, condition => condition.unlink(test, may_drop_failure: is_lead))
