@@ -151,3 +151,40 @@ pub proof fn merging_keeps_verification_honest(first: [Condition], second: [Cond
     prove every heir in merged { has_current_pass(heir) }
   }
 }
+
+// ## Which condition became which
+
+// Returns the ids of the predecessors' conditions that retire into this heir.
+pub fn sources_of(heir: Condition, held: [Condition]) -> List<Int> {
+  held.filter(source => source.wording == heir.wording).map(source => source.id)
+}
+
+// A table's key keeps its ids apart.
+spec fn have_distinct_ids(conditions: [Condition]) -> Bool {
+  every i in 0..conditions.size {
+    every j in 0..i { conditions[i].id != conditions[j].id }
+  }
+}
+
+// In a split, an heir is the copy of one condition, and no other leads to it.
+pub proof fn splitting_leads_each_condition_to_its_copy(held: [Condition], parts: [List<Int>]) {
+  require are_distinct(held), is_partition(held, parts)
+
+  claim every successor in split(held, parts) {
+    every heir in successor {
+      sources_of(heir, held).has(heir.id) and every id in sources_of(heir, held) { id == heir.id }
+    }
+  }
+}
+
+// In a merge, each condition leads to one heir, which is the one that got its evidence.
+pub proof fn merging_leads_each_condition_to_its_evidence(first: [Condition], second: [Condition]) {
+  require are_distinct(first), are_distinct(second), have_distinct_ids(first + second)
+  require (first + second).size <= Size.max_items()
+
+  claim every source in first + second {
+    every heir in merge(first, second) {
+      sources_of(heir, first + second).has(source.id) == inherits(heir, source)
+    }
+  }
+}

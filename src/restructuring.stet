@@ -26,18 +26,30 @@ fn load_live(edit tx: Tx, number: Int) -> List<Condition> {
   conditions.load(edit tx, rows)
 }
 
-// Adds a requirement with these conditions, and returns its number. Each of the predecessors'
-// conditions that has one of their wordings is marked as having become the new one.
-fn add_successor(edit tx: Tx, predecessors: [Int], title: Sentence, heirs: [Condition]) -> Int {
+// Copies a condition into a successor, and marks its sources as having become the copy.
+fn add_heir(edit tx: Tx, successor: Int, heir: Condition, sources: [Int]) {
+  id = conditions.add_copy(edit tx, successor, heir)
+  tx.must_change("update {access.conditions()} set became = {id} where id = any({sources})")
+  reviews.carry_to(edit tx, id)
+}
+
+// Adds a requirement with these heirs of the `held` conditions, and returns its number.
+fn add_successor(edit tx: Tx, held: [Condition], title: Sentence, heirs: [Condition]) -> Int {
+  // The heirs are saved in order, each once and with its own sources, and nothing else is.
+  claim before add_heir(_, successor, heir, sources) {
+    last requirements.add returned number
+      and successor == number
+      and add_heir.calls.size < heirs.size
+      and identical(heir, heirs[add_heir.calls.size])
+      and sources == dealing.sources_of(heir, held)
+  }
+
+  claim if succeeds { add_heir.calls.size == heirs.size and add_heir never failed }
+
   conditions.check_count(heirs.size)
   number = requirements.add(edit tx, title)
   for heir in heirs {
-    id = conditions.add_copy(edit tx, number, heir)
-    tx.must_change("""
-      update {access.conditions()} set became = {id}
-      where requirement = any({predecessors}) and wording_id = {heir.wording}
-      """)
-    reviews.carry_to(edit tx, id)
+    add_heir(edit tx, number, heir, dealing.sources_of(heir, held))
   }
 
   number
@@ -57,6 +69,20 @@ data Split is Json { into: Parts }
 data Successors is Json { successors: List<RequirementView> }
 
 fn split(_: SignedIn<Text>, edit tx: Tx, number: Int, wanted: Split) -> Created<Successors> {
+  // Each successor is saved with the conditions that the split dealt it.
+  claim before add_successor(_, sources, _, heirs) {
+    last load_live(_, loaded_from) returned loaded
+      and loaded_from == number
+      and identical(sources, loaded)
+      and last dealing.split(given, parts) returned shares
+      and identical(given, loaded)
+      and parts == wanted.into.map(part => part.conditions)
+      and add_successor.calls.size < shares.size
+      and identical(heirs, shares[add_successor.calls.size])
+  }
+
+  claim if succeeds { add_successor.calls.size == wanted.into.size }
+
   held = load_live(edit tx, number)
   dealt = dealing.split(held, wanted.into.map(part => part.conditions)) catch mistake {
     fail error_for(mistake)
@@ -64,7 +90,7 @@ fn split(_: SignedIn<Text>, edit tx: Tx, number: Int, wanted: Split) -> Created<
 
   var added = List<Int>()
   for at, heirs in dealt {
-    added.push(add_successor(edit tx, [number], wanted.into[at].title, heirs))
+    added.push(add_successor(edit tx, held, wanted.into[at].title, heirs))
   }
 
   retire(edit tx, [number], :split)
@@ -85,9 +111,24 @@ type Pair = List<Int> where it.size == 2 and it[0] != it[1], "must be two differ
 data Merge is Json { requirements: Pair, title: Sentence }
 
 fn merge(_: SignedIn<Text>, edit tx: Tx, wanted: Merge) -> Created<RequirementView> {
+  // The one successor is saved with the conditions that the merge gave.
+  claim before add_successor(_, sources, _, heirs) {
+    last dealing.merge(ours, theirs) returned merged
+      and identical(heirs, merged)
+      and identical(sources, ours + theirs)
+      and any load_live(_, from) returned loaded {
+        from == wanted.requirements[0] and identical(ours, loaded)
+      }
+      and any load_live(_, from) returned loaded {
+        from == wanted.requirements[1] and identical(theirs, loaded)
+      }
+  }
+
+  claim if succeeds { add_successor.calls.size == 1 }
+
   first = load_live(edit tx, wanted.requirements[0])
   second = load_live(edit tx, wanted.requirements[1])
-  number = add_successor(edit tx, wanted.requirements, wanted.title, dealing.merge(first, second))
+  number = add_successor(edit tx, first + second, wanted.title, dealing.merge(first, second))
   retire(edit tx, wanted.requirements, :merge)
   Created(requirements.view(edit tx, number))
 }
