@@ -1,7 +1,13 @@
 // The tables, and the rules that the database keeps whichever route writes.
+import sql
 import server/db
 import server/db_rules
 import server/idempotency_sql
+
+// These rules are plain triggers, and rely on their writers being serializable. A step from
+// server/db_rules also watches each table that it reads, and for links that doubled the time of the
+// largest merge. Each file is a migration, so never edit one.
+const retirement_rules: Sql = embed "rules/retirement.sql"
 
 pub type Migrations {}
 
@@ -152,5 +158,6 @@ pub Migrations is db.Schema {
           primary key (condition_id, review_id))
         """,
     ),
+    db.step("verify_retirement", retirement_rules).ignorable(),
   ]
 }
