@@ -8,6 +8,7 @@ import server/idempotency_sql
 // server/db_rules also watches each table that it reads, and for links that doubled the time of the
 // largest merge. Each file is a migration, so never edit one.
 const retirement_rules: Sql = embed "rules/retirement.sql"
+const staleness_rules: Sql = embed "rules/staleness.sql"
 
 pub type Migrations {}
 
@@ -159,5 +160,12 @@ pub Migrations is db.Schema {
         """,
     ),
     db.step("verify_retirement", retirement_rules).ignorable(),
+    db.step("verify_staleness", staleness_rules).ignorable(),
+    db_rules.on_update(
+      "review_only_goes_stale",
+      "review_link",
+      "new.is_stale and new.condition_id = old.condition_id and new.review_id = old.review_id",
+    ).ignorable(),
+    db_rules.on_delete("review_link_is_kept", "review_link", "false").ignorable(),
   ]
 }

@@ -1,7 +1,7 @@
 // No route sends these statements. They check that the database would refuse a future one that did.
 import keys
 import sql
-import server/scenarios
+import server/scenarios { wait }
 import server/test_db
 import ./helpers {
   add_requirement, link, review, reword, run_test, split_into, test_keys, with_server, wording_of,
@@ -65,6 +65,13 @@ fn add_overlapping_pair() {
   for id in 1..=3 { run_test(id, "FAILED", "failed") }
 }
 
+fn copy_reviews(source: Int, heir: Int) -> Sql {
+  """
+    insert into review_link
+    select {heir}, review_id, is_stale from review_link where condition_id = {source}
+    """
+}
+
 // Copies a condition and its links, as `heir` in requirement `successor`.
 fn copy_by_hand(source: Int, heir: Int, successor: Int) -> List<Sql> {
   [
@@ -77,10 +84,7 @@ fn copy_by_hand(source: Int, heir: Int, successor: Int) -> List<Sql> {
       select {heir}, {successor}, wording_id, status from condition where id = {source}
       """,
     "insert into link select {heir}, test, result_id, is_stale from link where condition_id = {source}",
-    """
-      insert into review_link
-      select {heir}, review_id, is_stale from review_link where condition_id = {source}
-      """,
+    copy_reviews(source, heir),
     "update condition set became = {heir} where id = {source}",
   ]
 }
@@ -100,10 +104,7 @@ fn merge_by_hand(kept: Int, folded: Int) -> List<Sql> {
       insert into link select 11, test, result_id, is_stale from link where condition_id = {folded}
       on conflict do nothing
       """,
-    """
-      insert into review_link
-      select 11, review_id, is_stale from review_link where condition_id = {folded}
-      """,
+    copy_reviews(folded, 11),
     "update condition set became = 11 where id = {folded}",
   ]
 
@@ -134,14 +135,15 @@ test "the database refuses a split that loses or makes up anything, and takes on
       ),
       ("update link set is_stale = false where condition_id = 21", "heir_has_no_other_evidence"),
       ("insert into link values (21, 'NOT-RUN', null, false)", "heir_has_no_other_evidence"),
-      ("delete from review_link where condition_id = 11", "heir_has_the_same_reviews"),
-      (
-        "update review_link set is_stale = false where condition_id = 21",
-        "heir_has_the_same_reviews",
-      ),
     ]
 
     for (slip, rule) in slips { expect outcome_of(split_by_hand() + [slip]).contains(rule) }
+
+    // The stale review is left behind, and then arrives as a current one.
+    unreviewed = split_by_hand().filter(statement => statement != copy_reviews(2, 21))
+    revived: Sql = "insert into review_link values (21, 1, false)"
+    expect outcome_of(unreviewed).contains("heir_has_the_same_reviews")
+    expect outcome_of(unreviewed + [revived]).contains("heir_has_the_same_reviews")
     expect outcome_of(split_by_hand()) == "saved"
   })
 }
@@ -167,5 +169,103 @@ test "the database only takes a split from one to several, and a merge from two 
     ] {
       expect outcome_of(statements).contains("successors_hold_only_their_share")
     }
+  })
+}
+
+test "the database refuses a rewording that leaves evidence current" {
+  with_server(() => {
+    _ = (add_requirement(["a"]), add_requirement(["b"]))
+    run_test(1, "HIL-1", "passed")
+    _ = review(1, [(1, 1)])
+
+    rewording: Sql = "update condition set wording_id = 2, status = 'stale' where id = 1"
+    marks: List<Sql> = ["update link set is_stale = true", "update review_link set is_stale = true"]
+    for mark in marks {
+      expect outcome_of([rewording, mark]).contains("rewording_makes_evidence_stale")
+    }
+
+    expect outcome_of(marks + [rewording]) == "saved"
+  })
+}
+
+fn result_by_hand(condition: Int, wording: Int, outcome: Text) -> Sql {
+  """
+    insert into result (id, test, condition_id, wording_id, outcome, reported_by)
+    values (10, 'HIL-1', {condition}, {wording}, {outcome}, 1)
+    """
+}
+
+test "the database lets nothing but a new result make evidence current" {
+  with_server(() => {
+    // Condition 1 passed, and became 3. That was reworded and changed back, so the pass is stale.
+    _ = add_requirement(["a", "b"])
+    run_test(1, "HIL-1", "passed")
+    _ = (review(1, [(1, 1)]), split_into(1, [[1], [2]]), reword(3, "b"), reword(3, "a"))
+
+    // Condition 5 has the same wording, and the same story without the split. 6 has never run.
+    _ = (add_requirement(["a"]), add_requirement(["a"]), link(6, "HIL-1"))
+    run_test(5, "HIL-1", "passed")
+    _ = (reword(5, "b"), reword(5, "a"))
+    wait(1s)
+
+    for (id, result) in [(3, 1), (5, 2), (6, 2)] {
+      passing: Sql = "update condition set status = 'passing' where id = {id}"
+      revivals: List<List<Sql>> = [
+        ["update link set result_id = {result}, is_stale = false where condition_id = {id}"],
+        [
+          "delete from link where condition_id = {id}",
+          "insert into link values ({id}, 'HIL-1', {result}, false)",
+        ],
+      ]
+
+      for revival in revivals {
+        expect outcome_of(revival + [passing]).contains("only_a_new_result_is_current")
+      }
+    }
+
+    expect outcome_of(["update review_link set is_stale = false"])
+      .contains("review_only_goes_stale")
+    expect outcome_of(["update review_link set condition_id = 6 where is_stale"])
+      .contains("review_only_goes_stale")
+    expect outcome_of(["delete from review_link"]).contains("review_link_is_kept")
+
+    // A new result counts for the condition that it was reported for, and for no other.
+    renewal: List<Sql> = [
+      result_by_hand(3, 1, "passed"),
+      "update link set result_id = 10, is_stale = false where condition_id = 3",
+      "update condition set status = 'passing' where id = 3",
+    ]
+
+    borrowing: List<Sql> = [
+      "update link set result_id = 10 where condition_id = 6",
+      "update condition set status = 'passing' where id = 6",
+    ]
+
+    expect outcome_of(renewal + borrowing).contains("only_a_new_result_is_current")
+    expect outcome_of(renewal) == "saved"
+  })
+}
+
+fn failure_by_hand(condition: Int, wording: Int) -> List<Sql> {
+  [
+    result_by_hand(condition, wording, "failed"),
+    "update link set result_id = 10 where condition_id = {condition} and test = 'HIL-1'",
+  ]
+}
+
+test "the database refuses a result that wouldn't count" {
+  with_server(() => {
+    // Condition 1 is retired, and became 3. Both are failing, and stay so.
+    _ = add_requirement(["a", "b"])
+    run_test(1, "HIL-2", "failed")
+    _ = (link(1, "HIL-1"), split_into(1, [[1], [2]]))
+
+    (left_out, against_another, retired) =
+      ([result_by_hand(3, 1, "failed")], failure_by_hand(3, 2), failure_by_hand(1, 1))
+
+    expect outcome_of(left_out).contains("new_result_counts")
+    expect outcome_of(against_another).contains("new_result_counts")
+    expect outcome_of(retired).contains("new_result_counts")
+    expect outcome_of(failure_by_hand(3, 1)) == "saved"
   })
 }
