@@ -167,5 +167,27 @@ pub Migrations is db.Schema {
       "new.is_stale and new.condition_id = old.condition_id and new.review_id = old.review_id",
     ).ignorable(),
     db_rules.on_delete("review_link_is_kept", "review_link", "false").ignorable(),
+
+    // The lead's list can be narrowed to any status, so each has to be right.
+    db_rules.always(
+      "status_matches_the_evidence",
+      "condition",
+      """
+        status = (
+          select case
+            when bool_or(result.outcome = 'failed' and not link.is_stale
+              and result.wording_id = condition.wording_id) then 'failing'
+            when bool_or(result.outcome = 'failed') then 'stale_failure'
+            when bool_or(result.outcome = 'passed' and not link.is_stale
+              and result.wording_id = condition.wording_id) then 'passing'
+            when count(result.id) > 0 then 'stale'
+            when count(*) > 0 then 'not_run'
+            else 'unlinked'
+          end
+          from link left join result on result.id = link.result_id
+          where link.condition_id = condition.id)
+        """,
+    ).ignorable(),
+    db_rules.drop("passing_matches_the_evidence").ignorable(),
   ]
 }

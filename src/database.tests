@@ -3,6 +3,7 @@ import keys
 import sql
 import server/scenarios { wait }
 import server/test_db
+import ./evidence { Status }
 import ./helpers {
   add_requirement, link, review, reword, run_test, split_into, test_keys, with_server, wording_of,
 }
@@ -34,10 +35,10 @@ test "the database refuses a write that breaks a rule" {
     writes: List<(Sql, Text)> = [
       ("update wording set high = 5", "wording_is_final"),
       ("update result set reference = 'x'", "result_is_final"),
-      ("update condition set status = 'passing' where id = 4", "passing_matches_the_evidence"),
-      ("update condition set status = 'stale' where id = 3", "passing_matches_the_evidence"),
-      ("update condition set wording_id = 2 where id = 3", "passing_matches_the_evidence"),
-      ("delete from link where condition_id = 3", "passing_matches_the_evidence"),
+      ("update condition set status = 'passing' where id = 4", "status_matches_the_evidence"),
+      ("update condition set status = 'stale' where id = 3", "status_matches_the_evidence"),
+      ("update condition set wording_id = 2 where id = 3", "status_matches_the_evidence"),
+      ("delete from link where condition_id = 3", "status_matches_the_evidence"),
       ("delete from condition where id = 2", "condition_is_kept"),
       ("insert into requirement (title) values ('Empty')", "requirement_has_a_condition"),
       ("update requirement set title = 'Reused' where number = 1", "retirement_is_final"),
@@ -267,5 +268,29 @@ test "the database refuses a result that wouldn't count" {
     expect outcome_of(against_another).contains("new_result_counts")
     expect outcome_of(retired).contains("new_result_counts")
     expect outcome_of(failure_by_hand(3, 1)) == "saved"
+  })
+}
+
+test "the database refuses every status but the one that the results give" {
+  with_server(() => {
+    // Condition n has the nth status.
+    _ = (add_requirement(Status.all.map(status => status.name)), link(2, "HIL-1"))
+    for id in 3..=6 {
+      run_test(id, "HIL-1", if id <= 4 { "passed" } else { "failed" })
+    }
+
+    for id in [3, 5] { _ = reword(id, "reworded {id}") }
+
+    for at, actual in Status.all {
+      for stored in Status.all {
+        outcome = outcome_of(["update condition set status = {stored} where id = {at + 1}"])
+        expect outcome
+          == if stored == actual {
+            "saved"
+          } else {
+            "it broke the rule status_matches_the_evidence"
+          }
+      }
+    }
   })
 }

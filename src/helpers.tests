@@ -77,6 +77,14 @@ pub fn ints_in(reply: Reply, list: Str, field: Str = "id") -> List<Int> {
 
 pub fn listed(path: Str) -> List<Int> { ints_in(lead().get(path), "items") }
 
+// Follows `next` to the end of a list, and returns each page's ids. The path has to have a query.
+pub fn pages(path: Str, after: Text = "") -> List<List<Int>> {
+  page = lead().get("{path}&after={after}")
+  ids: List<List<Int>> = [ints_in(page, "items")]
+  next = json.parse(page.body).at("next").opt_text() else return ids
+  ids + pages(path, next)
+}
+
 pub fn split_into(number: Int, parts: [List<Int>], client: TestClient = lead()) -> Reply {
   stated = parts.map(ids => json.object().put("title", "Part").put("conditions", ids).finish())
   client.post("/requirements/{number}/split", `{"into":[` + stated.join(",") + "]}")

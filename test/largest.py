@@ -31,7 +31,8 @@ def send(method, path, body=None, port=PORTS[0]):
     reply = connection.getresponse()
     status, text = reply.status, reply.read()
     connection.close()
-    route = f"{method} " + "/".join(part if part.isalpha() else "_" for part in path[1:].split("/"))
+    parts = path[1:].partition("?")[0].split("/")
+    route = f"{method} " + "/".join(part if part.isalpha() else "_" for part in parts)
     slowest[route] = max(slowest.get(route, 0), time.monotonic() - began)
     return status, text
 
@@ -40,6 +41,15 @@ def call(expected, method, path, body=None, port=PORTS[0]):
     status, text = send(method, path, body, port)
     assert status == expected, (method, path, status, text[:300])
     return json.loads(text)
+
+
+def listed(path):
+    page = call(200, "GET", path)
+    ids = [it["id"] for it in page["items"]]
+    while page.get("next"):
+        page = call(200, "GET", f"{path}?after={page['next']}")
+        ids += [it["id"] for it in page["items"]]
+    return ids
 
 
 def wait_for(port):
@@ -82,6 +92,7 @@ def exercise():
     extra = call(201, "POST", "/requirements", {"title": "Extra", "conditions": [long_wording()]})
     conditions, path = first["conditions"], f"/requirements/{first['number']}"
     assert len(call(200, "GET", "/gaps")["items"]) == 100
+    assert listed("/gaps") == [it["id"] for one in (first, twin, extra) for it in one["conditions"]]
 
     with ThreadPoolExecutor(4) as pool:
         list(pool.map(pass_tests, range(MAX_CONDITIONS), conditions))
