@@ -189,5 +189,10 @@ pub Migrations is db.Schema {
         """,
     ).ignorable(),
     db_rules.drop("passing_matches_the_evidence").ignorable(),
+
+    // Either of these would get a condition past heir_is_final_later_and_identical.
+    db_rules.on_insert("condition_starts_live", "condition", "new.became is null").ignorable(),
+    db_rules.on_update("condition_never_moves", "condition", "new.requirement = old.requirement")
+      .ignorable(),
   ]
 }

@@ -30,6 +30,7 @@ test "the database refuses a write that breaks a rule" {
     (number, ids) = add_requirement(["a", "b"])
     run_test(ids[0], "HIL-1", "passed")
     _ = split_into(number, [[ids[0]], [ids[1]]])
+    _ = add_requirement(["c"])
     expect outcome_of(["update requirement set title = 'Trip' where number = 2"]) == "saved"
 
     writes: List<(Sql, Text)> = [
@@ -43,6 +44,8 @@ test "the database refuses a write that breaks a rule" {
       ("insert into requirement (title) values ('Empty')", "requirement_has_a_condition"),
       ("update requirement set title = 'Reused' where number = 1", "retirement_is_final"),
       ("update condition set became = 3 where id = 2", "heir_is_final_later_and_identical"),
+      ("update condition set requirement = 2 where id = 4", "condition_never_moves"),
+      ("insert into condition values (9, 1, 3, 'unlinked', 9)", "condition_starts_live"),
       (
         "update requirement set retired_by = 'split', retired_at = now() where number = 2",
         "retired_conditions_lead_on",

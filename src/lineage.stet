@@ -2,6 +2,7 @@
 // condition of a retired requirement names the one that it became.
 import server/db { Tx }
 import ./access
+import ./conditions { ConditionRow }
 
 pub fn predecessors(edit tx: Tx, number: Int) -> List<Int> {
   tx.all<Int>("""
@@ -19,15 +20,64 @@ pub fn successors(edit tx: Tx, number: Int) -> List<Int> {
     """)
 }
 
-// The live requirements that have this one's conditions today, however many splits and merges away.
-// For a live requirement, that's itself.
-pub fn leads_to(edit tx: Tx, number: Int) -> List<Int> {
-  tx.all<Int>("""
+// The live requirements that have these conditions today, however many splits and merges away.
+// For a live requirement's conditions, that's itself.
+pub fn leads_to(edit tx: Tx, rows: [ConditionRow]) -> List<Int> {
+  holders(rows, descendants(edit tx, rows))
+}
+
+// All that these conditions became, by id.
+fn descendants(edit tx: Tx, rows: [ConditionRow]) -> Map<Int, ConditionRow> {
+  heirs = rows.filter_map(row => row.became)
+  if heirs.is_empty() { return Map() }
+
+  found = tx.all<ConditionRow>("""
     with recursive descent as (
-      select id, requirement, became from {access.conditions()} where requirement = {number}
+      select id, requirement, wording_id, became from {access.conditions()} where id = any({heirs})
       union
-      select condition.id, condition.requirement, condition.became
+      select condition.id, condition.requirement, condition.wording_id, condition.became
       from descent join {access.conditions()} on condition.id = descent.became)
-    select distinct requirement from descent where became is null order by requirement
+    select * from descent
     """)
+
+  Map.of(found, row => (row.id, row))
+}
+
+// The requirement at the end of a condition's line of heirs, or none if the line is broken.
+spec fn end_of_line(row: ConditionRow, descent: Map<Int, ConditionRow>) -> Int? {
+  decreases Int.max_value() - row.requirement
+
+  id = row.became else return row.requirement
+  heir = descent.get(id) else return none
+  if heir.requirement > row.requirement { end_of_line(heir, descent) } else { none }
+}
+
+fn holder(row: ConditionRow, descent: Map<Int, ConditionRow>) -> Int? {
+  claim result == end_of_line(row, descent)
+
+  var latest = row
+  while latest.became is some(id) {
+    invariant end_of_line(latest, descent) == end_of_line(row, descent)
+
+    heir = try descent.get(id)
+    if heir.requirement <= latest.requirement { return none }
+    latest = heir
+  }
+
+  latest.requirement
+}
+
+// No proof can see what the query returns. So each line is followed again here, where a row that it
+// missed is a panic and not a shorter answer.
+fn holders(rows: [ConditionRow], descent: Map<Int, ConditionRow>) -> List<Int> {
+  claim every row in rows {
+    end_of_line(row, descent) is some(number) and result.has(number)
+  }
+
+  claim every number in result {
+    any row in rows { end_of_line(row, descent) == some(number) }
+  }
+
+  ends = rows.map(row => holder(row, descent) else panic("each heir is later, and was loaded"))
+  Set.of(ends).keys().sorted()
 }

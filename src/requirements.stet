@@ -74,7 +74,7 @@ pub fn view(edit tx: Tx, number: Int) -> RequirementView {
     retired_at: heading.retired_at,
     predecessors: lineage.predecessors(edit tx, number),
     successors: lineage.successors(edit tx, number),
-    leads_to: lineage.leads_to(edit tx, number),
+    leads_to: lineage.leads_to(edit tx, rows),
     conditions: conditions.views(edit tx, rows, loaded),
   }
 }

@@ -1,0 +1,33 @@
+import json
+import keys
+import server/scenarios
+import ./helpers { add_requirement, ints_in, merge_pair, shown, split_into, test_keys, with_server }
+
+with scenarios
+with Keys, keys.KeyChecks = test_keys()
+
+fn stored(id: Int, requirement: Int, became: Int? = none) -> ConditionRow {
+  ConditionRow { id, requirement, wording_id: 1, became }
+}
+
+test "a line of heirs that's cut short or goes round has no end" {
+  first = stored(1, requirement: 1, became: 2)
+  expect holder(first, Map.of_pairs([(2, stored(2, requirement: 5))])) == 5
+  expect holder(first, Map.of_pairs([(2, stored(2, requirement: 5, became: 3))])) is none
+  expect holder(first, Map.of_pairs([(2, stored(2, requirement: 5, became: 2))])) is none
+}
+
+test "a number leads to all of its live successors, however far apart they are" {
+  with_server(() => {
+    // Each round leaves one condition behind, and takes the rest two generations further.
+    (first, _) = add_requirement("a b c d e f g h i j k l".words().list())
+    var rest = first, left_behind = List<Int>()
+    for _ in 0..11 {
+      ids = ints_in(shown(rest), "conditions")
+      parts = ints_in(split_into(rest, [[ids[0]], ids[1..]]), "successors", "number")
+      left_behind.push(parts[0])
+      rest = merge_pair(parts[1], add_requirement(["l"]).0).int_at("number")
+      expect shown(first).json_at("leads_to") == json.encode(left_behind + [rest])
+    }
+  })
+}
