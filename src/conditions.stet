@@ -63,28 +63,56 @@ pub fn load(edit tx: Tx, rows: [ConditionRow]) -> List<Condition> {
 
 data NewLink is Row { condition_id: Int, test: Text, result_id: Int?, is_stale: Bool }
 
-// Writes only the links that differ, since the database checks its rules for each row that's
-// written.
+fn NewLink.of(condition_id: Int, test: Text, link: Link) -> NewLink {
+  match link {
+    :not_run => NewLink { condition_id, test, result_id: none, is_stale: false }
+    :ran(it) => NewLink { condition_id, test, result_id: it.result_id, is_stale: it.is_stale }
+  }
+}
+
+// A link that's saved, and joined to its result again, is the same link.
+pub proof fn a_link_loads_as_it_was_saved(link: Link, test: Text, stored: LinkRow) {
+  require stored.result_id == NewLink.of(stored.condition_id, test, link).result_id
+  require stored.is_stale == NewLink.of(stored.condition_id, test, link).is_stale
+  require if link is :ran(it) {
+    stored.wording_id == it.wording and stored.outcome == it.outcome
+  }
+
+  claim stored.link() == link
+}
+
+// Returns the tests whose links have to be deleted, and then the links to insert.
+fn difference(before: Map<Text, Link>, after: Map<Text, Link>) -> (List<Text>, Map<Text, Link>) {
+  // Together they turn `before` into `after`.
+  claim every test: Text {
+    left = if result.0.has(test) { none } else { before.get(test) }
+    after.get(test) == (result.1.get(test) else left) and (left is none or not result.1.has(test))
+  }
+
+  // A link that's the same isn't written, since the database checks its rules for each that is.
+  claim every test: Text {
+    if before.get(test) == after.get(test) { not result.0.has(test) and not result.1.has(test) }
+  }
+
+  (
+    before.keys().filter(test => after.get(test) != before.get(test)),
+    after.filter((test, link) => before.get(test) != some(link)),
+  )
+}
+
 fn save_links(edit tx: Tx, condition_id: Int, before: Map<Text, Link>, after: Map<Text, Link>) {
   if after.size > max_links {
     fail error.conflict("A condition can have at most {max_links} tests.", code: "too_many_tests")
   }
 
-  outdated = before.keys().filter(test => after.get(test) != before.get(test))
+  (outdated, added) = difference(before, after)
   if not outdated.is_empty() {
     tx.execute(
       "delete from {access.links()} where condition_id = {condition_id} and test = any({outdated})"
     )
   }
 
-  links = after.filter((test, link) => before.get(test) != some(link))
-  _ = tx.insert_all(
-    access.links(),
-    links.map((test, link) => match link {
-      :not_run => NewLink { condition_id, test, result_id: none, is_stale: false }
-      :ran(it) => NewLink { condition_id, test, result_id: it.result_id, is_stale: it.is_stale }
-    }),
-  )
+  _ = tx.insert_all(access.links(), added.map((test, link) => NewLink.of(condition_id, test, link)))
 }
 
 pub fn find(edit tx: Tx, id: Int) -> ConditionRow {
@@ -178,6 +206,10 @@ pub fn view(edit tx: Tx, id: Int) -> ConditionView {
 // `loaded` is what `load` returned for these rows.
 pub fn views(edit tx: Tx, rows: [ConditionRow], loaded: [Condition]) -> List<ConditionView> {
   require rows.size == loaded.size
+  claim if succeeds {
+    result.size == loaded.size
+      and every at in 0..loaded.size { result[at].status == evidence.expected_status(loaded[at]) }
+  }
 
   texts = wordings.load(edit tx, rows.map(stored => stored.wording_id))
   List.filled_by(rows.size, at => ConditionView {

@@ -62,6 +62,14 @@ pub data RequirementView {
 pub RequirementView is Json
 
 pub fn view(edit tx: Tx, number: Int) -> RequirementView {
+  // The reply says that it's verified exactly when it's live, and shows each condition as passing.
+  claim if succeeds {
+    result.is_verified
+      == (result.retired_by is none
+        and result.conditions.size > 0
+        and every shown in result.conditions { shown.status is :passing })
+  }
+
   heading = find(edit tx, number)
   rows = conditions.rows_of(edit tx, number)
   loaded = conditions.load(edit tx, rows)
