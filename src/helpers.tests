@@ -46,13 +46,19 @@ pub fn is_verified(number: Int) -> Bool {
   lead().get("/requirements/{number}").json_at("is_verified") == "true"
 }
 
-pub fn link(condition: Int, test: Str) -> Reply {
-  lead().put("/conditions/{condition}/tests/{test}", "")
+pub fn link(condition: Int, test: Str, client: TestClient = lead()) -> Reply {
+  client.put("/conditions/{condition}/tests/{test}", "")
 }
 
-pub fn report(condition: Int, test: Str, wording: Int, outcome: Str) -> Reply {
+pub fn report(
+  condition: Int,
+  test: Str,
+  wording: Int,
+  outcome: Str,
+  client: TestClient = lead(),
+) -> Reply {
   body = json.object().put("wording_id", wording).put("outcome", outcome).finish()
-  lead().post("/conditions/{condition}/tests/{test}/results", body)
+  client.post("/conditions/{condition}/tests/{test}/results", body)
 }
 
 // Links the test, and reports its result against the condition's current wording.
@@ -61,13 +67,22 @@ pub fn run_test(condition: Int, test: Str, outcome: Str) {
   expect report(condition, test, wording_of(condition), outcome).status() == 201
 }
 
-pub fn reword(condition: Int, text: Str, most_ms: Int? = none) -> Reply {
+pub fn wording_json(text: Str, most_ms: Int?) -> Text {
   var body = json.object().put("text", text)
   if most_ms is some(most) {
     body = body.object("limit", json.object().put("max", most).put("unit", "ms"))
   }
 
-  lead().put("/conditions/{condition}/wording", body.finish())
+  body.finish()
+}
+
+pub fn reword(
+  condition: Int,
+  text: Str,
+  most_ms: Int? = none,
+  client: TestClient = lead(),
+) -> Reply {
+  client.put("/conditions/{condition}/wording", wording_json(text, most_ms))
 }
 
 // Returns the number in `field` of each item of a list in the reply.
@@ -94,16 +109,21 @@ pub fn shown(number: Int) -> Reply { lead().get("/requirements/{number}") }
 
 pub fn heir_of(condition: Int) -> Int { lead().get("/conditions/{condition}").int_at("became") }
 
-pub fn merge_pair(first: Int, second: Int) -> Reply {
+pub fn merge_pair(first: Int, second: Int, client: TestClient = lead()) -> Reply {
   body = json.object().put("requirements", [first, second]).put("title", "Merged").finish()
-  lead().post("/requirements/merge", body)
+  client.post("/requirements/merge", body)
 }
 
 // Each item of `seen` is a condition, and the wording that the reviewer read.
-pub fn review(number: Int, seen: [(Int, Int)], verdict: Str = "approved") -> Reply {
+pub fn review(
+  number: Int,
+  seen: [(Int, Int)],
+  verdict: Str = "approved",
+  client: TestClient = lead(),
+) -> Reply {
   scope =
     seen.map(((id, wording)) => json.object().put("id", id).put("wording_id", wording).finish())
-  lead().post(
+  client.post(
     "/requirements/{number}/reviews",
     `{"verdict":"` + verdict + `","conditions":[` + scope.join(",") + "]}",
   )

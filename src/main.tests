@@ -1,10 +1,11 @@
 // Runs generated steps on the server and on a plain model, which shares no code with it, and
 // compares all that a user can see.
 import json
-import server/scenarios
+import random
+import server/scenarios { Reply, TestClient, kill, start }
 import ./helpers {
-  add_requirement, heir_of, ints_in, lead, link, listed, merge_pair, review, reword, run_test,
-  shown, split_into, test_keys, with_server, wording_of,
+  add_engineer, add_requirement, heir_of, ints_in, lead, link, listed, merge_pair, report, review,
+  reword, shown, split_into, test_keys, with_server, wording_json, wording_of,
 }
 
 with scenarios
@@ -15,15 +16,39 @@ type Words = a | b | c
 type Rig = bench | engine
 type Pick = Int where 0 <= it < 12
 
-type Step =
-  | link(Pick, Rig)
-  | unlink(Pick, Rig)
-  | pass(Pick, Rig)
-  | flunk(Pick, Rig)
-  | review(Pick)
-  | reword(Pick, Words)
-  | split_off(Pick)
-  | merge(Pick, Pick)
+table Limit | most_ms: Int? {
+  unlimited | none
+  loose     | 20
+  tight     | 15
+}
+
+data Stated { words: Words, limit: Limit = :unlimited }
+
+type Action =
+  | link
+  | unlink
+  | pass
+  | flunk
+  | report_unchecked
+  | review
+  | reword
+  | change_limit
+  | add_condition
+  | add_requirement
+  | split
+  | merge
+  | restart
+
+// `pick` chooses a live condition, and with it a requirement. An action ignores what it doesn't
+// need.
+data Step {
+  action: Action,
+  pick: Pick,
+  other: Pick = 0,
+  rig: Rig = :bench,
+  stated: Stated = Stated { words: :a },
+  is_lead: Bool = true,
+}
 
 type Steps = List<Step> where it.size <= 14
 
@@ -35,22 +60,27 @@ type Mark = not_run | stale | passing | stale_failure | failing
 data Item {
   id: Int,
   number: Int,
-  words: Text,
+  stated: Stated,
   past: Set<Int>,
   marks: Map<Text, Mark> = Map(),
   reviews: Map<Int, Bool> = Map(),
 }
 
-type Model { items: List<Item> = [], numbers: List<Int> = [] }
+type Model {
+  engineer: TestClient,
+  items: List<Item> = [],
+  numbers: List<Int> = [],
+  wording_ids: Map<Stated, Int> = Map(),
+}
 
 fn Item.passes(self) -> Bool {
   @marks.any((_, mark) => mark is :passing)
     and not @marks.any((_, mark) => mark is :failing | :stale_failure)
 }
 
-fn Item.reword(edit self, words: Str) {
-  if words == @words { return }
-  @words = words
+fn Item.reword(edit self, stated: Stated) {
+  if stated == @stated { return }
+  @stated = stated
   for _, edit is_current in @reviews { is_current = false }
   for _, edit mark in @marks {
     if mark is :passing { mark = :stale }
@@ -82,7 +112,7 @@ fn Model.move(edit self, ids: [Int], number: Int) {
   var moved = List<Item>()
   for item in @items.filter(it => ids.has(it.id)) {
     heir = Item { ..item, id: heir_of(item.id), number, past: item.past.union(Set.of([number])) }
-    if edit moved.first_where(it => it.words == heir.words) is some(twin) {
+    if edit moved.first_where(it => it.stated == heir.stated) is some(twin) {
       expect twin.id == heir.id
       twin.absorb(heir)
     } else {
@@ -94,53 +124,173 @@ fn Model.move(edit self, ids: [Int], number: Int) {
   @items.append(moved)
 }
 
-fn Model.take_step(edit self, step: Step) {
-  match step {
-    :link(pick, rig) => {
-      edit item = @items[@place(pick)]
-      expect link(item.id, rig.name).status() == 200
-      if not item.marks.has(rig.name) { item.marks[rig.name] = :not_run }
+// The server chooses a wording's id, but has to give the same one each time, and to no other.
+fn Model.add_wording(edit self, stated: Stated, id: Int) {
+  for known, its_id in @wording_ids { expect (known == stated) == (its_id == id) }
+  @wording_ids[stated] = id
+}
+
+fn Model.add_item(edit self, id: Int, number: Int, stated: Stated) {
+  @add_wording(stated, wording_of(id))
+  @items.push(Item { id, number, stated, past: Set.of([number]) })
+}
+
+// ## The steps
+// Each expects the server to accept or refuse as the model would, and returns its reply.
+
+fn Model.client(self, step: Step) -> TestClient {
+  if step.is_lead { lead() } else { @engineer }
+}
+
+// A refusal's code, or else the status.
+fn outcome(reply: Reply) -> Text {
+  json.parse(reply.body).at("code").opt_text() else "{reply.status()}"
+}
+
+fn Model.link(edit self, step: Step) -> Reply {
+  client = @client(step)
+  edit item = @items[@place(step.pick)]
+  reply = link(item.id, step.rig.name, client)
+  expect outcome(reply) == "200"
+  if not item.marks.has(step.rig.name) { item.marks[step.rig.name] = :not_run }
+  reply
+}
+
+fn Model.unlink(edit self, step: Step) -> Reply {
+  client = @client(step)
+  edit item = @items[@place(step.pick)]
+  reply = client.delete("/conditions/{item.id}/tests/{step.rig.name}")
+  expect outcome(reply) == match item.marks.get(step.rig.name) {
+    none => "not_linked"
+    some(:failing) | some(:stale_failure) if not step.is_lead => "has_failed"
+    else => "200"
+  }
+
+  if reply.status() == 200 { _ = item.marks.swap_remove(step.rig.name) }
+  reply
+}
+
+fn Model.report(edit self, step: Step, against: Stated) -> Reply {
+  (client, wording) = (@client(step), @wording_ids.get(against) else 0)
+  edit item = @items[@place(step.pick)]
+  has_failed = step.action is :flunk
+  reply =
+    report(item.id, step.rig.name, wording, if has_failed { "failed" } else { "passed" }, client)
+  expect outcome(reply)
+    == if not item.marks.has(step.rig.name) {
+      "not_linked"
+    } else if against != item.stated {
+      "wording_changed"
+    } else {
+      "201"
     }
-    :unlink(pick, rig) => {
-      edit item = @items[@place(pick)]
-      was_linked = item.marks.swap_remove(rig.name) is not none
-      status = lead().delete("/conditions/{item.id}/tests/{rig.name}").status()
-      expect status == if was_linked { 200 } else { 409 }
+
+  if reply.status() == 201 {
+    item.marks[step.rig.name] = if has_failed { :failing } else { :passing }
+  }
+
+  reply
+}
+
+// Covers one or two of a requirement's conditions.
+fn Model.review(edit self, step: Step) -> Reply {
+  item = @items[@place(step.pick)]
+  siblings = @ids_in(item.number)
+  covered = [item.id, siblings[step.other % siblings.size]]
+  reply = review(item.number, covered.map(id => (id, wording_of(id))), client: @client(step))
+  expect outcome(reply) == "201"
+  for edit it in @items {
+    if covered.has(it.id) { it.reviews[reply.int_at("id")] = true }
+  }
+
+  reply
+}
+
+fn Model.reword(edit self, step: Step, stated: Stated) -> Reply {
+  at = @place(step.pick)
+  (id, number) = (@items[at].id, @items[at].number)
+  is_taken = @items.any(it => it.number == number and it.id != id and it.stated == stated)
+  reply = reword(id, stated.words.name, stated.limit.most_ms, @client(step))
+  expect outcome(reply) == if is_taken { "duplicate_condition" } else { "200" }
+  if is_taken { return reply }
+
+  @add_wording(stated, reply.int_at("wording.id"))
+  @items[at].reword(stated)
+  reply
+}
+
+fn Stated.json(self) -> Text { wording_json(@words.name, @limit.most_ms) }
+
+fn Model.add_condition(edit self, step: Step) -> Reply {
+  number = @items[@place(step.pick)].number
+  is_taken = @items.any(it => it.number == number and it.stated == step.stated)
+  reply = @client(step).post("/requirements/{number}/conditions", step.stated.json())
+  expect outcome(reply) == if is_taken { "duplicate_condition" } else { "201" }
+  if not is_taken { @add_item(reply.int_at("id"), number, step.stated) }
+  reply
+}
+
+fn Model.add_requirement(edit self, step: Step) -> Reply {
+  body = `{"title":"New","conditions":[` + step.stated.json() + "]}"
+  reply = @client(step).post("/requirements", body)
+  expect outcome(reply) == "201"
+  @add_number(reply.int_at("number"))
+  @add_item(reply.int_at("conditions.0.id"), reply.int_at("number"), step.stated)
+  reply
+}
+
+// One condition gets a part to itself, and the rest go in one part or two.
+fn Model.split(edit self, step: Step) -> Reply {
+  item = @items[@place(step.pick)]
+  rest = @ids_in(item.number).filter(id => id != item.id)
+  cut = step.other % max(rest.size, 1)
+  var parts: List<List<Int>> = [[item.id], rest[cut..]]
+  if cut > 0 { parts.push(rest[..cut]) }
+
+  reply = split_into(item.number, parts, @client(step))
+  expect outcome(reply) == if rest.is_empty() { "empty_part" } else { "201" }
+  if rest.is_empty() { return reply }
+  for at, number in ints_in(reply, "successors", "number") { @move(parts[at], number) }
+  reply
+}
+
+fn Model.merge(edit self, step: Step) -> Reply {
+  (first, second) = (@items[@place(step.pick)].number, @items[@place(step.other)].number)
+  reply = merge_pair(first, second, @client(step))
+  expect outcome(reply) == if first == second { "400" } else { "201" }
+  if first != second {
+    @move(@ids_in(first) + @ids_in(second), reply.int_at("number"))
+  }
+
+  reply
+}
+
+fn Model.take_step(edit self, step: Step) -> Reply {
+  current = @items[@place(step.pick)].stated
+  match step.action {
+    :link => @link(step)
+    :unlink => @unlink(step)
+    :pass | :flunk => {
+      _ = @link(step)
+      @report(step, against: current)
     }
-    :pass(pick, rig) | :flunk(pick, rig) => {
-      edit item = @items[@place(pick)]
-      run_test(item.id, rig.name, if step is :pass(_, _) { "passed" } else { "failed" })
-      item.marks[rig.name] = if step is :pass(_, _) { :passing } else { :failing }
-    }
-    :review(pick) => {
-      edit item = @items[@place(pick)]
-      item.reviews[review(item.number, [(item.id, wording_of(item.id))]).int_at("id")] = true
-    }
-    :reword(pick, words) => {
-      at = @place(pick)
-      (id, number) = (@items[at].id, @items[at].number)
-      is_taken = @items.any(it => it.number == number and it.id != id and it.words == words.name)
-      expect reword(id, words.name).status() == if is_taken { 409 } else { 200 }
-      if not is_taken { @items[at].reword(words.name) }
-    }
-    :split_off(pick) => {
-      item = @items[@place(pick)]
-      parts: List<List<Int>> = [[item.id], @ids_in(item.number).filter(id => id != item.id)]
-      reply = split_into(item.number, parts)
-      expect reply.status() == if parts[1].is_empty() { 400 } else { 201 }
-      if parts[1].is_empty() { return }
-      for at, number in ints_in(reply, "successors", "number") { @move(parts[at], number) }
-    }
-    :merge(one, other) => {
-      (first, second) = (@items[@place(one)].number, @items[@place(other)].number)
-      reply = merge_pair(first, second)
-      expect reply.status() == if first == second { 400 } else { 201 }
-      if first != second {
-        @move(@ids_in(first) + @ids_in(second), reply.int_at("number"))
-      }
+    :report_unchecked => @report(step, against: Stated { ..current, limit: step.stated.limit })
+    :review => @review(step)
+    :reword => @reword(step, Stated { ..current, words: step.stated.words })
+    :change_limit => @reword(step, Stated { ..current, limit: step.stated.limit })
+    :add_condition => @add_condition(step)
+    :add_requirement => @add_requirement(step)
+    :split => @split(step)
+    :merge => @merge(step)
+    :restart => {
+      kill()
+      start([])
+      @client(step).get("/gaps")
     }
   }
 }
+
+// ## The comparison
 
 fn Model.compare(self) {
   expect listed("/gaps") == @items.filter(item => not item.passes()).map(item => item.id).sorted()
@@ -154,7 +304,8 @@ fn Model.compare(self) {
     reviews = lead().get("/requirements/{number}/reviews")
     expect ints_in(reply, "conditions") == @ids_in(number).sorted()
     for at, item in held.sorted_by(it => it.id) {
-      expect reply.text_at("conditions.{at}.wording.text") == item.words
+      expect reply.text_at("conditions.{at}.wording.text") == item.stated.words.name
+      expect reply.int_at("conditions.{at}.wording.id") == @wording_ids.get(item.stated)
       expect reply.int_at("conditions.{at}.tests.size") == item.marks.size
       for nth, name in item.marks.keys().sorted() {
         expect reply.text_at("conditions.{at}.tests.{nth}.test") == name
@@ -174,18 +325,18 @@ fn Model.compare(self) {
   }
 }
 
+// ## The tests
+
 // Three requirements that overlap, with a pass for each condition.
 fn starting_model() -> Model {
-  var model = Model {}
-  for texts in [["a", "b"], ["b", "c"], ["c", "a"]] {
-    (number, ids) = add_requirement(texts)
+  var model = Model { engineer: add_engineer("ann") }
+  for words in [[Words.a, :b], [Words.b, :c], [Words.c, :a]] {
+    (number, ids) = add_requirement(words.map(it => it.name))
     model.add_number(number)
-    for at, id in ids {
-      model.items.push(Item { id, number, words: texts[at], past: Set.of([number]) })
-    }
+    for at, id in ids { model.add_item(id, number, Stated { words: words[at] }) }
   }
 
-  for pick in 0..6 { model.take_step(:pass(pick, :bench)) }
+  for pick in 0..6 { _ = model.take_step(Step { action: :pass, pick }) }
   model
 }
 
@@ -194,8 +345,54 @@ test "the server agrees with a plain model" (steps: Steps) {
   with_server(() => {
     var model = starting_model()
     for step in steps {
-      model.take_step(step)
+      _ = model.take_step(step)
       model.compare()
     }
   })
+}
+
+fn any_step(edit rng: random.Rng) -> Step {
+  Step {
+    action: Action.all[rng.below(Action.all.size)],
+    pick: rng.below(12),
+    other: rng.below(12),
+    rig: Rig.all[rng.below(2)],
+    stated: Stated { words: Words.all[rng.below(3)], limit: Limit.all[rng.below(3)] },
+    is_lead: rng.chance(0.5),
+  }
+}
+
+// The generated lists are short, and may never reach a state that takes a dozen steps.
+test "long walks agree with the model, and meet every answer as both kinds of user" {
+  set_time_limit(5m)
+  var met = Set<(Action, Text, Bool)>()
+  for seed in 0..4 {
+    with_server(() => {
+      var model = starting_model(), rng = random.new(seed)
+      for _ in 0..100 {
+        step = any_step(edit rng)
+        met.add((step.action, outcome(model.take_step(step)), step.is_lead))
+        model.compare()
+      }
+    })
+  }
+
+  expect met.has((:unlink, "has_failed", false))
+  for is_lead in [false, true] {
+    for action in Action.all {
+      expect met.has((action, "200", is_lead)) or met.has((action, "201", is_lead))
+    }
+
+    for (action, refusal) in [
+      (Action.unlink, "not_linked"),
+      (:report_unchecked, "not_linked"),
+      (:report_unchecked, "wording_changed"),
+      (:reword, "duplicate_condition"),
+      (:add_condition, "duplicate_condition"),
+      (:split, "empty_part"),
+      (:merge, "400"),
+    ] {
+      expect met.has((action, refusal, is_lead))
+    }
+  }
 }
