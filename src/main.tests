@@ -4,7 +4,7 @@ import json
 import random
 import server/scenarios { Reply, TestClient, kill, start }
 import ./helpers {
-  add_engineer, add_requirement, heir_of, ints_in, lead, link, listed, merge_pair, report, review,
+  add_engineer, add_requirement, heir_of, ints_in, lead, link, merge_pair, pages, report, review,
   reword, shown, split_into, test_keys, with_server, wording_json, wording_of,
 }
 
@@ -37,6 +37,7 @@ type Action =
   | add_requirement
   | split
   | merge
+  | write_to_retired
   | restart
 
 // `pick` chooses a live condition, and with it a requirement. An action ignores what it doesn't
@@ -55,27 +56,36 @@ type Steps = List<Step> where it.size <= 14
 // From the weakest to the strongest.
 type Mark = not_run | stale | passing | stale_failure | failing
 
-// A live condition. `past` has every requirement that it has been in, and `reviews` says whether
-// each of its reviews is current.
+// A live condition. `past` has every requirement that it has been in, `results` has each test's
+// latest, and `reviews` says whether each of its reviews is current.
 data Item {
   id: Int,
   number: Int,
   stated: Stated,
   past: Set<Int>,
   marks: Map<Text, Mark> = Map(),
+  results: Map<Text, Int> = Map(),
   reviews: Map<Int, Bool> = Map(),
 }
 
+// `retired` has each condition as it was when it retired, and `moves` has each requirement that a
+// condition left, with the one that it went to.
 type Model {
   engineer: TestClient,
   items: List<Item> = [],
   numbers: List<Int> = [],
   wording_ids: Map<Stated, Int> = Map(),
+  retired: List<Item> = [],
+  moves: Set<(Int, Int)> = Set(),
 }
 
 fn Item.passes(self) -> Bool {
   @marks.any((_, mark) => mark is :passing)
     and not @marks.any((_, mark) => mark is :failing | :stale_failure)
+}
+
+fn Item.status(self) -> Text {
+  @marks.values().max_by(mark => Int(mark))?.name else "unlinked"
 }
 
 fn Item.reword(edit self, stated: Stated) {
@@ -92,7 +102,10 @@ fn Item.absorb(edit self, twin: Item) {
   @past.add_all(twin.past)
   for id, is_current in twin.reviews { @reviews[id] = is_current or @reviews.get(id) == true }
   for name, mark in twin.marks {
-    if Int(mark) >= Int(@marks.get(name) else :not_run) { @marks[name] = mark }
+    ours = (Int(@marks.get(name) else :not_run), @results.get(name) else 0)
+    if ours > (Int(mark), twin.results.get(name) else 0) { continue }
+    @marks[name] = mark
+    if twin.results.get(name) is some(id) { @results[name] = id }
   }
 }
 
@@ -111,6 +124,8 @@ fn Model.move(edit self, ids: [Int], number: Int) {
   @add_number(number)
   var moved = List<Item>()
   for item in @items.filter(it => ids.has(it.id)) {
+    @retired.push(item)
+    @moves.add((item.number, number))
     heir = Item { ..item, id: heir_of(item.id), number, past: item.past.union(Set.of([number])) }
     if edit moved.first_where(it => it.stated == heir.stated) is some(twin) {
       expect twin.id == heir.id
@@ -166,7 +181,10 @@ fn Model.unlink(edit self, step: Step) -> Reply {
     else => "200"
   }
 
-  if reply.status() == 200 { _ = item.marks.swap_remove(step.rig.name) }
+  if reply.status() == 200 {
+    _ = (item.marks.swap_remove(step.rig.name), item.results.swap_remove(step.rig.name))
+  }
+
   reply
 }
 
@@ -187,6 +205,7 @@ fn Model.report(edit self, step: Step, against: Stated) -> Reply {
 
   if reply.status() == 201 {
     item.marks[step.rig.name] = if has_failed { :failing } else { :passing }
+    item.results[step.rig.name] = reply.int_at("id")
   }
 
   reply
@@ -265,6 +284,27 @@ fn Model.merge(edit self, step: Step) -> Reply {
   reply
 }
 
+fn Model.write_to_retired(self, step: Step) -> Reply {
+  client = @client(step)
+  if @retired.is_empty() { return client.get("/gaps") }
+
+  item = @retired[step.pick % @retired.size]
+  (id, number, wording) = (item.id, item.number, wording_of(item.id))
+  reply = match step.other % 8 {
+    0 => link(id, step.rig.name, client)
+    1 => client.delete("/conditions/{id}/tests/{step.rig.name}")
+    2 => report(id, step.rig.name, wording, "failed", client)
+    3 => review(number, [(id, wording)], client: client)
+    4 => reword(id, step.stated.words.name, step.stated.limit.most_ms, client)
+    5 => client.post("/requirements/{number}/conditions", step.stated.json())
+    6 => split_into(number, @retired.filter(it => it.number == number).map(it => [it.id]), client)
+    else => merge_pair(@items[@place(step.pick)].number, number, client)
+  }
+
+  expect outcome(reply) == "retired"
+  reply
+}
+
 fn Model.take_step(edit self, step: Step) -> Reply {
   current = @items[@place(step.pick)].stated
   match step.action {
@@ -282,6 +322,7 @@ fn Model.take_step(edit self, step: Step) -> Reply {
     :add_requirement => @add_requirement(step)
     :split => @split(step)
     :merge => @merge(step)
+    :write_to_retired => @write_to_retired(step)
     :restart => {
       kill()
       start([])
@@ -292,36 +333,76 @@ fn Model.take_step(edit self, step: Step) -> Reply {
 
 // ## The comparison
 
-fn Model.compare(self) {
-  expect listed("/gaps") == @items.filter(item => not item.passes()).map(item => item.id).sorted()
+fn ids_of(items: [Item]) -> List<Int> { items.map(item => item.id).sorted() }
+
+fn paged(path: Str) -> List<Int> { pages(path).flat_map(page => page) }
+
+fn Model.compare_lists(self, step: Step) {
+  gaps = @items.filter(item => not item.passes())
+  expect paged("/gaps?limit=3") == ids_of(gaps)
+
+  // The filters follow the step's own condition, so that they seldom match nothing.
+  item = @items[@place(step.pick)]
+  expect paged("/gaps?status={item.status()}&limit=3")
+    == ids_of(gaps.filter(it => it.status() == item.status()))
+  expect paged("/gaps?requirement={item.number}&limit=3")
+    == ids_of(gaps.filter(it => it.number == item.number))
+  expect paged("/tests/{step.rig.name}/conditions?limit=3")
+    == ids_of(@items.filter(it => it.marks.has(step.rig.name)))
+}
+
+fn Model.compare_lineage(self, number: Int, reply: Reply) {
+  holders = Set.of(@items.filter(item => item.past.has(number)).map(item => item.number))
+  moves = @moves.keys().sorted()
+  expect reply.json_at("leads_to") == json.encode(holders.keys().sorted())
+  expect reply.json_at("successors")
+    == json.encode(moves.filter(move => move.0 == number).map(move => move.1))
+  expect reply.json_at("predecessors")
+    == json.encode(moves.filter(move => move.1 == number).map(move => move.0))
+}
+
+fn Model.compare_conditions(self, held: [Item], reply: Reply) {
+  expect ints_in(reply, "conditions") == ids_of(held)
+  for at, item in held.sorted_by(it => it.id) {
+    condition = json.parse(reply.json_at("conditions.{at}"))
+    expect condition.at("status").text() == item.status()
+    expect condition.at("wording").at("id").int() == @wording_ids.get(item.stated)
+    expect condition.at("wording").at("text").text() == item.stated.words.name
+    expect condition.at("wording").at("limit").at("max").opt_float()
+      == item.stated.limit.most_ms.map(most => F64(most))
+
+    expect reply.int_at("conditions.{at}.tests.size") == item.marks.size
+    for nth, name in item.marks.keys().sorted() {
+      linked = condition.at("tests").item(nth)
+      expect linked.at("test").text() == name
+      expect Mark.from_name(linked.at("status").text()) == item.marks.get(name)
+      expect linked.at("result_id").opt_int() == item.results.get(name)
+    }
+  }
+}
+
+fn compare_reviews(held: [Item], reviews: Reply) {
+  review_ids = ints_in(reviews, "items")
+  expect Set.of(review_ids) == Set.of(held.flat_map(item => item.reviews.keys()))
+  for at, id in review_ids {
+    for (field, is_current) in [("current", true), ("stale", false)] {
+      covered = held.filter(item => item.reviews.get(id) == is_current)
+      expect reviews.json_at("items.{at}.{field}") == json.encode(ids_of(covered))
+    }
+  }
+}
+
+fn Model.compare(self, step: Step) {
+  @compare_lists(step)
   for number in @numbers {
-    (reply, held) = (shown(number), @items.filter(item => item.number == number))
-    holders = Set.of(@items.filter(item => item.past.has(number)).map(item => item.number))
-    expect reply.json_at("leads_to") == json.encode(holders.keys().sorted())
-    expect reply.json_at("is_verified") == "{held.size > 0 and held.all(item => item.passes())}"
-    if held.is_empty() { continue }
+    (reply, live) = (shown(number), @items.filter(item => item.number == number))
+    expect reply.json_at("is_verified") == "{live.size > 0 and live.all(item => item.passes())}"
+    @compare_lineage(number, reply)
 
-    reviews = lead().get("/requirements/{number}/reviews")
-    expect ints_in(reply, "conditions") == @ids_in(number).sorted()
-    for at, item in held.sorted_by(it => it.id) {
-      expect reply.text_at("conditions.{at}.wording.text") == item.stated.words.name
-      expect reply.int_at("conditions.{at}.wording.id") == @wording_ids.get(item.stated)
-      expect reply.int_at("conditions.{at}.tests.size") == item.marks.size
-      for nth, name in item.marks.keys().sorted() {
-        expect reply.text_at("conditions.{at}.tests.{nth}.test") == name
-        expect Mark.from_name(reply.text_at("conditions.{at}.tests.{nth}.status"))
-          == item.marks.get(name)
-      }
-    }
-
-    review_ids = ints_in(reviews, "items")
-    expect Set.of(review_ids) == Set.of(held.flat_map(item => item.reviews.keys()))
-    for at, id in review_ids {
-      for (field, is_current) in [("current", true), ("stale", false)] {
-        covered = held.filter(item => item.reviews.get(id) == is_current).map(item => item.id)
-        expect reviews.json_at("items.{at}.{field}") == json.encode(covered.sorted())
-      }
-    }
+    // A retired requirement has to stay as it was.
+    held = live + @retired.filter(item => item.number == number)
+    @compare_conditions(held, reply)
+    compare_reviews(held, lead().get("/requirements/{number}/reviews"))
   }
 }
 
@@ -346,17 +427,19 @@ test "the server agrees with a plain model" (steps: Steps) {
     var model = starting_model()
     for step in steps {
       _ = model.take_step(step)
-      model.compare()
+      model.compare(step)
     }
   })
 }
 
-fn any_step(edit rng: random.Rng) -> Step {
+// It often stays with the last step's condition and test, so that their states build up.
+fn step_after(last: Step, edit rng: random.Rng) -> Step {
+  stays = rng.chance(0.6)
   Step {
     action: Action.all[rng.below(Action.all.size)],
-    pick: rng.below(12),
+    pick: if stays { last.pick } else { rng.below(12) },
     other: rng.below(12),
-    rig: Rig.all[rng.below(2)],
+    rig: if stays { last.rig } else { Rig.all[rng.below(2)] },
     stated: Stated { words: Words.all[rng.below(3)], limit: Limit.all[rng.below(3)] },
     is_lead: rng.chance(0.5),
   }
@@ -368,18 +451,18 @@ test "long walks agree with the model, and meet every answer as both kinds of us
   var met = Set<(Action, Text, Bool)>()
   for seed in 0..4 {
     with_server(() => {
-      var model = starting_model(), rng = random.new(seed)
+      var model = starting_model(), rng = random.new(seed), step = Step { action: :pass, pick: 0 }
       for _ in 0..100 {
-        step = any_step(edit rng)
+        step = step_after(step, edit rng)
         met.add((step.action, outcome(model.take_step(step)), step.is_lead))
-        model.compare()
+        model.compare(step)
       }
     })
   }
 
   expect met.has((:unlink, "has_failed", false))
   for is_lead in [false, true] {
-    for action in Action.all {
+    for action in Action.all.filter(it => it is not :write_to_retired) {
       expect met.has((action, "200", is_lead)) or met.has((action, "201", is_lead))
     }
 
@@ -391,6 +474,7 @@ test "long walks agree with the model, and meet every answer as both kinds of us
       (:add_condition, "duplicate_condition"),
       (:split, "empty_part"),
       (:merge, "400"),
+      (:write_to_retired, "retired"),
     ] {
       expect met.has((action, refusal, is_lead))
     }
