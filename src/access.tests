@@ -4,7 +4,7 @@ import server/request_search
 import server/scenarios
 import ./helpers {
   add_engineer, add_requirement, lead, merge_pair, review, reword, run_test, split_into, test_keys,
-  with_server, wording_of,
+  with_distinct_ids, with_server, wording_of,
 }
 
 with scenarios
@@ -32,5 +32,5 @@ test "no request breaks one of the database's rules, panics or gets a 500" (
   seed: request_search.Seed,
 ) {
   set_time_limit(5m)
-  request_search.run(with_server, seed, set_up, requests: 100)
+  request_search.run(with_distinct_ids, seed, set_up, requests: 100)
 }

@@ -2,6 +2,7 @@
 // network and clock.
 import json
 import keys { FakeKeys }
+import sql
 import server/db { Schema }
 import server/scenarios { Reply, TestClient, as_user }
 import server/test_db
@@ -28,6 +29,19 @@ pub fn add_engineer(name: Str) -> TestClient {
 }
 
 pub fn with_server(scene: fn()) { test_db.run(main.main, database.Migrations.steps, scene) }
+
+// Each kind of id has a range of its own here, so that one can't pass for another.
+pub fn with_distinct_ids(scene: fn()) {
+  restarts: List<Sql> = [
+    "alter table requirement alter number restart with 10000",
+    "alter sequence condition_id_seq restart with 20000",
+    "alter sequence wording_id_seq restart with 30000",
+    "alter sequence result_id_seq restart with 40000",
+    "alter sequence review_id_seq restart with 50000",
+  ]
+
+  test_db.run(main.main, database.Migrations.steps, inserts: restarts, scene)
+}
 
 // Adds a requirement with a condition for each text, and returns its number and their ids.
 pub fn add_requirement(texts: [Str]) -> (Int, List<Int>) {

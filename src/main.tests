@@ -5,7 +5,7 @@ import random
 import server/scenarios { Reply, TestClient, kill, start }
 import ./helpers {
   add_engineer, add_requirement, heir_of, ints_in, lead, link, merge_pair, pages, report, review,
-  reword, shown, split_into, test_keys, with_server, wording_json, wording_of,
+  reword, shown, split_into, test_keys, with_distinct_ids, wording_json, wording_of,
 }
 
 with scenarios
@@ -423,7 +423,7 @@ fn starting_model() -> Model {
 
 test "the server agrees with a plain model" (steps: Steps) {
   set_time_limit(5m)
-  with_server(() => {
+  with_distinct_ids(() => {
     var model = starting_model()
     for step in steps {
       _ = model.take_step(step)
@@ -450,7 +450,7 @@ test "long walks agree with the model, and meet every answer as both kinds of us
   set_time_limit(5m)
   var met = Set<(Action, Text, Bool)>()
   for seed in 0..4 {
-    with_server(() => {
+    with_distinct_ids(() => {
       var model = starting_model(), rng = random.new(seed), step = Step { action: :pass, pick: 0 }
       for _ in 0..100 {
         step = step_after(step, edit rng)
