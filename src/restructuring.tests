@@ -90,6 +90,22 @@ test "a failure that races a split either reaches the successor or is refused" {
   })
 }
 
+test "a condition that's added during a split is never left behind" {
+  with_server(() => {
+    (number, ids) = add_requirement(["a", "b"])
+    statuses = simulate(only: [], () => tasks.map_index(2, at => {
+      if at == 0 { return split_into(number, [[ids[0]], [ids[1]]]).status() }
+      lead().post("/requirements/{number}/conditions", `{"text":"c"}`).status()
+    }))
+
+    expect (statuses, shown(number).int_at("conditions.size"), listed("/gaps").size) is (
+      [201, 409],
+      2,
+      2,
+    ) | ([400, 201], 3, 3)
+  })
+}
+
 test "whatever fails, a split that's sent again happens once and in full" {
   set_time_limit(5m)
   with_server(() => {
@@ -166,5 +182,19 @@ test "when a split and two merges race for a requirement, only one gets it" {
 
     expect statuses.sorted() == [201, 409, 409]
     expect listed("/gaps").size == if statuses[1] == 201 { 3 } else { 4 }
+  })
+}
+
+test "a new limit that races a merge either reaches the successor or is refused" {
+  with_server(() => {
+    ((first, ours), (second, _)) = (add_requirement(["a"]), add_requirement(["a"]))
+    run_test(ours[0], "HIL-1", "passed")
+    statuses = simulate(only: [], () => tasks.map_index(2, at => {
+      if at == 0 { merge_pair(first, second).status() } else { reword(ours[0], "a", 15).status() }
+    }))
+
+    heir = heir_of(ours[0])
+    expect wording_of(heir) == wording_of(ours[0])
+    expect (statuses, status_of(heir)) is ([201, 200], "stale") | ([201, 409], "passing")
   })
 }

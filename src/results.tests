@@ -57,6 +57,22 @@ test "only a lead can unlink a test that failed" {
   })
 }
 
+test "an engineer's unlink that races a failure never drops it" {
+  with_server(() => {
+    (ann, (_, ids)) = (add_engineer("ann"), add_requirement(["Fuel is cut off"]))
+    wording = link(ids[0], "HIL-1").int_at("wording.id")
+    statuses = simulate(only: [], () => tasks.map_index(2, at => {
+      if at == 0 {
+        return ann.delete("/conditions/{ids[0]}/tests/HIL-1").status()
+      }
+
+      report(ids[0], "HIL-1", wording, "failed").status()
+    }))
+
+    expect (statuses, status_of(ids[0])) is ([403, 201], "failing") | ([200, 409], "unlinked")
+  })
+}
+
 test "results that arrive together are all kept" {
   with_server(() => {
     (_, ids) = add_requirement(["Fuel is cut off"])

@@ -1,4 +1,5 @@
 import keys
+import tasks
 import server/scenarios
 import ./helpers {
   add_requirement, heir_of, is_verified, lead, listed, merge_pair, review, reword, run_test,
@@ -48,6 +49,20 @@ test "a review has to be of a live requirement's conditions, as they're now word
     _ = merge_pair(number, other)
     expect review(number, as_worded(ids)).text_at("code") == "retired"
     expect lead().get("/requirements/99/reviews").status() == 404
+  })
+}
+
+test "a review that races a new limit is never current for it" {
+  with_server(() => {
+    (number, ids) = add_requirement(["a"])
+    seen = as_worded(ids)
+    statuses = simulate(only: [], () => tasks.map_index(2, at => {
+      if at == 0 { review(number, seen).status() } else { reword(ids[0], "a", 15).status() }
+    }))
+
+    reviews = listed("/requirements/{number}/reviews")
+    expect (statuses, reviews.size) is ([201, 200], 1) | ([409, 200], 0)
+    if not reviews.is_empty() { expect latest_covers(number) == "current [], stale [1]" }
   })
 }
 
