@@ -81,7 +81,9 @@ fn split(_: SignedIn<Text>, edit tx: Tx, number: Int, wanted: Split) -> Created<
       and identical(heirs, shares[add_successor.calls.size])
   }
 
-  claim if succeeds { add_successor.calls.size == wanted.into.size }
+  claim if succeeds {
+    add_successor.calls.size == wanted.into.size and add_successor never failed
+  }
 
   held = load_live(edit tx, number)
   dealt = dealing.split(held, wanted.into.map(part => part.conditions)) catch mistake {
@@ -124,7 +126,7 @@ fn merge(_: SignedIn<Text>, edit tx: Tx, wanted: Merge) -> Created<RequirementVi
       }
   }
 
-  claim if succeeds { add_successor.calls.size == 1 }
+  claim if succeeds { add_successor.calls.size == 1 and add_successor never failed }
 
   first = load_live(edit tx, wanted.requirements[0])
   second = load_live(edit tx, wanted.requirements[1])
