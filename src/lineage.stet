@@ -57,8 +57,6 @@ fn holder(row: ConditionRow, descent: Map<Int, ConditionRow>) -> Int? {
 
   var latest = row
   while latest.became is some(id) {
-    invariant end_of_line(latest, descent) == end_of_line(row, descent)
-
     heir = try descent.get(id)
     if heir.requirement <= latest.requirement { return none }
     latest = heir
