@@ -94,21 +94,60 @@ A requirement can have 200 conditions, and a condition 50 tests. A text can have
 - A split is accepted exactly when two or more parts, none empty, share out the requirement's
   conditions. Each condition is then in exactly one successor, with its wording, tests and results.
 - Conditions are verified exactly when there's at least one, each has a current pass against its
-  wording, and none has a test whose latest result is a failure.
+  wording, and none has a test whose latest result is a failure. Each gets the status in the table.
 - A merge leaves one condition for each wording. It keeps every link to a test, and a test that had
   failed still has. A current pass is kept unless the same test also failed. Every result that it
   keeps was there before, for the same wording. Two verified requirements merge into a verified one.
-- After a rewording no earlier pass counts, even if the wording is changed back, and a condition
-  that had a failure still has one.
+- In a split or a merge, an old condition is matched to the new one that got its evidence, and to
+  no other.
+- A rewording marks every result as stale, and changes nothing else about the tests. No earlier pass
+  counts, even if the wording is changed back, and a condition that had a failure still has one.
 - A result is accepted exactly when its test is linked and it names the current wording.
+- A test can be unlinked exactly when it's linked, and either it hasn't failed or a lead is asking.
+
+**Proved,** of the code around them:
+- The routes that split and merge pass on to be saved each condition that was decided on, once, and
+  no other.
+- The links that a change sets out to delete and insert add up to the ones that were decided on, and
+  turning a link into a row and back loses nothing.
+- A requirement is shown as verified exactly when it's live, has conditions, and shows them all as
+  `passing`.
+- `leads_to` has the live requirement at the end of each condition's line of heirs, and no other.
+  That the query found every heir is checked on every call, so a missing one is a 500 and never a
+  shorter list.
+
+The proofs stop at the SQL, since they can't see what a statement reads or writes. They also take
+from the database that a requirement's conditions have different ids and wordings. A route can still
+refuse what a decision accepts, as when it's retired or over a quota.
 
 **Checked by the database at every commit,** whichever route writes:
 - A requirement is never deleted, and its number is never given out again.
-- Each condition of a retired requirement names an identical one in a later requirement, for good.
-- The status that the lead's list searches is `passing` exactly when the stored results say so.
+- A condition never moves. When its requirement retires, it names an identical one in a later
+  requirement, for good.
+- A split leads from one requirement to several, and a merge from two to one. Each condition of a
+  successor came from a predecessor.
+- A successor's condition starts with the links to tests and reviews that its predecessors had, and
+  no others. No failure is hidden, no stale result becomes current, and a current pass is kept
+  unless the same test also failed.
+- A rewording marks the condition's results and reviews as stale. A review stays so, and only a new
+  result for that condition, or an identical one's in a merge, makes a test current again.
+- A new result is for a live condition's current wording, and becomes its test's latest.
+- The status that the lead's list searches is the one that the stored results give.
 - Wordings and results never change.
 
-**Only tested:** loading and saving, what the replies show, which wordings are identical, which
-status other than `passing` a condition gets, following a number to its successors, the lead's list,
-reviews, and who may do what. The tests compare the server with a plain model, race splits, merges
-and results, crash it during a split, and take large requirements through two real copies.
+The checks in src/rules/ rely on the writers being serializable, as the server is. Another program
+that writes at the same moment, at a lower level, could get past them.
+
+**Only tested:**
+- That the lead's list has every gap, under each filter and across pages.
+- That a valid request is saved, that the right rows are loaded, and the rest of what replies show,
+  including `predecessors` and `successors`.
+- That a change to one link leaves the stored others alone, and that a retired requirement's links
+  stay as they were.
+- Which wordings are identical, which conditions a new review covers, and which of two failures, two
+  stale passes or two current passes a merge keeps.
+- Signing in, who counts as a lead, and the quotas.
+
+The tests compare the server with a plain model, as a lead and as an engineer, and send it generated
+requests. They race splits, merges, rewordings, reviews and results, crash it during a split, take
+large requirements through two real copies, and send the database bad writes by hand.
