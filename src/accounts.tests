@@ -16,3 +16,11 @@ test "only a lead adds accounts and hands out tokens, and a new token ends the l
     expect ann.post("/accounts", bo).status() == 401
   })
 }
+
+test "the first lead is never told that ADMIN_TOKEN has ended while it still works" {
+  with_server(() => {
+    replaced = lead().post("/accounts/1/token", "")
+    expect (replaced.status(), lead().get("/gaps").status()) == (409, 200)
+    expect replaced.text_at("code") == "token_is_a_setting"
+  })
+}
