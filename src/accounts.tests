@@ -1,6 +1,6 @@
 import keys
-import server/scenarios { anonymous }
-import ./helpers { add_engineer, lead, test_keys, with_server }
+import server/scenarios { anonymous, start }
+import ./helpers { add_engineer, admin_token, lead, test_keys, with_server, with_token }
 
 with scenarios
 with Keys, keys.KeyChecks = test_keys()
@@ -22,5 +22,46 @@ test "the first lead is never told that ADMIN_TOKEN has ended while it still wor
     replaced = lead().post("/accounts/1/token", "")
     expect (replaced.status(), lead().get("/gaps").status()) == (409, 200)
     expect replaced.text_at("code") == "token_is_a_setting"
+  })
+}
+
+// Account 1 is the first lead, 2 is another lead, and 3 is an engineer.
+type Account = Int where 1 <= it <= 3
+type Handover = by_route(Account) | by_setting
+type Handovers = List<Handover> where it.size <= 6
+
+test "each account answers to the last token that it was given, and to no other" (
+  handovers: Handovers,
+) {
+  Keys.put("ADMIN_TOKEN", admin_token.bytes)
+  with_server(() => {
+    for role in ["lead", "engineer"] {
+      _ = lead().post("/accounts", json.object().put("name", role).put("role", role).finish())
+    }
+
+    var given: List<Text> = [admin_token]
+    var latest: Map<Int, Text> = Map.of_pairs([(1, given[0])])
+    for handover in handovers {
+      match handover {
+        :by_route(account) => {
+          reply = with_token("admin", latest[1]).post("/accounts/{account}/token", "")
+          if (account, reply.status()) != (1, 409) {
+            latest[account] = reply.text_at("token")
+            given.push(latest[account])
+          }
+        }
+        :by_setting => {
+          latest[1] = "{admin_token}, number {given.size}"
+          given.push(latest[1])
+          Keys.put("ADMIN_TOKEN", latest[1].bytes)
+          start([])
+        }
+      }
+
+      for token in given {
+        expect with_token("holder", token).get("/gaps").status()
+          == if latest.values().has(token) { 200 } else { 401 }
+      }
+    }
   })
 }
