@@ -13,7 +13,7 @@ any number of copies can share a database.
 | Setting | |
 |-|-|
 | `DATABASE_URL` | A database on Postgres 14 or later |
-| `ADMIN_TOKEN` | The first lead's token, of 16 bytes or more |
+| `ADMIN_TOKEN` | The token of the first lead, who is account 1. It needs 16 bytes or more. To replace it, change this and restart every copy |
 | `HOST`, `PORT` | Where to listen, which is 127.0.0.1:8080 by default |
 
 To try it on a development database:
@@ -53,7 +53,7 @@ Each needs a bearer token, apart from `GET /healthz`. A write that's sent again 
 | Route | Body, or what it gives |
 |-|-|
 | `POST /accounts` | `{name, role}`, where the role is `engineer` or `lead`. For leads only |
-| `POST /accounts/:id/token` | A new token, which ends the last one. For leads only |
+| `POST /accounts/:id/token` | A new token, which ends the last one. For leads only, and not for account 1 |
 | `POST /requirements` | `{title, conditions: [wording]}` |
 | `GET /requirements` | The live ones, or with `?retired=true` the others |
 | `GET /requirements/:number` | Its conditions, `is_verified`, `predecessors` and `successors`. `leads_to` has the live requirements that hold its conditions today |

@@ -1,5 +1,8 @@
 import keys
 import server/scenarios { anonymous, start }
+import server/test_db
+import ./database { Migrations }
+import ./main
 import ./helpers { add_engineer, admin_token, lead, test_keys, with_server, with_token }
 
 with scenarios
@@ -22,6 +25,19 @@ test "the first lead is never told that ADMIN_TOKEN has ended while it still wor
     replaced = lead().post("/accounts/1/token", "")
     expect (replaced.status(), lead().get("/gaps").status()) == (409, 200)
     expect replaced.text_at("code") == "token_is_a_setting"
+  })
+}
+
+test "an upgrade ends a token that was stored for the first lead, and no other" {
+  earlier_steps = Migrations.steps[..27]  // Those before admin_has_no_stored_token.
+  stored: List<Sql> = [
+    "update account set token_hash = sha256('first')",
+    "insert into account (name, role, token_hash) values ('bo', 'lead', sha256('second'))",
+  ]
+
+  test_db.run(main.main, earlier_steps, inserts: stored, () => {
+    expect ["first", "second"].map(token => with_token("holder", token).get("/gaps").status())
+      == [401, 200]
   })
 }
 

@@ -194,5 +194,15 @@ pub Migrations is db.Schema {
     db_rules.on_insert("condition_starts_live", "condition", "new.became is null").ignorable(),
     db_rules.on_update("condition_never_moves", "condition", "new.requirement = old.requirement")
       .ignorable(),
+
+    // Account 1's token is ADMIN_TOKEN. A stored one would outlast a change to that setting.
+    db.step(
+      "admin_has_no_stored_token",
+      """
+        update account set token_hash = null where id = 1;
+        alter table account
+          add constraint admin_has_no_stored_token check (id <> 1 or token_hash is null)
+        """,
+    ).ignorable(),
   ]
 }
