@@ -1,5 +1,6 @@
 import keys
-import server/scenarios { anonymous, start }
+import tasks
+import server/scenarios { anonymous, start, wait }
 import server/test_db
 import ./database { Migrations }
 import ./main
@@ -38,6 +39,24 @@ test "an upgrade ends a token that was stored for the first lead, and no other" 
   test_db.run(main.main, earlier_steps, inserts: stored, () => {
     expect ["first", "second"].map(token => with_token("holder", token).get("/gaps").status())
       == [401, 200]
+  })
+}
+
+test "a token that has ended can't take its account back by a request that it had begun" {
+  with_server(() => {
+    _ = lead().post("/accounts", `{"name":"bo","role":"lead"}`)
+    thief = with_token("thief", lead().post("/accounts/2/token", "").text_at("token"))
+    replies = tasks.map_index(2, at => {
+      if at == 0 {
+        return thief.with_slow_body(1s).post("/accounts/2/token", `{    }`)
+      }
+
+      wait(200ms)
+      lead().post("/accounts/2/token", "")
+    })
+
+    expect replies.map(reply => reply.status()) == [401, 201]
+    expect with_token("bo", replies[1].text_at("token")).get("/gaps").status() == 200
   })
 }
 
