@@ -8,3 +8,7 @@ limits src/main.stet
   // One file says which rows a statement can reach. Plain SQL can reach any.
   only src/access may use server/tables
   nobody may use db.unchecked
+
+  // The library's callers are checked before the body arrives, and their token may have ended
+  // since. A route takes one from src/access, which checks it again in the route's transaction.
+  only src/access may use http.SignedIn.admit, http.Staff.admit, http.MaybeStaff.admit
