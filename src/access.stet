@@ -1,12 +1,15 @@
 // Who is calling, and which rows they may reach.
 
+import error
 import json { Json }
 import keys
 import sql { Row }
 import server/auth
+import server/db { Tx }
 import server/http { MaybeStaff, SignedIn, Staff }
 import server/row_ids
 import server/tables
+import server/verbs
 
 // ## Callers
 
@@ -20,24 +23,61 @@ pub const admin_id = 1
 
 data TokenOwner is Row { id: Int, role: Role }
 
-// The admin's token is a setting. Every other is stored, as its hash.
-pub fn sign_in(request: http.SignInRequest, admin_token: keys.Key) -> auth.SignIn<Text> {
+// Who signed in, and with which stored token. The admin's is a setting, so it has no hash.
+pub data Bearer { account: Int, token_hash: [u8; 32]? }
+
+fn Bearer.name(self) -> Text { "{@account}" }
+
+pub fn sign_in(request: http.SignInRequest, admin_token: keys.Key) -> auth.SignIn<Bearer> {
   proof = auth.verify_key("ADMIN_TOKEN", request.bearer(), admin_token) catch e {
     return auth.key_unavailable(e)
   }
 
   if proof is not none {
-    return auth.by_proof_lookup(proof, _ => :found("{admin_id}", Int(Role.lead)))
+    admin = Bearer { account: admin_id, token_hash: none }
+    return auth.by_proof_lookup_with_id(proof, _ => :found(admin, Int(Role.lead)), it => it.name())
   }
 
-  auth.by_hash(request.bearer(), hash => {
-    owner = Accounts.whole().find_by_token<TokenOwner>("token_hash", hash) else return :unknown
-    :found("{owner.id}", Int(owner.role))
-  })
+  auth.by_hash_with_id(
+    request.bearer(),
+    hash => {
+      owner = Accounts.whole().find_by_token<TokenOwner>("token_hash", hash) else return :unknown
+      :found(Bearer { account: owner.id, token_hash: hash }, Int(owner.role))
+    },
+    it => it.name(),
+  )
 }
 
-pub fn account_id(caller: SignedIn<Text>) -> Int {
-  caller.id.to_int() else panic("sign_in gives each caller the number of their account")
+// A request signs in before its body arrives, and its token may have ended since.
+fn check_token(edit tx: Tx, caller: SignedIn<Bearer>) {
+  hash = caller.id.token_hash else return
+  own = Accounts.readable(caller.owner())
+  owner = tx.one<Int>("select id from {own} where token_hash = {hash}")
+  if owner is none { fail error.new(401, "That token has ended.") }
+}
+
+// Anyone on the team, whose token still works as the route's transaction sees it.
+pub check Member { pub readonly account: Int, pub readonly is_lead: Bool }
+
+pub Member is verbs.Caller<Bearer> {
+  checks = ["current token"]
+
+  fn admit(take by: MaybeStaff<Bearer>, _: (), edit tx: Tx) -> Member {
+    check_token(edit tx, by.caller)
+    Member { account: by.caller.id.account, is_lead: by.staff is not none }
+  }
+}
+
+// The same, for a route that's only for leads.
+pub check Lead { staff: Staff<Bearer> }
+
+pub Lead is verbs.Caller<Bearer> {
+  checks = ["current token"]
+
+  fn admit(take by: Staff<Bearer>, _: (), edit tx: Tx) -> Lead {
+    check_token(edit tx, http.caller_of_staff(by))
+    Lead { staff: by }
+  }
 }
 
 // ## Tables
@@ -49,8 +89,8 @@ Accounts is tables.OfMember {
   member_column = "id"
 }
 
-pub fn accounts(lead: Staff<Text>) -> sql.Writable<Accounts, sql.Everyone> {
-  Accounts.whole().for_staff(lead)
+pub fn accounts(lead: Lead) -> sql.Writable<Accounts, sql.Everyone> {
+  Accounts.whole().for_staff(lead.staff)
 }
 
 // The rest are the whole team's, so anyone who is signed in reaches every row.

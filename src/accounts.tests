@@ -60,6 +60,23 @@ test "a token that has ended can't take its account back by a request that it ha
   })
 }
 
+test "a token that has ended can't finish a read or a write that it had begun" {
+  (method, path) = each(("GET", "/requirements"), ("GET", "/gaps"), ("POST", "/requirements"))
+  with_server(() => {
+    (thief, body) = (add_engineer("ann"), `{"title":"a","conditions":[{"text":"a"}]}`)
+    statuses = tasks.map_index(2, at => {
+      if at == 0 {
+        return thief.with_slow_body(1s).call(method, path, body).status()
+      }
+
+      wait(200ms)
+      lead().post("/accounts/2/token", "").status()
+    })
+
+    expect statuses == [401, 201] and lead().get("/requirements").int_at("items.size") == 0
+  })
+}
+
 // Account 1 is the first lead, 2 is another lead, and 3 is an engineer.
 type Account = Int where 1 <= it <= 3
 type Handover = by_route(Account) | by_setting

@@ -1,16 +1,16 @@
 // Lists of conditions across requirements: those that aren't passing, and those that a test covers.
 import sql
 import server/db { Page, Tx }
-import server/http { SignedIn }
+import server/http
 import server/owned
 import server/verbs { Verbs }
-import ./access { Conditions }
+import ./access { Bearer, Conditions, Member }
 import ./conditions { ConditionRow, ConditionView }
 import ./evidence { Status }
 import ./results { TestName }
 import ./requirements
 
-pub fn add_routes(edit router: http.Router<Text>) {
+pub fn add_routes(edit router: http.Router<Bearer>) {
   router.query("GET /gaps", list_gaps)
   router.query("GET /tests/:test/conditions", list_covered)
 }
@@ -27,12 +27,7 @@ fn page_of(edit tx: Tx, rows: sql.Rows<Conditions>, paging: Paging) -> Page<Cond
 
 data GapFilter is http.Query { requirement: Int? = none, status: Status? = none }
 
-fn list_gaps(
-  _: SignedIn<Text>,
-  edit tx: Tx,
-  filter: GapFilter,
-  paging: Paging,
-) -> Page<ConditionView> {
+fn list_gaps(_: Member, edit tx: Tx, filter: GapFilter, paging: Paging) -> Page<ConditionView> {
   var rows = live().where("status <> 'passing'")
   if filter.status is some(status) { rows = rows.where("status = {status}") }
   if filter.requirement is some(number) {
@@ -44,12 +39,7 @@ fn list_gaps(
   page_of(edit tx, rows, paging)
 }
 
-fn list_covered(
-  _: SignedIn<Text>,
-  edit tx: Tx,
-  test: TestName,
-  paging: Paging,
-) -> Page<ConditionView> {
+fn list_covered(_: Member, edit tx: Tx, test: TestName, paging: Paging) -> Page<ConditionView> {
   rows =
     live().where("id in (select link.condition_id from {access.links()} where link.test = {test})")
 

@@ -1,14 +1,14 @@
 // The routes that change what a requirement says.
 import json { Json }
 import server/db { Tx }
-import server/http { Created, SignedIn }
+import server/http { Created }
 import server/verbs { Verbs }
-import ./access
+import ./access { Bearer, Member }
 import ./conditions { ConditionView }
 import ./requirements { RequirementView }
 import ./wordings { NewWording, Sentence }
 
-pub fn add_routes(edit router: http.Router<Text>) {
+pub fn add_routes(edit router: http.Router<Bearer>) {
   router.change("PUT /requirements/:number/title", retitle)
   router.change("POST /requirements/:number/conditions", add_condition)
   router.change("PUT /conditions/:id/wording", reword_condition)
@@ -16,7 +16,7 @@ pub fn add_routes(edit router: http.Router<Text>) {
 
 data NewTitle is Json { title: Sentence }
 
-fn retitle(_: SignedIn<Text>, edit tx: Tx, number: Int, new: NewTitle) -> RequirementView {
+fn retitle(_: Member, edit tx: Tx, number: Int, new: NewTitle) -> RequirementView {
   requirements.check_live(edit tx, number)
   tx.must_change(
     "update {access.requirements()} set title = {wordings.tidy(new.title)} where number = {number}"
@@ -24,12 +24,7 @@ fn retitle(_: SignedIn<Text>, edit tx: Tx, number: Int, new: NewTitle) -> Requir
   requirements.view(edit tx, number)
 }
 
-fn add_condition(
-  _: SignedIn<Text>,
-  edit tx: Tx,
-  number: Int,
-  new: NewWording,
-) -> Created<ConditionView> {
+fn add_condition(_: Member, edit tx: Tx, number: Int, new: NewWording) -> Created<ConditionView> {
   requirements.check_live(edit tx, number)
   conditions.check_count(conditions.rows_of(edit tx, number).size + 1)
   wording = wordings.id_of(edit tx, new)
@@ -37,7 +32,7 @@ fn add_condition(
   Created(conditions.view(edit tx, id))
 }
 
-fn reword_condition(_: SignedIn<Text>, edit tx: Tx, id: Int, new: NewWording) -> ConditionView {
+fn reword_condition(_: Member, edit tx: Tx, id: Int, new: NewWording) -> ConditionView {
   stored = conditions.find(edit tx, id)
   wording = wordings.id_of(edit tx, new)
   conditions.change(edit tx, stored, condition => condition.reword(wording))

@@ -9,7 +9,7 @@ import system
 import server/config
 import server/db { Db, Tx }
 import server/http
-import ./access { Role }
+import ./access { Bearer, Role }
 import ./accounts
 import ./database
 import ./reviews
@@ -20,7 +20,7 @@ import ./results
 import ./requirements
 import ./wordings
 
-fn add_routes(edit router: http.Router<Text>) {
+fn add_routes(edit router: http.Router<Bearer>) {
   accounts.add_routes(edit router)
   wordings.add_routes(edit router)
   requirements.add_routes(edit router)

@@ -3,18 +3,18 @@ import error
 import json { Json }
 import sql { Row }
 import server/db { Page, Tx }
-import server/http { Created, SignedIn }
+import server/http { Created }
 import server/owned
 import server/row
 import server/row_ids { Id }
 import server/verbs { Verbs }
-import ./access { Requirements }
+import ./access { Bearer, Member, Requirements }
 import ./conditions { ConditionView }
 import ./evidence
 import ./lineage
 import ./wordings { NewWording, Sentence }
 
-pub fn add_routes(edit router: http.Router<Text>) {
+pub fn add_routes(edit router: http.Router<Bearer>) {
   router.read("GET /requirements", list_requirements)
   router.query("GET /requirements/:number", show_requirement)
   router.query("GET /conditions/:id", show_condition)
@@ -98,31 +98,21 @@ pub fn add(edit tx: Tx, title: Sentence) -> Int {
 
 data Filter is http.Query { retired: Bool = false }
 
-fn list_requirements(
-  _: SignedIn<Text>,
-  filter: Filter,
-  paging: owned.Wanted<100>,
-) -> Page<Heading> {
+fn list_requirements(_: Member, filter: Filter, paging: owned.Wanted<100>) -> Page<Heading> {
   rows = access.requirements().where("(retired_by is not null) = {filter.retired}")
   db.page<Heading>(rows, "number", paging.page())
 }
 
-fn show_requirement(_: SignedIn<Text>, edit tx: Tx, number: Int) -> RequirementView {
+fn show_requirement(_: Member, edit tx: Tx, number: Int) -> RequirementView {
   view(edit tx, number)
 }
 
-fn show_condition(_: SignedIn<Text>, edit tx: Tx, id: Int) -> ConditionView {
-  conditions.view(edit tx, id)
-}
+fn show_condition(_: Member, edit tx: Tx, id: Int) -> ConditionView { conditions.view(edit tx, id) }
 
 type NewConditions = List<NewWording> where 1 <= it.size <= conditions.max_per_requirement
 data NewRequirement is Json { title: Sentence, conditions: NewConditions }
 
-fn add_requirement(
-  _: SignedIn<Text>,
-  edit tx: Tx,
-  new: NewRequirement,
-) -> Created<RequirementView> {
+fn add_requirement(_: Member, edit tx: Tx, new: NewRequirement) -> Created<RequirementView> {
   number = add(edit tx, new.title)
   for wording in new.conditions {
     wording_id = wordings.id_of(edit tx, wording)

@@ -3,9 +3,9 @@
 import error
 import json { Json }
 import server/db { Tx }
-import server/http { Created, SignedIn }
+import server/http { Created }
 import server/verbs { Verbs }
-import ./access
+import ./access { Bearer, Member }
 import ./conditions
 import ./dealing { BadSplit }
 import ./evidence { Condition }
@@ -13,7 +13,7 @@ import ./requirements { RequirementView, Retirement }
 import ./wordings { Sentence }
 import ./reviews
 
-pub fn add_routes(edit router: http.Router<Text>) {
+pub fn add_routes(edit router: http.Router<Bearer>) {
   router.change("POST /requirements/merge", merge)
   router.with(http.Options { max_body: 2_000_000 }, large => {
     large.change("POST /requirements/:number/split", split)
@@ -68,7 +68,7 @@ type Parts = List<Part> where it.size <= conditions.max_per_requirement
 data Split is Json { into: Parts }
 data Successors is Json { successors: List<RequirementView> }
 
-fn split(_: SignedIn<Text>, edit tx: Tx, number: Int, wanted: Split) -> Created<Successors> {
+fn split(_: Member, edit tx: Tx, number: Int, wanted: Split) -> Created<Successors> {
   // Each successor is saved with the conditions that the split dealt it.
   claim before add_successor(_, sources, _, heirs) {
     last load_live(_, loaded_from) returned loaded
@@ -112,7 +112,7 @@ fn error_for(mistake: BadSplit) -> error.Error {
 type Pair = List<Int> where it.size == 2 and it[0] != it[1], "must be two different numbers"
 data Merge is Json { requirements: Pair, title: Sentence }
 
-fn merge(_: SignedIn<Text>, edit tx: Tx, wanted: Merge) -> Created<RequirementView> {
+fn merge(_: Member, edit tx: Tx, wanted: Merge) -> Created<RequirementView> {
   // The one successor is saved with the conditions that the merge gave.
   claim before add_successor(_, sources, _, heirs) {
     last dealing.merge(ours, theirs) returned merged

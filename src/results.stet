@@ -3,17 +3,17 @@ import error
 import json { Json }
 import sql { Row }
 import server/db { Page, Tx }
-import server/http { Created, MaybeStaff, SignedIn }
+import server/http { Created }
 import server/owned
 import server/row
 import server/row_ids { Id }
 import server/verbs { Verbs }
-import ./access { Results }
+import ./access { Bearer, Member, Results }
 import ./conditions { ConditionView }
 import ./evidence { Condition, Evidence, Outcome }
 import ./wordings { Remark }
 
-pub fn add_routes(edit router: http.Router<Text>) {
+pub fn add_routes(edit router: http.Router<Bearer>) {
   router.change("PUT /conditions/:id/tests/:test", link_test)
   router.change("DELETE /conditions/:id/tests/:test", unlink_test)
   router.change("POST /conditions/:id/tests/:test/results", record_result)
@@ -29,20 +29,19 @@ fn is_test_name(name: Str) -> Bool {
     and name.bytes.all(byte => byte.is_letter() or byte.is_digit() or byte is '-' | '_' | '.' | ':')
 }
 
-fn link_test(_: SignedIn<Text>, edit tx: Tx, id: Int, test: TestName) -> ConditionView {
+fn link_test(_: Member, edit tx: Tx, id: Int, test: TestName) -> ConditionView {
   stored = conditions.find(edit tx, id)
   conditions.change(edit tx, stored, condition => condition.link(test))
   conditions.view(edit tx, id)
 }
 
-fn unlink_test(user: MaybeStaff<Text>, edit tx: Tx, id: Int, test: TestName) -> ConditionView {
+fn unlink_test(caller: Member, edit tx: Tx, id: Int, test: TestName) -> ConditionView {
   claim before Condition.unlink(_, named, may_drop_failure) {
-    named == test and may_drop_failure == (user.staff is not none)
+    named == test and may_drop_failure == caller.is_lead
   }
 
   stored = conditions.find(edit tx, id)
-  is_lead = user.staff is not none
-  conditions.change(edit tx, stored, condition => condition.unlink(test, may_drop_failure: is_lead))
+  conditions.change(edit tx, stored, condition => condition.unlink(test, caller.is_lead))
   conditions.view(edit tx, id)
 }
 
@@ -61,7 +60,7 @@ data TestResult is Json, Row {
 }
 
 fn record_result(
-  caller: SignedIn<Text>,
+  caller: Member,
   edit tx: Tx,
   id: Int,
   test: TestName,
@@ -73,7 +72,7 @@ fn record_result(
   added = row.required(tx.execute_one<TestResult>("""
     insert into {access.results()} (test, condition_id, wording_id, outcome, reference, reported_by)
     values (
-      {test}, {id}, {stored.wording_id}, {new.outcome}, {new.reference}, {access.account_id(caller)})
+      {test}, {id}, {stored.wording_id}, {new.outcome}, {new.reference}, {caller.account})
     returning *
     """))
 
@@ -82,10 +81,10 @@ fn record_result(
   Created(added)
 }
 
-fn show_result(_: SignedIn<Text>, edit tx: Tx, id: Int) -> TestResult {
+fn show_result(_: Member, edit tx: Tx, id: Int) -> TestResult {
   error.found(tx.find<TestResult>(access.results(), id))
 }
 
-fn list_results(_: SignedIn<Text>, test: TestName, paging: owned.Wanted<100>) -> Page<TestResult> {
+fn list_results(_: Member, test: TestName, paging: owned.Wanted<100>) -> Page<TestResult> {
   db.page<TestResult>(access.results().where("test = {test}"), "id desc", paging.page())
 }

@@ -4,17 +4,17 @@ import error
 import json { Json }
 import sql { Row }
 import server/db { Page, Tx }
-import server/http { Created, SignedIn }
+import server/http { Created }
 import server/owned
 import server/row
 import server/row_ids { Id }
 import server/verbs { Verbs }
-import ./access { Reviews }
+import ./access { Bearer, Member, Reviews }
 import ./conditions
 import ./requirements
 import ./wordings { Remark }
 
-pub fn add_routes(edit router: http.Router<Text>) {
+pub fn add_routes(edit router: http.Router<Bearer>) {
   router.change("POST /requirements/:number/reviews", add_review)
   router.query("GET /requirements/:number/reviews", list_reviews)
 }
@@ -70,12 +70,7 @@ fn reviews_of(number: Int) -> sql.Rows<Review> {
     """
 }
 
-fn list_reviews(
-  _: SignedIn<Text>,
-  edit tx: Tx,
-  number: Int,
-  paging: owned.Wanted<100>,
-) -> Page<Review> {
+fn list_reviews(_: Member, edit tx: Tx, number: Int, paging: owned.Wanted<100>) -> Page<Review> {
   _ = requirements.find(edit tx, number)
   tx.page<Review>(reviews_of(number), "id desc", paging.page())
 }
@@ -84,7 +79,7 @@ data Reviewed is Json { id: Int, wording_id: Int }
 type Scope = List<Reviewed> where 1 <= it.size <= conditions.max_per_requirement
 data NewReview is Json { verdict: Verdict, note: Remark? = none, conditions: Scope }
 
-fn add_review(caller: SignedIn<Text>, edit tx: Tx, number: Int, new: NewReview) -> Created<Review> {
+fn add_review(caller: Member, edit tx: Tx, number: Int, new: NewReview) -> Created<Review> {
   requirements.check_live(edit tx, number)
   held = conditions.rows_of(edit tx, number)
   for reviewed in new.conditions {
@@ -99,7 +94,7 @@ fn add_review(caller: SignedIn<Text>, edit tx: Tx, number: Int, new: NewReview) 
 
   review_id = row.required(tx.execute_one<Int>("""
     insert into {access.reviews()} (verdict, note, reviewed_by)
-    values ({new.verdict}, {new.note}, {access.account_id(caller)}) returning id
+    values ({new.verdict}, {new.note}, {caller.account}) returning id
     """))
 
   covered = Set.of(new.conditions.map(reviewed => reviewed.id))

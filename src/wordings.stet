@@ -5,13 +5,13 @@ import json { Json }
 import sql { Row }
 import unicode
 import server/db { Tx }
-import server/http { SignedIn }
+import server/http
 import server/row
 import server/row_ids { Id }
 import server/verbs { Verbs }
-import ./access { Wordings }
+import ./access { Bearer, Member, Wordings }
 
-pub fn add_routes(edit router: http.Router<Text>) {
+pub fn add_routes(edit router: http.Router<Bearer>) {
   router.query("GET /wordings/:id", show_wording)
 }
 
@@ -76,6 +76,6 @@ pub fn load(edit tx: Tx, ids: [Int]) -> Map<Int, Wording> {
   Map.of(rows, stored => (stored.id, stored.wording()))
 }
 
-fn show_wording(_: SignedIn<Text>, edit tx: Tx, id: Int) -> Wording {
+fn show_wording(_: Member, edit tx: Tx, id: Int) -> Wording {
   error.found(tx.find<WordingRow>(access.wordings(), id)).wording()
 }
