@@ -142,3 +142,5 @@ pub fn review(
     `{"verdict":"` + verdict + `","conditions":[` + scope.join(",") + "]}",
   )
 }
+
+pub fn numbered_texts(count: Int) -> List<Text> { List.filled_by(count, at => "Condition {at}") }

@@ -1,9 +1,9 @@
 import keys
 import tasks
-import server/scenarios
+import server/scenarios { Reply, set_peer, wait }
 import ./helpers {
-  add_requirement, heir_of, ints_in, is_verified, lead, link, listed, merge_pair, report, reword,
-  run_test, shown, split_into, status_of, test_keys, with_server, wording_of,
+  add_requirement, heir_of, ints_in, is_verified, lead, link, listed, merge_pair, numbered_texts,
+  report, reword, run_test, shown, split_into, status_of, test_keys, with_server, wording_of,
 }
 
 with scenarios
@@ -196,5 +196,29 @@ test "a new limit that races a merge either reaches the successor or is refused"
     heir = heir_of(ours[0])
     expect wording_of(heir) == wording_of(ours[0])
     expect (statuses, status_of(heir)) is ([201, 200], "stale") | ([201, 409], "passing")
+  })
+}
+
+// Sends a request while a rig reports on this condition twice a second, for longer than a request
+// may take. Every report has to be accepted.
+fn while_reporting_on(condition: Int, send: fn() -> Reply) -> Reply {
+  wording = link(condition, "RIG").int_at("wording.id")
+  (reply, _) = tasks.all(send, () => {
+    for _ in 0..64 {
+      expect report(condition, "RIG", wording, "passed").status() == 201
+      wait(500ms)
+    }
+  })
+
+  reply
+}
+
+test "a large split gets through while results arrive for another requirement" {
+  with_server(() => {
+    (number, ids) = add_requirement(numbered_texts(200))
+    (_, others) = add_requirement(["other"])
+    set_peer("sql", :slow(5ms))
+    reply = while_reporting_on(others[0], () => split_into(number, ids.map(id => [id])))
+    expect reply.status() == 201
   })
 }
