@@ -43,10 +43,14 @@ pub fn with_distinct_ids(scene: fn()) {
   test_db.run(main.main, database.Migrations.steps, inserts: restarts, scene)
 }
 
+pub fn post_requirement(texts: [Str]) -> Reply {
+  stated = texts.map(text => json.object().put("text", text).finish()).join(",")
+  lead().post("/requirements", `{"title":"Overspeed","conditions":[` + stated + "]}")
+}
+
 // Adds a requirement with a condition for each text, and returns its number and their ids.
 pub fn add_requirement(texts: [Str]) -> (Int, List<Int>) {
-  stated = texts.map(text => json.object().put("text", text).finish()).join(",")
-  added = lead().post("/requirements", `{"title":"Overspeed","conditions":[` + stated + "]}")
+  added = post_requirement(texts)
   (added.int_at("number"), List.filled_by(texts.size, at => added.int_at("conditions.{at}.id")))
 }
 

@@ -1,9 +1,10 @@
 import keys
 import tasks
-import server/scenarios { Reply, set_peer, wait }
+import server/scenarios { Reply, now, set_peer, wait }
 import ./helpers {
   add_requirement, heir_of, ints_in, is_verified, lead, link, listed, merge_pair, numbered_texts,
-  report, reword, run_test, shown, split_into, status_of, test_keys, with_server, wording_of,
+  post_requirement, review, report, reword, run_test, shown, split_into, status_of, test_keys,
+  with_server, wording_of,
 }
 
 with scenarios
@@ -220,5 +221,50 @@ test "a large split gets through while results arrive for another requirement" {
     set_peer("sql", :slow(5ms))
     reply = while_reporting_on(others[0], () => split_into(number, ids.map(id => [id])))
     expect reply.status() == 201
+  })
+}
+
+// The requests that write a row for each condition.
+type Bulk = add | review | split_in_two | split_apart | merge
+
+// A requirement with a test on each condition, and another that has the same conditions.
+data Twins { number: Int, twin: Int, seen: List<(Int, Int)> }
+
+fn add_twins(size: Int) -> Twins {
+  texts = numbered_texts(size)
+  ((number, ids), (twin, _)) = (add_requirement(texts), add_requirement(texts))
+  Twins { number, twin, seen: ids.map(id => (id, link(id, "HIL-1").int_at("wording.id"))) }
+}
+
+fn Twins.send(self, bulk: Bulk) -> Reply {
+  ids = @seen.map(((id, _)) => id)
+  match bulk {
+    :add => post_requirement(numbered_texts(ids.size))
+    :review => review(@number, @seen)
+    :split_in_two => split_into(@number, [ids[..1], ids[1..]])
+    :split_apart => split_into(@number, ids.map(id => [id]))
+    :merge => merge_pair(@number, @twin)
+  }
+}
+
+// The longer a transaction is open, the likelier it is to lose to another write.
+test "no request goes to the database once for each condition or part" {
+  bulk = each(Bulk.all)
+  with_server(() => {
+    twins = add_twins(200)
+    set_peer("sql", :slow(10ms))
+    began_ms = now()
+    expect twins.send(bulk).status() == 201
+    round_trips = (now() - began_ms) / 10
+    expect round_trips < 60
+  })
+}
+
+test "a write that takes seconds still gets through while results arrive" {
+  bulk = each(Bulk.all)
+  with_server(() => {
+    (twins, (_, others)) = (add_twins(3), add_requirement(["other"]))
+    set_peer("sql", :slow(150ms))
+    expect while_reporting_on(others[0], () => twins.send(bulk)).status() == 201
   })
 }
