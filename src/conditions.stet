@@ -15,9 +15,9 @@ pub const max_links = 50
 pub data ConditionRow { id: Int, requirement: Int, wording_id: Int, became: Int? }
 pub ConditionRow is Row
 
-pub fn rows_of(edit tx: Tx, requirement: Int) -> List<ConditionRow> {
+pub fn rows_of(edit tx: Tx, requirements: [Int]) -> List<ConditionRow> {
   tx.all<ConditionRow>(
-    "select * from {access.conditions()} where requirement = {requirement} order by id"
+    "select * from {access.conditions()} where requirement = any({requirements}) order by id"
   )
 }
 
@@ -100,11 +100,14 @@ fn difference(before: Map<Text, Link>, after: Map<Text, Link>) -> (List<Text>, M
   )
 }
 
-fn save_links(edit tx: Tx, condition_id: Int, before: Map<Text, Link>, after: Map<Text, Link>) {
-  if after.size > max_links {
+fn check_link_count(count: Int) {
+  if count > max_links {
     fail error.conflict("A condition can have at most {max_links} tests.", code: "too_many_tests")
   }
+}
 
+fn save_links(edit tx: Tx, condition_id: Int, before: Map<Text, Link>, after: Map<Text, Link>) {
+  check_link_count(after.size)
   (outdated, added) = difference(before, after)
   if not outdated.is_empty() {
     tx.execute(
@@ -131,7 +134,7 @@ pub fn change(edit tx: Tx, stored: ConditionRow, apply: fn(edit Condition) fails
   apply(edit condition) catch refusal { fail error_for(refusal) }
 
   if condition.wording != stored.wording_id {
-    siblings = rows_of(edit tx, stored.requirement)
+    siblings = rows_of(edit tx, [stored.requirement])
     if siblings.any(sibling => sibling.wording_id == condition.wording) { fail duplicate() }
     reviews.mark_stale(edit tx, stored.id)
   }
@@ -151,22 +154,38 @@ fn error_for(refusal: Refusal) -> error.Error {
   }
 }
 
-// Adds a condition that no test covers yet, and returns its id.
-pub fn add(edit tx: Tx, requirement: Int, wording: Int) -> Int {
-  add_copy(edit tx, requirement, Condition { id: 0, wording })
+// Adds a condition with each wording, which no test covers yet, and returns their ids.
+pub fn add(edit tx: Tx, requirement: Int, wording_ids: [Int]) -> List<Int> {
+  add_copies(edit tx, wording_ids.map(wording => (requirement, Condition { id: 0, wording })))
 }
 
-// Adds a condition with the same wording and links, and returns the id that it's given.
-pub fn add_copy(edit tx: Tx, requirement: Int, condition: Condition) -> Int {
-  id = tx.execute_one<Int>("""
-    insert into {access.conditions()} (requirement, wording_id, status)
-    values ({requirement}, {condition.wording}, {condition.status()})
-    on conflict (requirement, wording_id) do nothing returning id
-    """)
-    else fail duplicate()
+data NewCondition is Row { requirement: Int, wording_id: Int, status: Status }
 
-  save_links(edit tx, id, Map(), condition.links)
-  id
+// Gives each requirement a condition with the same wording and links as the one beside it, and
+// returns their ids.
+pub fn add_copies(edit tx: Tx, copies: [(Int, Condition)]) -> List<Int> {
+  new = copies.map(((requirement, condition)) => {
+    NewCondition { requirement, wording_id: condition.wording, status: condition.status() }
+  })
+
+  added =
+    tx.insert_all(access.conditions(), new, on_conflict: "(requirement, wording_id) do nothing")
+  if added < new.size { fail duplicate() }
+
+  rows = rows_of(edit tx, new.map(it => it.requirement))
+  id_by_key = Map.of(rows, stored => ((stored.requirement, stored.wording_id), stored.id))
+  ids = new.map(
+    it => id_by_key.get((it.requirement, it.wording_id)) else panic("it was just added")
+  )
+
+  var links = List<NewLink>()
+  for at, (_, condition) in copies {
+    check_link_count(condition.links.size)
+    links.append(condition.links.map((test, link) => NewLink.of(ids[at], test, link)))
+  }
+
+  _ = tx.insert_all(access.links(), links)
+  ids
 }
 
 pub fn check_count(count: Int) {

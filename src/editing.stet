@@ -26,15 +26,15 @@ fn retitle(_: Member, edit tx: Tx, number: Int, new: NewTitle) -> RequirementVie
 
 fn add_condition(_: Member, edit tx: Tx, number: Int, new: NewWording) -> Created<ConditionView> {
   requirements.check_live(edit tx, number)
-  conditions.check_count(conditions.rows_of(edit tx, number).size + 1)
-  wording = wordings.id_of(edit tx, new)
-  id = conditions.add(edit tx, number, wording)
+  conditions.check_count(conditions.rows_of(edit tx, [number]).size + 1)
+  wording_ids = wordings.ids_of(edit tx, [new])
+  id = conditions.add(edit tx, number, wording_ids)[0]
   Created(conditions.view(edit tx, id))
 }
 
 fn reword_condition(_: Member, edit tx: Tx, id: Int, new: NewWording) -> ConditionView {
   stored = conditions.find(edit tx, id)
-  wording = wordings.id_of(edit tx, new)
+  wording = wordings.ids_of(edit tx, [new])[0]
   conditions.change(edit tx, stored, condition => condition.reword(wording))
   conditions.view(edit tx, id)
 }

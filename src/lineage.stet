@@ -4,27 +4,33 @@ import server/db { Tx }
 import ./access
 import ./conditions { ConditionRow }
 
-pub fn predecessors(edit tx: Tx, number: Int) -> List<Int> {
-  tx.all<Int>("""
-    select distinct requirement from {access.conditions()}
-    where became in (select id from {access.conditions()} where requirement = {number})
-    order by requirement
-    """)
+// `sources` has the conditions that became those that it was loaded for, and `descent` has all that
+// they became.
+pub type Lineage { sources: List<ConditionRow>, descent: Map<Int, ConditionRow> }
+
+pub fn load(edit tx: Tx, rows: [ConditionRow]) -> Lineage {
+  ids = rows.map(row => row.id)
+  sources = tx.all<ConditionRow>("select * from {access.conditions()} where became = any({ids})")
+  Lineage { sources, descent: descendants(edit tx, rows) }
 }
 
-pub fn successors(edit tx: Tx, number: Int) -> List<Int> {
-  tx.all<Int>("""
-    select distinct requirement from {access.conditions()}
-    where id in (select became from {access.conditions()} where requirement = {number})
-    order by requirement
-    """)
+// Each of these takes one requirement's conditions, from among those that were loaded.
+
+pub fn Lineage.predecessors(self, rows: [ConditionRow]) -> List<Int> {
+  sources = @sources.filter(source => rows.any(row => source.became == row.id))
+  Set.of(sources.map(source => source.requirement)).keys().sorted()
+}
+
+pub fn Lineage.successors(self, rows: [ConditionRow]) -> List<Int> {
+  heirs = rows.filter_map(row => row.became)
+  Set.of(heirs.map(id => @descent.get(id)?.requirement else panic("each heir was loaded")))
+    .keys()
+    .sorted()
 }
 
 // The live requirements that have these conditions today, however many splits and merges away.
 // For a live requirement's conditions, that's itself.
-pub fn leads_to(edit tx: Tx, rows: [ConditionRow]) -> List<Int> {
-  holders(rows, descendants(edit tx, rows))
-}
+pub fn Lineage.leads_to(self, rows: [ConditionRow]) -> List<Int> { holders(rows, @descent) }
 
 // All that these conditions became, by id.
 fn descendants(edit tx: Tx, rows: [ConditionRow]) -> Map<Int, ConditionRow> {

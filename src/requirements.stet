@@ -5,7 +5,6 @@ import sql { Row }
 import server/db { Page, Tx }
 import server/http { Created }
 import server/owned
-import server/row
 import server/row_ids { Id }
 import server/verbs { Verbs }
 import ./access { Bearer, Member, Requirements }
@@ -62,38 +61,56 @@ pub data RequirementView {
 pub RequirementView is Json
 
 pub fn view(edit tx: Tx, number: Int) -> RequirementView {
-  // The reply says that it's verified exactly when it's live, and shows each condition as passing.
-  claim if succeeds {
-    result.is_verified
-      == (result.retired_by is none
-        and result.conditions.size > 0
-        and every shown in result.conditions { shown.status is :passing })
-  }
-
   heading = find(edit tx, number)
-  rows = conditions.rows_of(edit tx, number)
-  loaded = conditions.load(edit tx, rows)
-  RequirementView {
-    number: heading.number,
-    title: heading.title,
-    // A retired requirement's evidence is no longer kept up, so only its successors can say.
-    is_verified: heading.retired_by is none and evidence.is_verified(loaded),
-    retired_by: heading.retired_by,
-    retired_at: heading.retired_at,
-    predecessors: lineage.predecessors(edit tx, number),
-    successors: lineage.successors(edit tx, number),
-    leads_to: lineage.leads_to(edit tx, rows),
-    conditions: conditions.views(edit tx, rows, loaded),
-  }
+  views(edit tx, [heading])[0]
 }
 
-// Returns a number that has never been used. The caller has to give it a condition.
-pub fn add(edit tx: Tx, title: Sentence) -> Int {
-  row.required(
-    tx.execute_one<Int>(
-      "insert into {access.requirements()} (title) values ({wordings.tidy(title)}) returning number"
-    )
-  )
+pub fn views(edit tx: Tx, headings: [Heading]) -> List<RequirementView> {
+  // A reply says that one is verified exactly when it's live, and shows each condition as passing.
+  claim if succeeds {
+    every it in result {
+      it.is_verified
+        == (it.retired_by is none
+          and it.conditions.size > 0
+          and every shown in it.conditions { shown.status is :passing })
+    }
+  }
+
+  rows = conditions.rows_of(edit tx, headings.map(heading => heading.number.value))
+  loaded = conditions.load(edit tx, rows)
+  shown = conditions.views(edit tx, rows, loaded)
+  family = lineage.load(edit tx, rows)
+  headings.map(heading => {
+    places =
+      List.filled_by(rows.size, at => at).filter(at => rows[at].requirement == heading.number.value)
+    own = places.map(at => rows[at])
+    RequirementView {
+      number: heading.number,
+      title: heading.title,
+      // A retired requirement's evidence is no longer kept up, so only its successors can say.
+      is_verified: heading.retired_by is none
+        and evidence.is_verified(places.map(at => loaded[at])),
+      retired_by: heading.retired_by,
+      retired_at: heading.retired_at,
+      predecessors: family.predecessors(own),
+      successors: family.successors(own),
+      leads_to: family.leads_to(own),
+      conditions: places.map(at => shown[at]),
+    }
+  })
+}
+
+// Adds a requirement with each title, in order, under numbers that have never been used. The caller
+// has to give each a condition.
+pub fn add(edit tx: Tx, titles: [Sentence]) -> List<Heading> {
+  added = tx.execute_all<Heading>("""
+    insert into {access.requirements()} (title)
+    select title from unnest({titles.map(title => wordings.tidy(title))}::text[])
+      with ordinality as wanted (title, place)
+    order by place returning *
+    """)
+
+  added.sorted_by(heading => heading.number.value)
 }
 
 data Filter is http.Query { retired: Bool = false }
@@ -113,11 +130,8 @@ type NewConditions = List<NewWording> where 1 <= it.size <= conditions.max_per_r
 data NewRequirement is Json { title: Sentence, conditions: NewConditions }
 
 fn add_requirement(_: Member, edit tx: Tx, new: NewRequirement) -> Created<RequirementView> {
-  number = add(edit tx, new.title)
-  for wording in new.conditions {
-    wording_id = wordings.id_of(edit tx, wording)
-    _ = conditions.add(edit tx, number, wording_id)
-  }
-
+  number = add(edit tx, [new.title])[0].number.value
+  wording_ids = wordings.ids_of(edit tx, new.conditions)
+  _ = conditions.add(edit tx, number, wording_ids)
   Created(view(edit tx, number))
 }

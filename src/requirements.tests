@@ -49,6 +49,25 @@ test "wordings share an id only if they're identical" {
   })
 }
 
+test "each condition is shown with the wording that was sent for it, old or new" {
+  with_server(() => {
+    sent = [
+      `{"text":"a","limit":{"min":-1.500000,"unit":"V"}}`,
+      `{"text":"NULL"}`,
+      `{"text":"a","limit":{"max":-1.500000,"unit":"V"}}`,
+      `{"text":"{\"a\", \\}","limit":{"min":0.000001,"max":2.000000,"unit":"NULL"}}`,
+      `{"text":"a"}`,
+    ]
+
+    _ = add_with([sent[4], sent[2]].join(","))
+    added = add_with(sent.join(","))
+    for at, wording in sent {
+      id = added.int_at("conditions.{at}.wording.id")
+      expect added.json_at("conditions.{at}.wording") == "\{\"id\":{id}," + wording[1..]
+    }
+  })
+}
+
 test "a requirement needs conditions that say something, and that differ" {
   with_server(() => {
     expect add_with("").status() == 400

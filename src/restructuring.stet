@@ -9,7 +9,7 @@ import ./access { Bearer, Member }
 import ./conditions
 import ./dealing { BadSplit }
 import ./evidence { Condition }
-import ./requirements { RequirementView, Retirement }
+import ./requirements { Heading, RequirementView, Retirement }
 import ./wordings { Sentence }
 import ./reviews
 
@@ -22,37 +22,85 @@ pub fn add_routes(edit router: http.Router<Bearer>) {
 
 fn load_live(edit tx: Tx, number: Int) -> List<Condition> {
   requirements.check_live(edit tx, number)
-  rows = conditions.rows_of(edit tx, number)
+  rows = conditions.rows_of(edit tx, [number])
   conditions.load(edit tx, rows)
 }
 
-// Copies a condition into a successor, and marks its sources as having become the copy.
-fn add_heir(edit tx: Tx, successor: Int, heir: Condition, sources: [Int]) {
-  id = conditions.add_copy(edit tx, successor, heir)
-  tx.must_change("update {access.conditions()} set became = {id} where id = any({sources})")
-  reviews.carry_to(edit tx, id)
+// A condition for a successor, and the ids of the predecessors' conditions that retire into it.
+data Heir { successor: Int, condition: Condition, sources: List<Int> }
+
+fn heirs_of(held: [Condition], successors: [Int], shares: [List<Condition>]) -> List<Heir> {
+  require successors.size == shares.size
+
+  // Each condition of a share goes to that share's successor, with its own sources.
+  claim every at in 0..shares.size {
+    every condition in shares[at] {
+      any heir in result {
+        heir.successor == successors[at] and heir.condition == condition
+      }
+    }
+  }
+
+  // Nothing else does, and none goes twice.
+  claim result.size == shares.sum(share => share.size)
+  claim every heir in result {
+    heir.sources == dealing.sources_of(heir.condition, held) and any at in 0..shares.size {
+      heir.successor == successors[at] and shares[at].has(heir.condition)
+    }
+  }
+
+  var heirs = List<Heir>()
+  for at, share in shares {
+    heirs.append(share.map(condition => {
+      Heir { successor: successors[at], condition, sources: dealing.sources_of(condition, held) }
+    }))
+  }
+
+  heirs
 }
 
-// Adds a requirement with these heirs of the `held` conditions, and returns its number.
-fn add_successor(edit tx: Tx, held: [Condition], title: Sentence, heirs: [Condition]) -> Int {
-  // The heirs are saved in order, each once and with its own sources, and nothing else is.
-  claim before add_heir(_, successor, heir, sources) {
-    last requirements.add returned number
-      and successor == number
-      and add_heir.calls.size < heirs.size
-      and identical(heir, heirs[add_heir.calls.size])
-      and sources == dealing.sources_of(heir, held)
+// Copies each condition into its successor, and marks its sources as having become the copy.
+fn add_heirs(edit tx: Tx, heirs: [Heir]) {
+  ids = conditions.add_copies(edit tx, heirs.map(heir => (heir.successor, heir.condition)))
+  var became = Map<Int, Int>()
+  for at, heir in heirs {
+    for source in heir.sources { became[source] = ids[at] }
   }
 
-  claim if succeeds { add_heir.calls.size == heirs.size and add_heir never failed }
+  tx.must_change("""
+    update {access.conditions()}
+    set became = ({became.values()}::bigint[])[array_position({became.keys()}::bigint[], id)]
+    where id = any({became.keys()})
+    """)
+  reviews.carry_to(edit tx, ids)
+}
 
-  conditions.check_count(heirs.size)
-  number = requirements.add(edit tx, title)
-  for heir in heirs {
-    add_heir(edit tx, number, heir, dealing.sources_of(heir, held))
+// Adds a requirement for each title, which gets that share of the heirs of the `held` conditions.
+fn add_successors(
+  edit tx: Tx,
+  held: [Condition],
+  titles: [Sentence],
+  shares: [List<Condition>],
+) -> List<Heading> {
+  require titles.size == shares.size
+
+  // The heirs of those shares are saved, once, and nothing else is.
+  claim before add_heirs(_, heirs) {
+    last requirements.add(_, named) returned added
+      and named == titles
+      and last heirs_of(sources, successors, given) returned decided
+      and identical(sources, held)
+      and successors == added.map(heading => heading.number.value)
+      and identical(given, shares)
+      and identical(heirs, decided)
   }
 
-  number
+  claim if succeeds { add_heirs.calls.size == 1 and add_heirs never failed }
+
+  for share in shares { conditions.check_count(share.size) }
+  added = requirements.add(edit tx, titles)
+  add_heirs(edit tx, heirs_of(held, added.map(heading => heading.number.value), shares))
+  added
 }
 
 fn retire(edit tx: Tx, numbers: [Int], retirement: Retirement) {
@@ -69,20 +117,20 @@ data Split is Json { into: Parts }
 data Successors is Json { successors: List<RequirementView> }
 
 fn split(_: Member, edit tx: Tx, number: Int, wanted: Split) -> Created<Successors> {
-  // Each successor is saved with the conditions that the split dealt it.
-  claim before add_successor(_, sources, _, heirs) {
+  // Each successor is saved with its part's title, and the conditions that the split dealt it.
+  claim before add_successors(_, sources, titles, shares) {
     last load_live(_, loaded_from) returned loaded
       and loaded_from == number
       and identical(sources, loaded)
-      and last dealing.split(given, parts) returned shares
+      and last dealing.split(given, parts) returned dealt
       and identical(given, loaded)
       and parts == wanted.into.map(part => part.conditions)
-      and add_successor.calls.size < shares.size
-      and identical(heirs, shares[add_successor.calls.size])
+      and titles == wanted.into.map(part => part.title)
+      and identical(shares, dealt)
   }
 
   claim if succeeds {
-    add_successor.calls.size == wanted.into.size and add_successor never failed
+    add_successors.calls.size == 1 and add_successors never failed
   }
 
   held = load_live(edit tx, number)
@@ -90,13 +138,9 @@ fn split(_: Member, edit tx: Tx, number: Int, wanted: Split) -> Created<Successo
     fail error_for(mistake)
   }
 
-  var added = List<Int>()
-  for at, heirs in dealt {
-    added.push(add_successor(edit tx, held, wanted.into[at].title, heirs))
-  }
-
+  added = add_successors(edit tx, held, wanted.into.map(part => part.title), dealt)
   retire(edit tx, [number], :split)
-  Created(Successors { successors: added.map(successor => requirements.view(edit tx, successor)) })
+  Created(Successors { successors: requirements.views(edit tx, added) })
 }
 
 fn error_for(mistake: BadSplit) -> error.Error {
@@ -114,9 +158,10 @@ data Merge is Json { requirements: Pair, title: Sentence }
 
 fn merge(_: Member, edit tx: Tx, wanted: Merge) -> Created<RequirementView> {
   // The one successor is saved with the conditions that the merge gave.
-  claim before add_successor(_, sources, _, heirs) {
+  claim before add_successors(_, sources, _, shares) {
     last dealing.merge(ours, theirs) returned merged
-      and identical(heirs, merged)
+      and shares.size == 1
+      and identical(shares[0], merged)
       and identical(sources, ours + theirs)
       and any load_live(_, from) returned loaded {
         from == wanted.requirements[0] and identical(ours, loaded)
@@ -126,11 +171,13 @@ fn merge(_: Member, edit tx: Tx, wanted: Merge) -> Created<RequirementView> {
       }
   }
 
-  claim if succeeds { add_successor.calls.size == 1 and add_successor never failed }
+  claim if succeeds {
+    add_successors.calls.size == 1 and add_successors never failed
+  }
 
   first = load_live(edit tx, wanted.requirements[0])
   second = load_live(edit tx, wanted.requirements[1])
-  number = add_successor(edit tx, first + second, wanted.title, dealing.merge(first, second))
+  added = add_successors(edit tx, first + second, [wanted.title], [dealing.merge(first, second)])
   retire(edit tx, wanted.requirements, :merge)
-  Created(requirements.view(edit tx, number))
+  Created(requirements.views(edit tx, added)[0])
 }

@@ -29,6 +29,19 @@ test "a split deals out tests by the conditions that they cover" {
   })
 }
 
+test "each successor has its own part's title, conditions and lineage" {
+  with_server(() => {
+    _ = add_requirement(["a", "b"])
+    parts = `{"into":[{"title":"Z","conditions":[2]},{"title":"A","conditions":[1]}]}`
+    reply = lead().post("/requirements/1/split", parts)
+    for at, (number, title, text) in [(2, "Z", "b"), (3, "A", "a")] {
+      expect reply.json_at("successors.{at}") == shown(number).body
+      expect shown(number).text_at("title") == title
+      expect shown(number).text_at("conditions.0.wording.text") == text
+    }
+  })
+}
+
 test "a split that's refused changes nothing" {
   with_server(() => {
     ((number, ids), (_, others)) = (add_requirement(["a", "b", "c"]), add_requirement(["d"]))

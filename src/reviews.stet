@@ -26,14 +26,15 @@ pub fn mark_stale(edit tx: Tx, condition_id: Int) {
     """)
 }
 
-// Gives a new condition the reviews of those that became it. A review that covered both of two
+// Gives each new condition the reviews of those that became it. A review that covered both of two
 // folded conditions is current if it was for either, since it then saw this very wording.
-pub fn carry_to(edit tx: Tx, heir: Int) {
+pub fn carry_to(edit tx: Tx, heirs: [Int]) {
   tx.execute("""
     insert into {access.review_links()} (condition_id, review_id, is_stale)
-    select {heir}, review_id, bool_and(is_stale) from {access.review_links()}
-    where condition_id in (select id from {access.conditions()} where became = {heir})
-    group by review_id
+    select condition.became, review_id, bool_and(is_stale)
+    from {access.conditions()} join {access.review_links()} on condition_id = condition.id
+    where condition.became = any({heirs})
+    group by condition.became, review_id
     """)
 }
 
@@ -81,7 +82,7 @@ data NewReview is Json { verdict: Verdict, note: Remark? = none, conditions: Sco
 
 fn add_review(caller: Member, edit tx: Tx, number: Int, new: NewReview) -> Created<Review> {
   requirements.check_live(edit tx, number)
-  held = conditions.rows_of(edit tx, number)
+  held = conditions.rows_of(edit tx, [number])
   for reviewed in new.conditions {
     stored = held.first_where(it => it.id == reviewed.id) else fail error.bad_request(
       "Condition {reviewed.id} isn't this requirement's.",

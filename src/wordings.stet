@@ -6,7 +6,6 @@ import sql { Row }
 import unicode
 import server/db { Tx }
 import server/http
-import server/row
 import server/row_ids { Id }
 import server/verbs { Verbs }
 import ./access { Bearer, Member, Wordings }
@@ -56,19 +55,33 @@ fn WordingRow.wording(self) -> Wording {
   }
 }
 
-// Returns the id that all identical wordings share, and stores this one if it's the first.
-pub fn id_of(edit tx: Tx, new: NewWording) -> Int {
-  (text, unit) = (tidy(new.text), tidy(new.limit?.unit else ""))
-  (low, high) = (new.limit?.min, new.limit?.max)
-  added = tx.execute_one<Int>("""
-    insert into {access.wordings()} (text, low, high, unit) values ({text}, {low}, {high}, {unit})
-    on conflict do nothing returning id
-    """)
+data Tidied is Row { text: Text, low: Bound?, high: Bound?, unit: Text }
 
-  added else row.required(tx.one<Int>("""
-    select id from {access.wordings()} where text = {text} and unit = {unit}
-    and low is not distinct from {low} and high is not distinct from {high}
-    """))
+fn NewWording.tidied(self) -> Tidied {
+  Tidied {
+    text: tidy(@text),
+    low: @limit?.min,
+    high: @limit?.max,
+    unit: tidy(@limit?.unit else ""),
+  }
+}
+
+// Returns, for each wording, the id that all identical ones share. It stores any that's the first.
+pub fn ids_of(edit tx: Tx, new: [NewWording]) -> List<Int> {
+  wanted = new.map(wording => wording.tidied())
+  _ = tx.insert_all(access.wordings(), wanted, on_conflict: "do nothing")
+  tx.all<Int>("""
+    select (
+      select id from {access.wordings()}
+      where wording.text = wanted.text and wording.unit = wanted.unit
+        and wording.low is not distinct from wanted.low
+        and wording.high is not distinct from wanted.high)
+    from unnest(
+      {wanted.map(it => it.text)}::text[], {wanted.map(it => it.unit)}::text[],
+      {wanted.map(it => it.low)}::numeric[], {wanted.map(it => it.high)}::numeric[]
+    ) with ordinality as wanted (text, unit, low, high, place)
+    order by place
+    """)
 }
 
 pub fn load(edit tx: Tx, ids: [Int]) -> Map<Int, Wording> {
