@@ -66,6 +66,11 @@ fn record_result(
   test: TestName,
   new: NewResult,
 ) -> Created<TestResult> {
+  // The database can't check this, since the row below always has the condition's own wording.
+  claim before Condition.record(_, named, latest) {
+    named == test and latest.wording == new.wording_id and latest.outcome == new.outcome
+  }
+
   stored = conditions.find(edit tx, id)
 
   // If the run was against another wording, `record` refuses it, and this is rolled back.
