@@ -16,6 +16,14 @@ SPEC.md is silent on these. Each has the answer that the service gives today.
    their conditions and go stale as results do.
 5. **Can a condition or a requirement be withdrawn?** No. A requirement only retires by a split or
    a merge, so that its number always leads somewhere.
+6. **Does a failure count if it arrives just after a split or a merge?** Not until it's sent again.
+   It's refused, with the id of the condition that its own became, and the successor stays verified
+   meanwhile. The service could record it there instead, if the wording is still the same.
+7. **Which of a test's results is its latest?** The one that was reported last, whenever it ran. So
+   an old pass that's uploaded late clears a newer failure. Results could carry the time of the run.
+8. **Who may report a result?** Anyone who's signed in. So an engineer, who can't unlink a test that
+   failed, can report a pass for it and then unlink it. The history shows who reported each result.
+   Reporting could be kept to a role for test rigs.
 
 ## Rules that must always hold
 1. When I split a requirement, each of its conditions ends up in exactly one successor.
@@ -25,17 +33,19 @@ SPEC.md is silent on these. Each has the answer that the service gives today.
 4. Splitting or merging never makes up evidence, loses a link or hides a failure.
 5. When a limit changes, the evidence from before the change stops counting.
 6. The lead's list has every live condition that isn't passing, and no other.
+7. Once a token has been replaced it can do nothing more, even in a request that it began earlier
+   and hasn't finished sending.
 
 ## Other rules
 - The team shares everything, so anyone who's signed in can read and change any requirement.
-- A test's latest result is the one that was reported last, whenever it ran.
 - Unlinking a test drops its result from the condition, so it has to run again if it's linked again.
   The result stays in the test's history.
 - A requirement can't have two identical conditions, so adding or rewording one into a copy of
   another is refused.
-- A retired requirement is never verified, and nothing about it can change. A result that comes for
-  one of its conditions is refused, and has to be sent again to the condition that it became.
+- A retired requirement is never verified, and nothing about it can change.
 - A merge keeps two conditions that differ only in their limits. To settle on one limit, reword one
   of them before the merge.
 - If a test has results for both of two folded conditions, one is kept: a failure if there is one,
   then a current result, and then the newer.
+- Other writes may wait while a large split or merge has its turn, for up to 10 s. A write that still
+  can't get through gets 503, and can be sent again.

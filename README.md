@@ -47,8 +47,12 @@ Then, once it's listening:
 
 ## Routes
 
-Each needs a bearer token, apart from `GET /healthz`. A write that's sent again with the same
-`Idempotency-Key` header isn't done twice. A list has `items`, and a `next` to pass as `?after=`.
+Each needs a bearer token, apart from `GET /healthz`. A list has `items`, and a `next` to pass as
+`?after=`.
+
+A write that's sent again within a day, with the same `Idempotency-Key` header, isn't done twice. It
+gets the first reply, or 409 `already_done` if that was over 1 MiB. The exception is a request for a
+token, which makes a new one each time.
 
 | Route | Body, or what it gives |
 |-|-|
@@ -108,6 +112,7 @@ A requirement can have 200 conditions, and a condition 50 tests. A text can have
 **Proved,** of the code around them:
 - The routes that split and merge pass on to be saved each condition that was decided on, once, and
   no other.
+- A result is judged by the wording and the outcome that its sender gave.
 - The links that a change sets out to delete and insert add up to the ones that were decided on, and
   turning a link into a row and back loses nothing.
 - A requirement is shown as verified exactly when it's live, has conditions, and shows them all as
@@ -140,13 +145,15 @@ that writes at the same moment, at a lower level, could get past them.
 
 **Only tested:**
 - That the lead's list has every gap, under each filter and across pages.
-- That a valid request is saved, that the right rows are loaded, and the rest of what replies show,
+- That a valid request is saved, and that the right rows are loaded.
+- That a requirement is shown with all of its conditions, and the rest of what replies show,
   including `predecessors` and `successors`.
 - That a change to one link leaves the stored others alone, and that a retired requirement's links
   stay as they were.
 - Which wordings are identical, which conditions a new review covers, and which of two failures, two
   stale passes or two current passes a merge keeps.
-- Signing in, who counts as a lead, and the quotas.
+- Signing in, that a new token ends the last one, who counts as a lead, and the quotas.
+- That a large or slow write gets through while results keep arriving.
 
 The tests compare the server with a plain model, as a lead and as an engineer, and send it generated
 requests. They race splits, merges, rewordings, reviews and results, crash it during a split, take
