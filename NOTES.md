@@ -33,8 +33,7 @@ SPEC.md is silent on these. Each has the answer that the service gives today.
 4. Splitting or merging never makes up evidence, loses a link or hides a failure.
 5. When a limit changes, the evidence from before the change stops counting.
 6. The lead's list has every live condition that isn't passing, and no other.
-7. Once a token has been replaced it can do nothing more, even in a request that it began earlier
-   and hasn't finished sending.
+7. A token that's been replaced is refused, even in a request that was still being sent.
 
 ## Other rules
 - The team shares everything, so anyone who's signed in can read and change any requirement.
