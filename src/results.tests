@@ -2,8 +2,8 @@ import keys
 import tasks
 import server/scenarios
 import ./helpers {
-  add_engineer, add_requirement, is_verified, lead, link, report, run_test, status_of, test_keys,
-  with_server, wording_of,
+  add_engineer, add_requirement, is_verified, lead, link, listed, merge_pair, report, reword,
+  run_test, shown, split_into, status_of, test_keys, with_server, wording_json, wording_of,
 }
 
 with scenarios
@@ -83,5 +83,61 @@ test "results that arrive together are all kept" {
     shown = lead().get("/conditions/{ids[0]}")
     expect [0, 1, 2].map(at => shown.text_at("tests.{at}.status"))
       == ["passing", "failing", "passing"]
+  })
+}
+
+// ## Results that arrive late
+
+const cut_off: Str = "Fuel is cut off"
+
+fn add_stated(stated: [Text]) {
+  body = `{"title":"Overspeed","conditions":[` + stated.join(",") + "]}"
+  expect lead().post("/requirements", body).status() == 201
+}
+
+// Requirement 1 has condition 1, which has wording 1 and is covered by HIL-204, and condition 2.
+fn with_overspeed(scene: fn()) {
+  with_server(() => {
+    add_stated([wording_json(cut_off, 20), wording_json("An overspeed is logged", none)])
+    expect link(1, "HIL-204").status() == 200
+    scene()
+  })
+}
+
+// Requirement 2 gets condition 3, and requirement 3 gets condition 4.
+fn split_overspeed() { expect split_into(1, [[1], [2]]).status() == 201 }
+
+fn history() -> List<Int> { listed("/tests/HIL-204/results") }
+
+test "a failure that arrives after a split reaches the successor" {
+  with_overspeed(() => {
+    expect report(1, "HIL-204", 1, "passed").status() == 201
+    split_overspeed()
+    before = (lead().get("/conditions/1").body, shown(1).body)
+
+    failure = report(1, "HIL-204", 1, "failed")
+    expect failure.status() == 201 and failure.int_at("condition_id") == 3
+    expect not is_verified(2) and listed("/gaps?status=failing") == [3]
+    expect (lead().get("/conditions/1").body, shown(1).body) == before
+
+    refused = link(1, "HIL-9")
+    expect refused.status() == 409 and refused.text_at("code") == "retired"
+  })
+}
+
+test "a result for a retired condition is taken or refused as it would be by the live one" {
+  with_overspeed(() => {
+    split_overspeed()
+    fuel = merge_pair(2, 3).int_at("conditions.0.id")
+    expect report(1, "HIL-204", 1, "passed").status() == 201
+    expect shown(4).text_at("conditions.0.status") == "passing"
+
+    unlinked = report(2, "HIL-204", 1, "passed")
+    expect unlinked.status() == 409 and unlinked.text_at("code") == "not_linked"
+
+    _ = reword(fuel, cut_off, 15)
+    outdated = report(1, "HIL-204", 1, "failed")
+    expect outdated.status() == 409 and outdated.text_at("code") == "wording_changed"
+    expect history().size == 1
   })
 }
