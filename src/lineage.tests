@@ -1,7 +1,9 @@
 import json
 import keys
 import server/scenarios
-import ./helpers { add_requirement, ints_in, merge_pair, shown, split_into, test_keys, with_server }
+import ./helpers {
+  add_requirement, ints_in, link, merge_pair, report, shown, split_into, test_keys, with_server,
+}
 
 with scenarios
 with Keys, keys.KeyChecks = test_keys()
@@ -28,6 +30,22 @@ test "a number leads to all of its live successors, however far apart they are" 
       left_behind.push(parts[0])
       rest = merge_pair(parts[1], add_requirement(["l"]).0).int_at("number")
       expect shown(first).json_at("leads_to") == json.encode(left_behind + [rest])
+    }
+  })
+}
+
+test "a result reaches the live condition, however many splits and merges away that is" {
+  with_server(() => {
+    (first, ids) = add_requirement(["a", "b"])
+    wording = link(ids[0], "HIL-1").int_at("wording.id")
+    var number = first
+    for _ in 0..12 {
+      held = ints_in(shown(number), "conditions")
+      parts = ints_in(split_into(number, held.map(id => [id])), "successors", "number")
+      merged = merge_pair(parts[0], parts[1])
+      number = merged.int_at("number")
+      expect report(ids[0], "HIL-1", wording, "failed").int_at("condition_id")
+        == merged.int_at("conditions.0.id")
     }
   })
 }

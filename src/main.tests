@@ -56,20 +56,23 @@ type Steps = List<Step> where it.size <= 14
 // From the weakest to the strongest.
 type Mark = not_run | stale | passing | stale_failure | failing
 
-// A live condition. `past` has every requirement that it has been in, `results` has each test's
-// latest, and `reviews` says whether each of its reviews is current.
+// A live condition. `past` has every requirement that it has been in, and `former_ids` every id
+// that it has had. `results` has each test's latest, and `reviews` says whether each review is
+// current.
 data Item {
   id: Int,
   number: Int,
   stated: Stated,
   past: Set<Int>,
+  former_ids: List<Int> = [],
   marks: Map<Text, Mark> = Map(),
   results: Map<Text, Int> = Map(),
   reviews: Map<Int, Bool> = Map(),
 }
 
 // `retired` has each condition as it was when it retired, and `moves` has each requirement that a
-// condition left, with the one that it went to.
+// condition left, with the one that it went to. `forwarded` has the answers that results for
+// retired conditions have had.
 type Model {
   engineer: TestClient,
   items: List<Item> = [],
@@ -77,6 +80,7 @@ type Model {
   wording_ids: Map<Stated, Int> = Map(),
   retired: List<Item> = [],
   moves: Set<(Int, Int)> = Set(),
+  forwarded: Set<Text> = Set(),
 }
 
 fn Item.passes(self) -> Bool {
@@ -100,6 +104,7 @@ fn Item.reword(edit self, stated: Stated) {
 
 fn Item.absorb(edit self, twin: Item) {
   @past.add_all(twin.past)
+  @former_ids.extend(twin.former_ids)
   for id, is_current in twin.reviews { @reviews[id] = is_current or @reviews.get(id) == true }
   for name, mark in twin.marks {
     ours = (Int(@marks.get(name) else :not_run), @results.get(name) else 0)
@@ -126,7 +131,14 @@ fn Model.move(edit self, ids: [Int], number: Int) {
   for item in @items.filter(it => ids.has(it.id)) {
     @retired.push(item)
     @moves.add((item.number, number))
-    heir = Item { ..item, id: heir_of(item.id), number, past: item.past.union(Set.of([number])) }
+    heir = Item {
+      ..item,
+      id: heir_of(item.id),
+      number,
+      past: item.past.union(Set.of([number])),
+      former_ids: item.former_ids + [item.id],
+    }
+
     if edit moved.first_where(it => it.stated == heir.stated) is some(twin) {
       expect twin.id == heir.id
       twin.absorb(heir)
@@ -188,12 +200,14 @@ fn Model.unlink(edit self, step: Step) -> Reply {
   reply
 }
 
+// A rig may know a condition by any id that it has had, and that makes no difference.
 fn Model.report(edit self, step: Step, against: Stated) -> Reply {
   (client, wording) = (@client(step), @wording_ids.get(against) else 0)
   edit item = @items[@place(step.pick)]
   has_failed = step.action is :flunk
+  known_as = item.former_ids.get(step.other % (item.former_ids.size + 1)) else item.id
   reply =
-    report(item.id, step.rig.name, wording, if has_failed { "failed" } else { "passed" }, client)
+    report(known_as, step.rig.name, wording, if has_failed { "failed" } else { "passed" }, client)
   expect outcome(reply)
     == if not item.marks.has(step.rig.name) {
       "not_linked"
@@ -203,7 +217,9 @@ fn Model.report(edit self, step: Step, against: Stated) -> Reply {
       "201"
     }
 
+  if known_as != item.id { @forwarded.add(outcome(reply)) }
   if reply.status() == 201 {
+    expect reply.int_at("condition_id") == item.id
     item.marks[step.rig.name] = if has_failed { :failing } else { :passing }
     item.results[step.rig.name] = reply.int_at("id")
   }
@@ -293,7 +309,7 @@ fn Model.write_to_retired(self, step: Step) -> Reply {
   reply = match step.other % 8 {
     0 => link(id, step.rig.name, client)
     1 => client.delete("/conditions/{id}/tests/{step.rig.name}")
-    2 => report(id, step.rig.name, wording, "failed", client)
+    2 => client.put("/requirements/{number}/title", `{"title":"New"}`)
     3 => review(number, [(id, wording)], client: client)
     4 => reword(id, step.stated.words.name, step.stated.limit.most_ms, client)
     5 => client.post("/requirements/{number}/conditions", step.stated.json())
@@ -448,7 +464,7 @@ fn step_after(last: Step, edit rng: random.Rng) -> Step {
 // The generated lists are short, and may never reach a state that takes a dozen steps.
 test "long walks agree with the model, and meet every answer as both kinds of user" {
   set_time_limit(5m)
-  var met = Set<(Action, Text, Bool)>()
+  var met = Set<(Action, Text, Bool)>(), forwarded = Set<Text>()
   for seed in 0..4 {
     with_distinct_ids(() => {
       var model = starting_model(), rng = random.new(seed), step = Step { action: :pass, pick: 0 }
@@ -457,9 +473,12 @@ test "long walks agree with the model, and meet every answer as both kinds of us
         met.add((step.action, outcome(model.take_step(step)), step.is_lead))
         model.compare(step)
       }
+
+      forwarded.add_all(model.forwarded)
     })
   }
 
+  expect forwarded == Set.of(["201", "not_linked", "wording_changed"])
   expect met.has((:unlink, "has_failed", false))
   for is_lead in [false, true] {
     for action in Action.all.filter(it => it is not :write_to_retired) {

@@ -74,7 +74,6 @@ test "a retired number leads to its successors, and can't be changed or used aga
       split_into(number, [[ids[0]], [ids[1], ids[2]]]),
       reword(ids[0], "z"),
       link(ids[0], "HIL-2"),
-      report(ids[0], "HIL-1", wording_of(ids[0]), "failed"),
       lead().delete("/conditions/{ids[0]}/tests/HIL-1"),
       lead().put("/requirements/{number}/title", `{"title":"z"}`),
       lead().post("/requirements/{number}/conditions", `{"text":"z"}`),
@@ -89,18 +88,20 @@ test "a retired number leads to its successors, and can't be changed or used aga
   })
 }
 
-test "a failure that races a split either reaches the successor or is refused" {
+test "a failure that races a split or a merge always reaches the successor" {
+  is_split = each(true, false)
   with_server(() => {
     (number, ids) = add_requirement(["a", "b"])
+    (other, _) = add_requirement(["a"])
     run_test(ids[0], "HIL-1", "passed")
     wording = wording_of(ids[0])
     statuses = simulate(only: [], () => tasks.map_index(2, at => {
-      if at == 0 { return split_into(number, [[ids[0]], [ids[1]]]).status() }
-      report(ids[0], "HIL-1", wording, "failed").status()
+      if at == 1 { return report(ids[0], "HIL-1", wording, "failed").status() }
+      if is_split { return split_into(number, [[ids[0]], [ids[1]]]).status() }
+      merge_pair(number, other).status()
     }))
 
-    expect (statuses, status_of(heir_of(ids[0]))) is ([201, 201], "failing")
-      | ([201, 409], "passing")
+    expect statuses == [201, 201] and status_of(heir_of(ids[0])) == "failing"
   })
 }
 
@@ -234,6 +235,15 @@ test "a large split gets through while results arrive for another requirement" {
     set_peer("sql", :slow(5ms))
     reply = while_reporting_on(others[0], () => split_into(number, ids.map(id => [id])))
     expect reply.status() == 201
+  })
+}
+
+test "a rig loses no result while its own requirement is split" {
+  with_server(() => {
+    (number, ids) = add_requirement(numbered_texts(200))
+    set_peer("sql", :slow(5ms))
+    reply = while_reporting_on(ids[0], () => split_into(number, ids.map(id => [id])))
+    expect reply.status() == 201 and status_of(heir_of(ids[0])) == "passing"
   })
 }
 
