@@ -16,12 +16,9 @@ SPEC.md is silent on these. Each has the answer that the service gives today.
    their conditions and go stale as results do.
 5. **Can a condition or a requirement be withdrawn?** No. A requirement only retires by a split or
    a merge, so that its number always leads somewhere.
-6. **Does a failure count if it arrives just after a split or a merge?** Not until it's sent again.
-   It's refused, with the id of the condition that its own became, and the successor stays verified
-   meanwhile. The service could record it there instead, if the wording is still the same.
-7. **Which of a test's results is its latest?** The one that was reported last, whenever it ran. So
+6. **Which of a test's results is its latest?** The one that was reported last, whenever it ran. So
    an old pass that's uploaded late clears a newer failure. Results could carry the time of the run.
-8. **Who may report a result?** Anyone who's signed in. So an engineer, who can't unlink a test that
+7. **Who may report a result?** Anyone who's signed in. So an engineer, who can't unlink a test that
    failed, can report a pass for it and then unlink it. The history shows who reported each result.
    Reporting could be kept to a role for test rigs.
 
@@ -34,6 +31,8 @@ SPEC.md is silent on these. Each has the answer that the service gives today.
 5. When a limit changes, the evidence from before the change stops counting.
 6. The lead's list has every live condition that isn't passing, and no other.
 7. A token that's been replaced is refused, even in a request that was still being sent.
+8. A split or a merge never costs me a result that its condition would otherwise have accepted, while
+   the wording and the link are unchanged.
 
 ## Other rules
 - The team shares everything, so anyone who's signed in can read and change any requirement.

@@ -78,7 +78,10 @@ token, which makes a new one each time.
 
 A wording is `{text, limit?: {min?, max?, unit?}}`, and its bounds are inclusive. A result or a
 review names the wording that it saw, and gets 409 `wording_changed` if that isn't the current one.
-A write to anything retired gets 409 `retired`.
+
+A result for a retired condition is treated as sent to the live one that it leads to, through any
+number of splits and merges, and has that one's `condition_id`. Any other write to anything retired
+gets 409 `retired`.
 
 | A condition's status (the first that fits) | |
 |-|-|

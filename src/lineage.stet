@@ -32,6 +32,15 @@ pub fn Lineage.successors(self, rows: [ConditionRow]) -> List<Int> {
 // For a live requirement's conditions, that's itself.
 pub fn Lineage.leads_to(self, rows: [ConditionRow]) -> List<Int> { holders(rows, @descent) }
 
+// The live condition that this one leads to, which is itself unless it's retired.
+pub fn live_heir(edit tx: Tx, row: ConditionRow) -> ConditionRow {
+  claim if succeeds {
+    result.became is none and (row.became is not none or result == row)
+  }
+
+  last_heir(row, descendants(edit tx, [row])) else panic("each heir is later, and was loaded")
+}
+
 // All that these conditions became, by id.
 fn descendants(edit tx: Tx, rows: [ConditionRow]) -> Map<Int, ConditionRow> {
   heirs = rows.filter_map(row => row.became)
@@ -49,17 +58,18 @@ fn descendants(edit tx: Tx, rows: [ConditionRow]) -> Map<Int, ConditionRow> {
   Map.of(found, row => (row.id, row))
 }
 
-// The requirement at the end of a condition's line of heirs, or none if the line is broken.
-spec fn end_of_line(row: ConditionRow, descent: Map<Int, ConditionRow>) -> Int? {
+// The condition at the end of a line of heirs, or none if the line is broken.
+spec fn end_of_line(row: ConditionRow, descent: Map<Int, ConditionRow>) -> ConditionRow? {
   decreases Int.max_value() - row.requirement
 
-  id = row.became else return row.requirement
+  id = row.became else return row
   heir = descent.get(id) else return none
   if heir.requirement > row.requirement { end_of_line(heir, descent) } else { none }
 }
 
-fn holder(row: ConditionRow, descent: Map<Int, ConditionRow>) -> Int? {
+fn last_heir(row: ConditionRow, descent: Map<Int, ConditionRow>) -> ConditionRow? {
   claim result == end_of_line(row, descent)
+  claim if result is some(end) { end.became is none }
 
   var latest = row
   while latest.became is some(id) {
@@ -68,20 +78,22 @@ fn holder(row: ConditionRow, descent: Map<Int, ConditionRow>) -> Int? {
     latest = heir
   }
 
-  latest.requirement
+  latest
 }
 
 // No proof can see what the query returns. So each line is followed again here, where a row that it
 // missed is a panic and not a shorter answer.
 fn holders(rows: [ConditionRow], descent: Map<Int, ConditionRow>) -> List<Int> {
   claim every row in rows {
-    end_of_line(row, descent) is some(number) and result.has(number)
+    end_of_line(row, descent) is some(end) and result.has(end.requirement)
   }
 
   claim every number in result {
-    any row in rows { end_of_line(row, descent) == some(number) }
+    any row in rows {
+      end_of_line(row, descent) is some(end) and end.requirement == number
+    }
   }
 
-  ends = rows.map(row => holder(row, descent) else panic("each heir is later, and was loaded"))
-  Set.of(ends).keys().sorted()
+  ends = rows.map(row => last_heir(row, descent) else panic("each heir is later, and was loaded"))
+  Set.of(ends.map(end => end.requirement)).keys().sorted()
 }

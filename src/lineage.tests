@@ -14,9 +14,9 @@ fn stored(id: Int, requirement: Int, became: Int? = none) -> ConditionRow {
 
 test "a line of heirs that's cut short or goes round has no end" {
   first = stored(1, requirement: 1, became: 2)
-  expect holder(first, Map.of_pairs([(2, stored(2, requirement: 5))])) == 5
-  expect holder(first, Map.of_pairs([(2, stored(2, requirement: 5, became: 3))])) is none
-  expect holder(first, Map.of_pairs([(2, stored(2, requirement: 5, became: 2))])) is none
+  expect last_heir(first, Map.of_pairs([(2, stored(2, requirement: 5))]))?.requirement == 5
+  expect last_heir(first, Map.of_pairs([(2, stored(2, requirement: 5, became: 3))])) is none
+  expect last_heir(first, Map.of_pairs([(2, stored(2, requirement: 5, became: 2))])) is none
 }
 
 test "a number leads to all of its live successors, however far apart they are" {

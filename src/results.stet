@@ -11,6 +11,7 @@ import server/verbs { Verbs }
 import ./access { Bearer, Member, Results }
 import ./conditions { ConditionView }
 import ./evidence { Condition, Evidence, Outcome }
+import ./lineage
 import ./wordings { Remark }
 
 pub fn add_routes(edit router: http.Router<Bearer>) {
@@ -71,13 +72,15 @@ fn record_result(
     named == test and latest.wording == new.wording_id and latest.outcome == new.outcome
   }
 
-  stored = conditions.find(edit tx, id)
+  // A rig may not have heard of a split or a merge.
+  addressed = conditions.find(edit tx, id)
+  stored = lineage.live_heir(edit tx, addressed)
 
   // If the run was against another wording, `record` refuses it, and this is rolled back.
   added = row.required(tx.execute_one<TestResult>("""
     insert into {access.results()} (test, condition_id, wording_id, outcome, reference, reported_by)
     values (
-      {test}, {id}, {stored.wording_id}, {new.outcome}, {new.reference}, {caller.account})
+      {test}, {stored.id}, {stored.wording_id}, {new.outcome}, {new.reference}, {caller.account})
     returning *
     """))
 
