@@ -70,7 +70,7 @@ token, which makes a new one each time.
 | `GET /conditions/:id` | Its wording, status and tests, and if it's retired, the condition that it `became` |
 | `PUT /conditions/:id/wording` | A wording |
 | `PUT`, `DELETE /conditions/:id/tests/:test` | Links or unlinks a test. Only a lead can unlink one that failed |
-| `POST /conditions/:id/tests/:test/results` | `{wording_id, outcome, reference?}`, where the outcome is `passed` or `failed` |
+| `POST /conditions/:id/tests/:test/results` | `{wording_id, outcome, reference?, ran_at?}`, where the outcome is `passed` or `failed` |
 | `GET /tests/:test/conditions` | The live conditions that a test covers |
 | `GET /tests/:test/results`, `GET /results/:id` | Results as they were reported, newest first |
 | `GET /wordings/:id` | A wording, such as the one that a stale result ran against |
@@ -78,6 +78,10 @@ token, which makes a new one each time.
 
 A wording is `{text, limit?: {min?, max?, unit?}}`, and its bounds are inclusive. A result or a
 review names the wording that it saw, and gets 409 `wording_changed` if that isn't the current one.
+
+A result's `ran_at` is when its run began, as an RFC 3339 time with an offset. It's kept to the
+microsecond, and shown in UTC. One that's malformed, or ahead of the database's clock, gets 400.
+Without it, the result ran when it was reported.
 
 A result for a retired condition is treated as sent to the live one that it leads to, through any
 number of splits and merges, and has that one's `condition_id`. Any other write to anything retired

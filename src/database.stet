@@ -204,5 +204,11 @@ pub Migrations is db.Schema {
           add constraint admin_has_no_stored_token check (id <> 1 or token_hash is null)
         """,
     ).ignorable(),
+
+    // A result with no ran_at ran when it was reported.
+    db.step(
+      "add_ran_at",
+      "alter table result add ran_at timestamptz check (ran_at <= reported_at)",
+    ),
   ]
 }

@@ -74,9 +74,11 @@ pub fn report(
   wording: Int,
   outcome: Str,
   client: TestClient = lead(),
+  ran_at: Text? = none,
 ) -> Reply {
-  body = json.object().put("wording_id", wording).put("outcome", outcome).finish()
-  client.post("/conditions/{condition}/tests/{test}/results", body)
+  var body = json.object().put("wording_id", wording).put("outcome", outcome)
+  if ran_at is some(text) { body = body.put("ran_at", text) }
+  client.post("/conditions/{condition}/tests/{test}/results", body.finish())
 }
 
 // Links the test, and reports its result against the condition's current wording.

@@ -2,6 +2,7 @@
 import error
 import json { Json }
 import sql { Row }
+import time
 import server/db { Page, Tx }
 import server/http { Created }
 import server/owned
@@ -47,7 +48,28 @@ fn unlink_test(caller: Member, edit tx: Tx, id: Int, test: TestName) -> Conditio
 }
 
 // `reference` says where to find the run, as by a build number or the address of its log.
-data NewResult is Json { wording_id: Int, outcome: Outcome, reference: Remark? = none }
+data NewResult is Json {
+  wording_id: Int,
+  outcome: Outcome,
+  reference: Remark? = none,
+  ran_at: Text? = none,
+}
+
+// `time.parse` also takes the offsets +hh and +hhmm, which RFC 3339 doesn't.
+fn parse_rfc3339(text: Str) -> Moment? {
+  parsed = try time.parse(text)
+  offset = text.last_bytes(6).bytes
+  if offset is ['+' | '-', _, _, ':', _, _] | [_, _, _, _, _, 'Z' | 'z'] { parsed } else { none }
+}
+
+// The future is judged by the database's clock, which also stamps each report. So a result with no
+// time never ran before one that's already stored, whatever each server's own clock says.
+fn time_of_run(edit tx: Tx, sent: Str) -> Moment {
+  ran_at =
+    error.check_field("ran_at", parse_rfc3339(sent), "must be an RFC 3339 time with an offset")
+  now = row.required(tx.one<Moment>("select now()"))
+  error.check_field("ran_at", if ran_at <= now { ran_at } else { none }, "can't be in the future")
+}
 
 data TestResult is Json, Row {
   id: Id<Results>,
@@ -58,7 +80,15 @@ data TestResult is Json, Row {
   reference: Text?,
   reported_by: Int,
   reported_at: Moment,
+  ran_at: Moment,
 }
+
+const shown_columns: Sql = """
+  id, test, condition_id, wording_id, outcome, reference, reported_by, reported_at,
+  coalesce(ran_at, reported_at) as ran_at
+  """
+
+fn all_results() -> sql.Rows<TestResult> { "select {shown_columns} from {access.results()}" }
 
 fn record_result(
   caller: Member,
@@ -72,16 +102,20 @@ fn record_result(
     named == test and latest.wording == new.wording_id and latest.outcome == new.outcome
   }
 
+  ran_at = if new.ran_at is some(sent) { time_of_run(edit tx, sent) } else { none }
+
   // A rig may not have heard of a split or a merge.
   addressed = conditions.find(edit tx, id)
   stored = lineage.live_heir(edit tx, addressed)
 
   // If the run was against another wording, `record` refuses it, and this is rolled back.
   added = row.required(tx.execute_one<TestResult>("""
-    insert into {access.results()} (test, condition_id, wording_id, outcome, reference, reported_by)
+    insert into {access.results()}
+      (test, condition_id, wording_id, outcome, reference, reported_by, ran_at)
     values (
-      {test}, {stored.id}, {stored.wording_id}, {new.outcome}, {new.reference}, {caller.account})
-    returning *
+      {test}, {stored.id}, {stored.wording_id}, {new.outcome}, {new.reference}, {caller.account},
+      {ran_at})
+    returning {shown_columns}
     """))
 
   latest = Evidence { result_id: added.id.value, wording: new.wording_id, outcome: new.outcome }
@@ -90,9 +124,9 @@ fn record_result(
 }
 
 fn show_result(_: Member, edit tx: Tx, id: Int) -> TestResult {
-  error.found(tx.find<TestResult>(access.results(), id))
+  error.found(tx.find<TestResult>(all_results(), id))
 }
 
 fn list_results(_: Member, test: TestName, paging: owned.Wanted<100>) -> Page<TestResult> {
-  db.page<TestResult>(access.results().where("test = {test}"), "id desc", paging.page())
+  db.page<TestResult>(all_results().where("test = {test}"), "id desc", paging.page())
 }

@@ -1,6 +1,6 @@
 import keys
 import tasks
-import server/scenarios
+import server/scenarios { checkpoint }
 import ./helpers {
   add_engineer, add_requirement, is_verified, lead, link, listed, merge_pair, report, reword,
   run_test, shown, split_into, status_of, test_keys, with_server, wording_json, wording_of,
@@ -139,5 +139,49 @@ test "a result for a retired condition is taken or refused as it would be by the
     outdated = report(1, "HIL-204", 1, "failed")
     expect outdated.status() == 409 and outdated.text_at("code") == "wording_changed"
     expect history().size == 1
+  })
+}
+
+test "a result is shown with the time that it ran, in UTC" {
+  with_overspeed(() => {
+    for (sent, in_utc) in [
+      ("2024-01-09T11:00:00+01:00", "2024-01-09T10:00:00.000Z"),
+      ("2024-01-08T23:30:00.25-10:30", "2024-01-09T10:00:00.250Z"),
+      ("2024-01-09t10:00:00.123456789z", "2024-01-09T10:00:00.123456Z"),
+      ("0000-01-01T00:00:00Z", "0000-01-01T00:00:00.000Z"),
+    ] {
+      added = report(1, "HIL-204", 1, "passed", ran_at: sent)
+      expect added.text_at("ran_at") == in_utc
+      expect lead().get("/results/{added.int_at("id")}").text_at("ran_at") == in_utc
+      expect lead().get("/tests/HIL-204/results").text_at("items.0.ran_at") == in_utc
+    }
+
+    undated = report(1, "HIL-204", 1, "passed")
+    expect undated.text_at("ran_at") == undated.text_at("reported_at")
+  })
+}
+
+test "a time that's malformed or in the future is refused" {
+  with_overspeed(() => {
+    now = Moment.from_ms(checkpoint().at)
+    for sent in [
+      "yesterday",
+      "",
+      "2024-01-09",
+      "2024-01-09T10:00:00",
+      "2024-01-09T10:00:00+01",
+      "2024-01-09T10:00:00+0100",
+      "2024-02-30T10:00:00Z",
+      "-000001-01-01T00:00:00Z",
+      "9999-12-31T23:59:59Z",
+      "{now + 1h}",
+      "{now + 1s}",
+    ] {
+      refused = report(1, "HIL-204", 1, "passed", ran_at: sent)
+      expect refused.status() == 400 and refused.text_at("field") == "ran_at"
+    }
+
+    expect history().is_empty() and status_of(1) == "not_run"
+    expect report(1, "HIL-204", 1, "passed", ran_at: "{now}").status() == 201
   })
 }
