@@ -1,6 +1,7 @@
+import json
 import keys
 import tasks
-import server/scenarios { checkpoint }
+import server/scenarios { Reply, checkpoint }
 import ./helpers {
   add_engineer, add_requirement, is_verified, lead, link, listed, merge_pair, report, reword,
   run_test, shown, split_into, status_of, test_keys, with_server, wording_json, wording_of,
@@ -183,5 +184,65 @@ test "a time that's malformed or in the future is refused" {
 
     expect history().is_empty() and status_of(1) == "not_run"
     expect report(1, "HIL-204", 1, "passed", ran_at: "{now}").status() == 201
+  })
+}
+
+fn report_run(condition: Int, outcome: Str, time_of_day: Str, offset: Str = "Z") -> Reply {
+  reply = report(condition, "HIL-204", 1, outcome, ran_at: "2024-01-09T{time_of_day}{offset}")
+  expect reply.status() == 201
+  reply
+}
+
+fn overtaken_by(reply: Reply) -> Int? { json.parse(reply.body).at("overtaken_by").opt_int() }
+
+test "an old pass that's uploaded late doesn't clear a newer failure" {
+  with_overspeed(() => {
+    failure = report_run(1, "failed", "10:00:00").int_at("id")
+    pass = report_run(1, "passed", "09:00:00")
+    expect status_of(1) == "failing" and overtaken_by(pass) == failure
+    expect add_engineer("ann").delete("/conditions/1/tests/HIL-204").status() == 403
+    expect history() == [pass.int_at("id"), failure]
+    for path in ["/tests/HIL-204/results", "/results/{pass.int_at("id")}"] {
+      expect not lead().get(path).contains("overtaken_by")
+    }
+
+    split_overspeed()
+    expect status_of(3) == "failing"
+    undated = report(1, "HIL-204", 1, "passed")
+    expect status_of(3) == "passing" and not undated.contains("overtaken_by")
+  })
+}
+
+test "the later run counts, and at the same instant a failure beats a pass" {
+  with_overspeed(() => {
+    _ = (report_run(1, "passed", "10:00:00"), report_run(1, "failed", "09:00:00"))
+    expect status_of(1) == "passing"
+
+    failure = report_run(1, "failed", "11:00:00", offset: "+01:00")
+    expect failure.text_at("ran_at") == "2024-01-09T10:00:00.000Z" and status_of(1) == "failing"
+    expect overtaken_by(report_run(1, "passed", "10:00:00")) == failure.int_at("id")
+    _ = report_run(1, "passed", "10:00:01")
+    expect status_of(1) == "passing"
+  })
+}
+
+test "a stale pass keeps out an older pass, and never a failure" {
+  with_overspeed(() => {
+    held = report_run(1, "passed", "10:00:00").int_at("id")
+    _ = (reword(1, cut_off, 15), reword(1, cut_off, 20))
+    expect status_of(1) == "stale"
+    expect overtaken_by(report_run(1, "passed", "09:30:00")) == held and status_of(1) == "stale"
+    _ = report_run(1, "failed", "09:00:00")
+    expect status_of(1) == "failing"
+  })
+}
+
+test "a merge keeps the pass that ran later, and not the one that was reported later" {
+  with_overspeed(() => {
+    later = report_run(1, "passed", "11:00:00").int_at("id")
+    add_stated([wording_json(cut_off, 20)])
+    _ = (link(3, "HIL-204"), report_run(3, "passed", "09:00:00"))
+    expect merge_pair(1, 2).int_at("conditions.0.tests.0.result_id") == later
+    expect overtaken_by(report_run(1, "failed", "10:00:00")) == later
   })
 }
