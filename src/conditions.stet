@@ -28,6 +28,7 @@ data LinkRow is Row {
   result_id: Int?,
   wording_id: Int?,
   outcome: Outcome?,
+  ran_at: Moment?,
 }
 
 fn LinkRow.link(self) -> Link {
@@ -36,6 +37,7 @@ fn LinkRow.link(self) -> Link {
     result_id,
     wording: @wording_id else panic("a foreign key keeps each result"),
     outcome: @outcome else panic("a foreign key keeps each result"),
+    ran_at: @ran_at else panic("a foreign key keeps each result"),
     is_stale: @is_stale,
   })
 }
@@ -44,7 +46,8 @@ fn LinkRow.link(self) -> Link {
 pub fn load(edit tx: Tx, rows: [ConditionRow]) -> List<Condition> {
   ids = rows.map(stored => stored.id)
   links = tx.all<LinkRow>("""
-    select link.*, result.wording_id, result.outcome
+    select link.*, result.wording_id, result.outcome,
+      coalesce(result.ran_at, result.reported_at) as ran_at
     from {access.links()} left join {access.results()} on result.id = link.result_id
     where link.condition_id = any({ids}) order by link.test
     """)
@@ -75,7 +78,7 @@ pub proof fn a_link_loads_as_it_was_saved(link: Link, test: Text, stored: LinkRo
   require stored.result_id == NewLink.of(stored.condition_id, test, link).result_id
   require stored.is_stale == NewLink.of(stored.condition_id, test, link).is_stale
   require if link is :ran(it) {
-    stored.wording_id == it.wording and stored.outcome == it.outcome
+    stored.wording_id == it.wording and stored.outcome == it.outcome and stored.ran_at == it.ran_at
   }
 
   claim stored.link() == link

@@ -62,8 +62,17 @@ fn prevailing(ours: Link, theirs: Link, wording: Int) -> Link {
   if their_rank > our_rank { theirs } else { ours }
 }
 
+// Whether two results count for as much, and the first ran later, or else was reported later.
+spec fn is_newer_and_alike(first: Link, second: Link, wording: Int) -> Bool {
+  first is :ran(one)
+    and second is :ran(other)
+    and first.status(wording) == second.status(wording)
+    and (one.ran_at > other.ran_at
+      or (one.ran_at == other.ran_at and one.result_id > other.result_id))
+}
+
 // The heir has each of the source's tests, and keeps each failure. It keeps each current pass too,
-// unless that same test also failed.
+// unless that same test also failed. No result gives way to an older one of its own kind.
 pub spec fn inherits(heir: Condition, source: Condition) -> Bool {
   heir.wording == source.wording and every test, link in source.links {
     heir.links.get(test) is some(kept)
@@ -71,6 +80,7 @@ pub spec fn inherits(heir: Condition, source: Condition) -> Bool {
       and (not is_pass_against(link, source.wording)
         or is_pass_against(kept, heir.wording)
         or is_failure(kept))
+      and not is_newer_and_alike(link, kept, source.wording)
   }
 }
 

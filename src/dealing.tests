@@ -14,8 +14,14 @@ test "a split that would lose, repeat or invent a condition is refused" {
   expect split([], [[], []]) fails :empty_part
 }
 
-fn ran(result_id: Int, outcome: evidence.Outcome, is_stale: Bool = false) -> Link {
-  :ran(evidence.Evidence { result_id, wording: 1, outcome, is_stale })
+fn ran(result_id: Int, outcome: evidence.Outcome, is_stale: Bool = false, hour: Int = 10) -> Link {
+  :ran(evidence.Evidence {
+    result_id,
+    wording: 1,
+    outcome,
+    ran_at: Moment.epoch() + 1h * hour,
+    is_stale,
+  })
 }
 
 fn tested_by(links: [(Text, Link)]) -> List<Condition> {
@@ -34,6 +40,10 @@ test "where a test has two results, a failure wins, then a current one, then the
     (ran(1, :failed, is_stale: true), ran(2, :passed)),
     (ran(1, :passed), ran(2, :passed, is_stale: true)),
     (ran(2, :passed), ran(1, :passed)),
+    (ran(1, :passed, hour: 11), ran(2, :passed)),
+    (ran(1, :failed, hour: 11), ran(2, :failed)),
+    (ran(1, :failed), ran(2, :passed, hour: 11)),
+    (ran(1, :failed), ran(2, :failed, is_stale: true, hour: 11)),
     (ran(1, :passed, is_stale: true), Link.not_run),
   )
 

@@ -6,8 +6,14 @@ pub type Outcome = passed | failed
 pub Outcome is Json
 pub Outcome is Row
 
-// A test's latest result for one condition. `wording` is the one that it ran against.
-pub data Evidence { result_id: Int, wording: Int, outcome: Outcome, is_stale: Bool = false }
+// The result that a condition holds for one test. `wording` is the one that it ran against.
+pub data Evidence {
+  result_id: Int,
+  wording: Int,
+  outcome: Outcome,
+  ran_at: Moment,
+  is_stale: Bool = false,
+}
 
 pub type Link = not_run | ran(Evidence)
 
@@ -127,15 +133,43 @@ pub fn Condition.unlink(edit self, test: Text, may_drop_failure: Bool) {
   _ = @links.swap_remove(test)
 }
 
-// A run that began before a rewording says nothing about the new wording, so it's refused.
-pub fn Condition.record(edit self, test: Text, latest: Evidence) {
-  claim succeeds == ((old @links).has(test) and latest.wording == @wording)
-  claim if succeeds { @links.get(test) == some(:ran(latest)) } else { identical(self, old self) }
+// The held result stays if it ran later, or if it's a failure and the new one is a pass at the same
+// instant. But a stale pass never keeps out a failure.
+spec fn is_kept_out(new: Evidence, link: Link, wording: Int) -> Bool {
+  link is :ran(held)
+    and (held.ran_at > new.ran_at
+      or (held.ran_at == new.ran_at and is_failure(link) and new.outcome is :passed))
+    and (new.outcome is :passed or is_failure(link) or is_pass_against(link, wording))
+}
+
+// A run against another wording says nothing about this one, so it's refused.
+pub fn Condition.record(edit self, test: Text, new: Evidence) {
+  claim succeeds == ((old @links).has(test) and new.wording == @wording)
+  claim if succeeds
+      and (old @links).get(test) is some(link)
+      and not is_kept_out(new, link, @wording) {
+    @links.get(test) == some(:ran(new))
+  } else {
+    identical(self, old self)
+  }
+
   claim changes_only(old self, self, test)
 
+  // A failure is only cleared by a pass that ran after it.
+  claim if (old @links).get(test) is some(:ran(held)) and held.outcome is :failed {
+    @links.get(test) is some(:ran(kept)) and (kept.outcome is :failed or kept.ran_at > held.ran_at)
+  }
+
+  // A failure that's accepted holds the condition back, unless a current pass ran after it.
+  claim if succeeds and new.outcome is :failed {
+    @links.get(test) is some(:ran(kept))
+      and (kept.outcome is :failed
+        or (is_pass_against(:ran(kept), @wording) and kept.ran_at > new.ran_at))
+  }
+
   if not @links.has(test) { fail Refusal.not_linked }
-  if latest.wording != @wording { fail Refusal.wording_changed }
-  @links[test] = :ran(latest)
+  if new.wording != @wording { fail Refusal.wording_changed }
+  @links[test] = :ran(new)
 }
 
 fn Link.as_stale(self) -> Link {

@@ -1,7 +1,7 @@
 const wording = 7
 
 fn ran(outcome: Outcome, against: Int = wording, is_stale: Bool = false) -> Link {
-  :ran(Evidence { result_id: 1, wording: against, outcome, is_stale })
+  :ran(Evidence { result_id: 1, wording: against, outcome, ran_at: Moment.epoch(), is_stale })
 }
 
 fn with_links(links: [Link]) -> Condition {

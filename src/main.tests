@@ -2,6 +2,7 @@
 // compares all that a user can see.
 import json
 import random
+import time
 import server/scenarios { Reply, TestClient, kill, start }
 import ./helpers {
   add_engineer, add_requirement, heir_of, ints_in, lead, link, merge_pair, pages, report, review,
@@ -20,6 +21,13 @@ table Limit | most_ms: Int? {
   unlimited | none
   loose     | 20
   tight     | 15
+}
+
+table Run | ran_at: Text? {
+  undated | none
+  nine    | "2024-01-09T09:00:00Z"
+  ten     | "2024-01-09T10:00:00Z"
+  eleven  | "2024-01-09T06:00:00-05:00"
 }
 
 data Stated { words: Words, limit: Limit = :unlimited }
@@ -49,6 +57,7 @@ data Step {
   rig: Rig = :bench,
   stated: Stated = Stated { words: :a },
   is_lead: Bool = true,
+  run: Run = :ten,
 }
 
 type Steps = List<Step> where it.size <= 14
@@ -57,8 +66,8 @@ type Steps = List<Step> where it.size <= 14
 type Mark = not_run | stale | passing | stale_failure | failing
 
 // A live condition. `past` has every requirement that it has been in, and `former_ids` every id
-// that it has had. `results` has each test's latest, and `reviews` says whether each review is
-// current.
+// that it has had. `results` has the one that counts for each test, and `reviews` says whether each
+// review is current.
 data Item {
   id: Int,
   number: Int,
@@ -66,7 +75,7 @@ data Item {
   past: Set<Int>,
   former_ids: List<Int> = [],
   marks: Map<Text, Mark> = Map(),
-  results: Map<Text, Int> = Map(),
+  results: Map<Text, (Moment, Int)> = Map(),  // when it ran, and its id
   reviews: Map<Int, Bool> = Map(),
 }
 
@@ -107,11 +116,26 @@ fn Item.absorb(edit self, twin: Item) {
   @former_ids.extend(twin.former_ids)
   for id, is_current in twin.reviews { @reviews[id] = is_current or @reviews.get(id) == true }
   for name, mark in twin.marks {
-    ours = (Int(@marks.get(name) else :not_run), @results.get(name) else 0)
-    if ours > (Int(mark), twin.results.get(name) else 0) { continue }
+    if @rank(name) > twin.rank(name) { continue }
     @marks[name] = mark
-    if twin.results.get(name) is some(id) { @results[name] = id }
+    if twin.results.get(name) is some(held) { @results[name] = held }
   }
+}
+
+fn Item.rank(self, name: Text) -> (Int, (Moment, Int)) {
+  (Int(@marks.get(name) else :not_run), @results.get(name) else (Moment.epoch(), 0))
+}
+
+// The id of the result that stays in place of a new one, if any does.
+fn Item.keeps_out(self, name: Text, ran_at: Moment, has_failed: Bool) -> Int? {
+  (held_at, id) = try @results.get(name)
+  stays = match try @marks.get(name) {
+    :stale if has_failed => false
+    :failing | :stale_failure if not has_failed => held_at >= ran_at
+    else => held_at > ran_at
+  }
+
+  if stays { id } else { none }
 }
 
 fn Model.place(self, pick: Pick) -> Int { pick % @items.size }
@@ -169,8 +193,9 @@ fn Model.client(self, step: Step) -> TestClient {
   if step.is_lead { lead() } else { @engineer }
 }
 
-// A refusal's code, or else the status.
+// A refusal's code, "overtaken", or else the status.
 fn outcome(reply: Reply) -> Text {
+  if reply.status() == 201 and reply.contains("overtaken_by") { return "overtaken" }
   json.parse(reply.body).at("code").opt_text() else "{reply.status()}"
 }
 
@@ -206,22 +231,38 @@ fn Model.report(edit self, step: Step, against: Stated) -> Reply {
   edit item = @items[@place(step.pick)]
   has_failed = step.action is :flunk
   known_as = item.former_ids.get(step.other % (item.former_ids.size + 1)) else item.id
-  reply =
-    report(known_as, step.rig.name, wording, if has_failed { "failed" } else { "passed" }, client)
+  reply = report(
+    known_as,
+    step.rig.name,
+    wording,
+    if has_failed { "failed" } else { "passed" },
+    client,
+    step.run.ran_at,
+  )
+
+  // A result that's refused is shown with no time, and needs none.
+  reported_at = json.parse(reply.body).at("reported_at").opt_text()
+  ran_at = time.parse(step.run.ran_at else reported_at else "") else Moment.epoch()
+  overtaken_by = item.keeps_out(step.rig.name, ran_at, has_failed)
   expect outcome(reply)
     == if not item.marks.has(step.rig.name) {
       "not_linked"
     } else if against != item.stated {
       "wording_changed"
+    } else if overtaken_by is not none {
+      "overtaken"
     } else {
       "201"
     }
 
   if known_as != item.id { @forwarded.add(outcome(reply)) }
-  if reply.status() == 201 {
-    expect reply.int_at("condition_id") == item.id
+  if reply.status() != 201 { return reply }
+
+  expect reply.int_at("condition_id") == item.id and time.parse(reply.text_at("ran_at")) == ran_at
+  expect json.parse(reply.body).at("overtaken_by").opt_int() == overtaken_by
+  if overtaken_by is none {
     item.marks[step.rig.name] = if has_failed { :failing } else { :passing }
-    item.results[step.rig.name] = reply.int_at("id")
+    item.results[step.rig.name] = (ran_at, reply.int_at("id"))
   }
 
   reply
@@ -392,7 +433,7 @@ fn Model.compare_conditions(self, held: [Item], reply: Reply) {
       linked = condition.at("tests").item(nth)
       expect linked.at("test").text() == name
       expect Mark.from_name(linked.at("status").text()) == item.marks.get(name)
-      expect linked.at("result_id").opt_int() == item.results.get(name)
+      expect linked.at("result_id").opt_int() == item.results.get(name).map(it => it.1)
     }
   }
 }
@@ -458,6 +499,7 @@ fn step_after(last: Step, edit rng: random.Rng) -> Step {
     rig: if stays { last.rig } else { Rig.all[rng.below(2)] },
     stated: Stated { words: Words.all[rng.below(3)], limit: Limit.all[rng.below(3)] },
     is_lead: rng.chance(0.5),
+    run: Run.all[rng.below(4)],
   }
 }
 
@@ -478,7 +520,7 @@ test "long walks agree with the model, and meet every answer as both kinds of us
     })
   }
 
-  expect forwarded == Set.of(["201", "not_linked", "wording_changed"])
+  expect forwarded == Set.of(["201", "overtaken", "not_linked", "wording_changed"])
   expect met.has((:unlink, "has_failed", false))
   for is_lead in [false, true] {
     for action in Action.all.filter(it => it is not :write_to_retired) {
@@ -487,6 +529,8 @@ test "long walks agree with the model, and meet every answer as both kinds of us
 
     for (action, refusal) in [
       (Action.unlink, "not_linked"),
+      (:pass, "overtaken"),
+      (:flunk, "overtaken"),
       (:report_unchecked, "not_linked"),
       (:report_unchecked, "wording_changed"),
       (:reword, "duplicate_condition"),

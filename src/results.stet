@@ -98,8 +98,8 @@ fn record_result(
   new: NewResult,
 ) -> Created<TestResult> {
   // The database can't check this, since the row below always has the condition's own wording.
-  claim before Condition.record(_, named, latest) {
-    named == test and latest.wording == new.wording_id and latest.outcome == new.outcome
+  claim before Condition.record(_, named, given) {
+    named == test and given.wording == new.wording_id and given.outcome == new.outcome
   }
 
   ran_at = if new.ran_at is some(sent) { time_of_run(edit tx, sent) } else { none }
@@ -118,8 +118,14 @@ fn record_result(
     returning {shown_columns}
     """))
 
-  latest = Evidence { result_id: added.id.value, wording: new.wording_id, outcome: new.outcome }
-  conditions.change(edit tx, stored, condition => condition.record(test, latest))
+  run = Evidence {
+    result_id: added.id.value,
+    wording: new.wording_id,
+    outcome: new.outcome,
+    ran_at: added.ran_at,
+  }
+
+  conditions.change(edit tx, stored, condition => condition.record(test, run))
   Created(added)
 }
 

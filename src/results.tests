@@ -246,3 +246,17 @@ test "a merge keeps the pass that ran later, and not the one that was reported l
     expect overtaken_by(report_run(1, "failed", "10:00:00")) == later
   })
 }
+
+test "a pass that races a failure never clears it, unless it ran later" {
+  (passed_at, expected) =
+    each(("09:00:00", "failing"), ("10:00:00", "failing"), ("11:00:00", "passing"))
+  with_overspeed(() => {
+    _ = simulate(only: [], () => tasks.map_index(3, at => match at {
+      0 => report_run(1, "failed", "10:00:00")
+      1 => report_run(1, "passed", passed_at)
+      else => split_into(1, [[1], [2]])
+    }))
+
+    expect status_of(3) == expected and history().size == 2
+  })
+}
