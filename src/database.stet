@@ -9,6 +9,7 @@ import server/idempotency_sql
 // largest merge. Each file is a migration, so never edit one.
 const retirement_rules: Sql = embed "rules/retirement.sql"
 const staleness_rules: Sql = embed "rules/staleness.sql"
+const run_order_rules: Sql = embed "rules/run_order.sql"
 
 pub type Migrations {}
 
@@ -66,7 +67,7 @@ pub Migrations is db.Schema {
       "requirement",
       "exists (select 1 from condition where condition.requirement = new.number)",
     ),
-    // A link names its test's latest result. A result is history, and never changes.
+    // A link names the result that counts for its test. A result is history, and never changes.
     db.step(
       "create_link",
       """
@@ -210,5 +211,6 @@ pub Migrations is db.Schema {
       "add_ran_at",
       "alter table result add ran_at timestamptz check (ran_at <= reported_at)",
     ),
+    db.step("verify_run_order", run_order_rules),
   ]
 }

@@ -5,7 +5,8 @@ import server/scenarios { wait }
 import server/test_db
 import ./evidence { Status }
 import ./helpers {
-  add_requirement, link, review, reword, run_test, split_into, test_keys, with_server, wording_of,
+  add_requirement, link, report, review, reword, run_test, split_into, test_keys, with_server,
+  wording_of,
 }
 
 with scenarios
@@ -271,6 +272,57 @@ test "the database refuses a result that wouldn't count" {
     expect outcome_of(against_another).contains("new_result_counts")
     expect outcome_of(retired).contains("new_result_counts")
     expect outcome_of(failure_by_hand(3, 1)) == "saved"
+  })
+}
+
+fn run_by_hand(condition: Int, outcome: Text, ran_at: Text) -> Sql {
+  """
+    insert into result (id, test, condition_id, wording_id, outcome, reported_by, ran_at)
+    values ({condition + 100}, 'HIL-1', {condition}, 1, {outcome}, 1, {ran_at}::text::timestamptz)
+    """
+}
+
+test "the database keeps a new result out exactly when the one that's held should stay" {
+  with_server(() => {
+    // Each has the held result, which ran at 10:00, and then the new one.
+    for at, (held, is_stale, outcome, hour, is_kept_out) in [
+      ("failed", false, "passed", "09", true),
+      ("failed", false, "passed", "10", true),
+      ("failed", false, "passed", "11", false),
+      ("failed", false, "failed", "10", false),
+      ("failed", true, "passed", "10", true),
+      ("failed", true, "failed", "09", true),
+      ("passed", false, "failed", "09", true),
+      ("passed", false, "failed", "10", false),
+      ("passed", false, "passed", "10", false),
+      ("passed", true, "passed", "09", true),
+      ("passed", true, "failed", "09", false),
+    ] {
+      id = at + 1
+      _ = (add_requirement(["a"]), link(id, "HIL-1"))
+      expect report(id, "HIL-1", 1, held, ran_at: "2024-01-09T10:00:00Z").status() == 201
+      if is_stale { _ = (reword(id, "b"), reword(id, "a")) }
+
+      added = run_by_hand(id, outcome, "2024-01-09T{hour}:00:00Z")
+      status = if outcome == "passed" { Status.passing } else { Status.failing }
+      counted: List<Sql> = [added, "update condition set status = {status} where id = {id}"]
+      updated: List<Sql> = [
+        "update link set result_id = {id + 100}, is_stale = false where condition_id = {id}",
+      ]
+      reinserted: List<Sql> = [
+        "delete from link where condition_id = {id}",
+        "insert into link values ({id}, 'HIL-1', {id + 100}, false)",
+      ]
+
+      if is_kept_out {
+        expect outcome_of(counted + updated).contains("later_run_is_kept")
+        expect outcome_of(counted + reinserted).contains("later_run_is_kept")
+        expect outcome_of([added]) == "saved"
+      } else {
+        expect outcome_of([added]).contains("new_result_counts")
+        expect outcome_of(counted + reinserted) == "saved"
+      }
+    }
   })
 }
 
