@@ -16,9 +16,7 @@ SPEC.md is silent on these. Each has the answer that the service gives today.
    their conditions and go stale as results do.
 5. **Can a condition or a requirement be withdrawn?** No. A requirement only retires by a split or
    a merge, so that its number always leads somewhere.
-6. **Which of a test's results is its latest?** The one that was reported last, whenever it ran. So
-   an old pass that's uploaded late clears a newer failure. Results could carry the time of the run.
-7. **Who may report a result?** Anyone who's signed in. So an engineer, who can't unlink a test that
+6. **Who may report a result?** Anyone who's signed in. So an engineer, who can't unlink a test that
    failed, can report a pass for it and then unlink it. The history shows who reported each result.
    Reporting could be kept to a role for test rigs.
 
@@ -33,10 +31,11 @@ SPEC.md is silent on these. Each has the answer that the service gives today.
 7. A token that's been replaced is refused, even in a request that was still being sent.
 8. A split or a merge never costs me a result that its condition would otherwise have accepted, while
    the wording and the link are unchanged.
+9. A pass never replaces a failure that ran at the same time or later, whichever is uploaded first.
 
 ## Other rules
 - The team shares everything, so anyone who's signed in can read and change any requirement.
-- Unlinking a test drops its result from the condition, so it has to run again if it's linked again.
+- Unlinking a test drops its result from the condition, so it needs a new one if it's linked again.
   The result stays in the test's history.
 - A requirement can't have two identical conditions, so adding or rewording one into a copy of
   another is refused.
@@ -44,6 +43,6 @@ SPEC.md is silent on these. Each has the answer that the service gives today.
 - A merge keeps two conditions that differ only in their limits. To settle on one limit, reword one
   of them before the merge.
 - If a test has results for both of two folded conditions, one is kept: a failure if there is one,
-  then a current result, and then the newer.
+  then a current result, then the one that ran later, and then the one that was reported later.
 - Other writes may wait while a large split or merge has its turn, for up to 10 s. A write that still
   can't get through gets 503, and can be sent again.

@@ -83,6 +83,11 @@ A result's `ran_at` is when its run began, as an RFC 3339 time with an offset. I
 microsecond, and shown in UTC. One that's malformed, or ahead of the database's clock, gets 400.
 Without it, the result ran when it was reported.
 
+A condition holds one result for each test. A new result replaces it, unless the held one ran later.
+For the same instant, a failure beats a pass, and otherwise the new one wins. A stale pass never
+keeps out a failure. A result that's kept out still gets 201, and is in the test's history, but never
+changes a status. That reply alone has the held result's id, in `overtaken_by`.
+
 A result for a retired condition is treated as sent to the live one that it leads to, through any
 number of splits and merges, and has that one's `condition_id`. Any other write to anything retired
 gets 409 `retired`.

@@ -243,7 +243,7 @@ pub fn views(edit tx: Tx, rows: [ConditionRow], loaded: [Condition]) -> List<Con
     tests: loaded[at].links.map((test, link) => LinkView {
       test,
       status: link.status(loaded[at].wording),
-      result_id: if link is :ran(latest) { latest.result_id } else { none },
+      result_id: if link is :ran(held) { held.result_id } else { none },
     }),
   })
 }

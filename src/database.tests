@@ -1,13 +1,15 @@
 // No route sends these statements. They check that the database would refuse a future one that did.
 import keys
 import sql
+import server/db { Schema }
 import server/scenarios { wait }
 import server/test_db
 import ./evidence { Status }
 import ./helpers {
-  add_requirement, link, report, review, reword, run_test, split_into, test_keys, with_server,
-  wording_of,
+  add_requirement, lead, link, report, review, reword, run_test, split_into, status_of, test_keys,
+  with_server, wording_of,
 }
+import ./main
 
 with scenarios
 with Keys, keys.KeyChecks = test_keys()
@@ -347,5 +349,26 @@ test "the database refuses every status but the one that the results give" {
           }
       }
     }
+  })
+}
+
+test "a result from before there was a ran_at ran when it was reported" {
+  stored: Sql = """
+    with w as (insert into wording (text, unit) values ('a', '')),
+      q as (insert into requirement (title) values ('Old')),
+      c as (insert into condition (requirement, wording_id, status) values (1, 1, 'failing')),
+      r as (
+        insert into result (test, condition_id, wording_id, outcome, reported_by)
+        values ('HIL-1', 1, 1, 'failed', 1))
+    insert into link values (1, 'HIL-1', 1, false)
+    """
+
+  before_ran_at = Migrations.steps[..28]
+  test_db.run(main.main, before_ran_at, inserts: [stored], () => {
+    held = lead().get("/results/1")
+    reported_at = held.text_at("reported_at")
+    expect held.text_at("ran_at") == reported_at and status_of(1) == "failing"
+    expect report(1, "HIL-1", 1, "passed", ran_at: reported_at).int_at("overtaken_by") == 1
+    expect report(1, "HIL-1", 1, "passed").status() == 201 and status_of(1) == "passing"
   })
 }

@@ -53,12 +53,12 @@ pub fn split(conditions: [Condition], parts: [List<Int>]) -> List<List<Condition
 
 // Chooses between one test's results for two identical conditions. A failure wins even if the pass
 // is newer, since the two ran for different requirements. Otherwise a current result wins, and then
-// the newer.
+// the one that ran later, and then the one that was reported later.
 fn prevailing(ours: Link, theirs: Link, wording: Int) -> Link {
   :ran(our) = ours else return theirs
   :ran(their) = theirs else return ours
-  our_rank = (ours.status(wording).weight, our.result_id)
-  their_rank = (theirs.status(wording).weight, their.result_id)
+  our_rank = (ours.status(wording).weight, our.ran_at, our.result_id)
+  their_rank = (theirs.status(wording).weight, their.ran_at, their.result_id)
   if their_rank > our_rank { theirs } else { ours }
 }
 

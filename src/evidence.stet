@@ -126,7 +126,7 @@ pub fn Condition.unlink(edit self, test: Text, may_drop_failure: Bool) {
   claim if has_failure(old self) and not may_drop_failure { has_failure(self) }
 
   link = @links.get(test) else fail Refusal.not_linked
-  if link is :ran(latest) and latest.outcome is :failed and not may_drop_failure {
+  if link is :ran(held) and held.outcome is :failed and not may_drop_failure {
     fail Refusal.has_failed
   }
 
@@ -142,8 +142,9 @@ spec fn is_kept_out(new: Evidence, link: Link, wording: Int) -> Bool {
     and (new.outcome is :passed or is_failure(link) or is_pass_against(link, wording))
 }
 
-// A run against another wording says nothing about this one, so it's refused.
-pub fn Condition.record(edit self, test: Text, new: Evidence) {
+// Returns the held result's id if that stays, and the new one is kept out. A run against another
+// wording says nothing about this one, so it's refused.
+pub fn Condition.record(edit self, test: Text, new: Evidence) -> Int? {
   claim succeeds == ((old @links).has(test) and new.wording == @wording)
   claim if succeeds
       and (old @links).get(test) is some(link)
@@ -154,6 +155,14 @@ pub fn Condition.record(edit self, test: Text, new: Evidence) {
   }
 
   claim changes_only(old self, self, test)
+  claim if succeeds and (old @links).get(test) is some(link) {
+    result
+      == if link is :ran(held) and is_kept_out(new, link, @wording) {
+        some(held.result_id)
+      } else {
+        none
+      }
+  }
 
   // A failure is only cleared by a pass that ran after it.
   claim if (old @links).get(test) is some(:ran(held)) and held.outcome is :failed {
@@ -167,14 +176,22 @@ pub fn Condition.record(edit self, test: Text, new: Evidence) {
         or (is_pass_against(:ran(kept), @wording) and kept.ran_at > new.ran_at))
   }
 
-  if not @links.has(test) { fail Refusal.not_linked }
+  link = @links.get(test) else fail Refusal.not_linked
   if new.wording != @wording { fail Refusal.wording_changed }
+  if link is :ran(held) and held.precedence() > new.precedence() {
+    is_overruled = link.status(@wording) is :stale and new.outcome is :failed
+    if not is_overruled { return held.result_id }
+  }
+
   @links[test] = :ran(new)
+  none
 }
 
+fn Evidence.precedence(self) -> (Moment, Bool) { (@ran_at, @outcome is :failed) }
+
 fn Link.as_stale(self) -> Link {
-  :ran(latest) = self else return :not_run
-  :ran(Evidence { ..latest, is_stale: true })
+  :ran(held) = self else return :not_run
+  :ran(Evidence { ..held, is_stale: true })
 }
 
 pub fn Condition.reword(edit self, wording: Int) {

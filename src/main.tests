@@ -193,9 +193,8 @@ fn Model.client(self, step: Step) -> TestClient {
   if step.is_lead { lead() } else { @engineer }
 }
 
-// A refusal's code, "overtaken", or else the status.
+// A refusal's code, or else the status.
 fn outcome(reply: Reply) -> Text {
-  if reply.status() == 201 and reply.contains("overtaken_by") { return "overtaken" }
   json.parse(reply.body).at("code").opt_text() else "{reply.status()}"
 }
 
@@ -240,17 +239,11 @@ fn Model.report(edit self, step: Step, against: Stated) -> Reply {
     step.run.ran_at,
   )
 
-  // A result that's refused is shown with no time, and needs none.
-  reported_at = json.parse(reply.body).at("reported_at").opt_text()
-  ran_at = time.parse(step.run.ran_at else reported_at else "") else Moment.epoch()
-  overtaken_by = item.keeps_out(step.rig.name, ran_at, has_failed)
   expect outcome(reply)
     == if not item.marks.has(step.rig.name) {
       "not_linked"
     } else if against != item.stated {
       "wording_changed"
-    } else if overtaken_by is not none {
-      "overtaken"
     } else {
       "201"
     }
@@ -258,6 +251,8 @@ fn Model.report(edit self, step: Step, against: Stated) -> Reply {
   if known_as != item.id { @forwarded.add(outcome(reply)) }
   if reply.status() != 201 { return reply }
 
+  ran_at = time.parse(step.run.ran_at else reply.text_at("reported_at")) else panic("it's a time")
+  overtaken_by = item.keeps_out(step.rig.name, ran_at, has_failed)
   expect reply.int_at("condition_id") == item.id and time.parse(reply.text_at("ran_at")) == ran_at
   expect json.parse(reply.body).at("overtaken_by").opt_int() == overtaken_by
   if overtaken_by is none {
@@ -490,7 +485,7 @@ test "the server agrees with a plain model" (steps: Steps) {
 }
 
 // It often stays with the last step's condition and test, so that their states build up.
-fn step_after(last: Step, edit rng: random.Rng) -> Step {
+fn step_after(last: Step, run: Run, edit rng: random.Rng) -> Step {
   stays = rng.chance(0.6)
   Step {
     action: Action.all[rng.below(Action.all.size)],
@@ -499,7 +494,7 @@ fn step_after(last: Step, edit rng: random.Rng) -> Step {
     rig: if stays { last.rig } else { Rig.all[rng.below(2)] },
     stated: Stated { words: Words.all[rng.below(3)], limit: Limit.all[rng.below(3)] },
     is_lead: rng.chance(0.5),
-    run: Run.all[rng.below(4)],
+    run,
   }
 }
 
@@ -510,9 +505,12 @@ test "long walks agree with the model, and meet every answer as both kinds of us
   for seed in 0..4 {
     with_distinct_ids(() => {
       var model = starting_model(), rng = random.new(seed), step = Step { action: :pass, pick: 0 }
+      var timing = random.new(seed + 100)
       for _ in 0..100 {
-        step = step_after(step, edit rng)
-        met.add((step.action, outcome(model.take_step(step)), step.is_lead))
+        step = step_after(step, Run.all[timing.below(4)], edit rng)
+        reply = model.take_step(step)
+        met.add((step.action, outcome(reply), step.is_lead))
+        if reply.contains("overtaken_by") { met.add((step.action, "overtaken", step.is_lead)) }
         model.compare(step)
       }
 
@@ -520,7 +518,7 @@ test "long walks agree with the model, and meet every answer as both kinds of us
     })
   }
 
-  expect forwarded == Set.of(["201", "overtaken", "not_linked", "wording_changed"])
+  expect forwarded == Set.of(["201", "not_linked", "wording_changed"])
   expect met.has((:unlink, "has_failed", false))
   for is_lead in [false, true] {
     for action in Action.all.filter(it => it is not :write_to_retired) {

@@ -1,5 +1,6 @@
 // The routes that link tests to conditions, and record their results.
 import error
+import format { Flat }
 import json { Json }
 import sql { Row }
 import time
@@ -90,13 +91,16 @@ const shown_columns: Sql = """
 
 fn all_results() -> sql.Rows<TestResult> { "select {shown_columns} from {access.results()}" }
 
+// `overtaken_by` is the result that the condition holds instead, if this one was kept out.
+data Recorded is Json { added: Flat<TestResult>, overtaken_by: Int? }
+
 fn record_result(
   caller: Member,
   edit tx: Tx,
   id: Int,
   test: TestName,
   new: NewResult,
-) -> Created<TestResult> {
+) -> Created<Recorded> {
   // The database can't check this, since the row below always has the condition's own wording.
   claim before Condition.record(_, named, given) {
     named == test and given.wording == new.wording_id and given.outcome == new.outcome
@@ -125,8 +129,9 @@ fn record_result(
     ran_at: added.ran_at,
   }
 
-  conditions.change(edit tx, stored, condition => condition.record(test, run))
-  Created(added)
+  var overtaken_by: Int? = none
+  conditions.change(edit tx, stored, condition => { overtaken_by = condition.record(test, run) })
+  Created(Recorded { added: Flat(added), overtaken_by })
 }
 
 fn show_result(_: Member, edit tx: Tx, id: Int) -> TestResult {

@@ -3,8 +3,8 @@ import keys
 import tasks
 import server/scenarios { Reply, checkpoint }
 import ./helpers {
-  add_engineer, add_requirement, is_verified, lead, link, listed, merge_pair, report, reword,
-  run_test, shown, split_into, status_of, test_keys, with_server, wording_json, wording_of,
+  add_engineer, add_requirement, heir_of, is_verified, lead, link, listed, merge_pair, report,
+  reword, run_test, shown, split_into, status_of, test_keys, with_server, wording_json, wording_of,
 }
 
 with scenarios
@@ -257,6 +257,26 @@ test "a pass that races a failure never clears it, unless it ran later" {
       else => split_into(1, [[1], [2]])
     }))
 
-    expect status_of(3) == expected and history().size == 2
+    expect status_of(heir_of(1)) == expected and history().size == 2
+  })
+}
+
+test "a result that was kept out never counts, even once the held one has gone" {
+  with_overspeed(() => {
+    _ = (report_run(1, "passed", "10:00:00"), report_run(1, "failed", "09:00:00"))
+    expect reword(1, cut_off, 15).text_at("status") == "stale"
+    _ = (reword(1, cut_off, 20), lead().delete("/conditions/1/tests/HIL-204"))
+    expect link(1, "HIL-204").text_at("status") == "not_run"
+  })
+}
+
+test "an overtaken result that's sent again with its key gets the first reply" {
+  with_overspeed(() => {
+    failure = report_run(1, "failed", "10:00:00").int_at("id")
+    rig = lead().with_header("idempotency-key", "k")
+    first = report(1, "HIL-204", 1, "passed", rig, "2024-01-09T09:00:00Z")
+    split_overspeed()
+    again = report(1, "HIL-204", 1, "passed", rig, "2024-01-09T09:00:00Z")
+    expect again.body == first.body and overtaken_by(again) == failure and history().size == 2
   })
 }
