@@ -27,7 +27,8 @@ def send(method, path, body=None, port=PORTS[0]):
     connection = http.client.HTTPConnection("127.0.0.1", port, timeout=60)
     headers = {"Authorization": f"Bearer {TOKEN}", "Content-Type": "application/json"}
     began = time.monotonic()
-    connection.request(method, path, None if body is None else json.dumps(body), headers)
+    encoded = None if body is None else json.dumps(body, ensure_ascii=False).encode()
+    connection.request(method, path, encoded, headers)
     reply = connection.getresponse()
     status, text = reply.status, reply.read()
     connection.close()
@@ -83,6 +84,23 @@ def pass_tests(at, condition):
 def merge(expected, *requirements):
     numbers = [requirement["number"] for requirement in requirements]
     return call(expected, "POST", "/requirements/merge", {"requirements": numbers, "title": "Both"})
+
+
+def marks(size):
+    """A text of about this many bytes that's slow to normalize, since its marks have to be sorted."""
+    return "a" + "\u0301\u0316" * (size // 4)
+
+
+def with_unit(unit):
+    return {"text": "a", "limit": {"max": 1, "unit": unit}}
+
+
+# Only the built program has a limit on a request's CPU time.
+def refuse_oversized():
+    huge = marks(1_980_000)
+    for title, wording in [("a", {"text": huge}), (huge, {"text": "a"}), ("a", with_unit(huge))]:
+        call(400, "POST", "/requirements", {"title": title, "conditions": [wording]})
+    assert call(200, "GET", "/requirements")["items"] == []
 
 
 def exercise():
@@ -145,6 +163,7 @@ servers = [
 try:
     for port in PORTS:
         wait_for(port)
+    refuse_oversized()
     exercise()
 finally:
     for route, seconds in slowest.items():
