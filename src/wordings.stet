@@ -14,13 +14,22 @@ pub fn add_routes(edit router: http.Router<Bearer>) {
   router.query("GET /wordings/:id", show_wording)
 }
 
+// The most bytes that a text, a title or a unit can have before it's tidied.
+const max_as_sent = 20_000
+
 // Evens out only what can't change the meaning. Case is kept, since mA isn't MA, and so are
 // compatibility forms, since 10³ isn't 103.
-pub fn tidy(text: Str) -> Text { unicode.words(unicode.nfc(text)).join(" ") }
+pub fn tidy(text: Str) -> Text {
+  proved require text.size <= max_as_sent  // Megabytes of combining marks would hold up a core.
+
+  unicode.words(unicode.nfc(text)).join(" ")
+}
+
+fn fits(text: Str, least: Int, most: Int) -> Bool { least <= tidy(text).size <= most }
 
 // These sizes keep a wording within what Postgres can index.
-pub type Sentence = Text where 1 <= tidy(it).size <= 2000, "must have 1 to 2000 bytes"
-pub type Unit = Text where tidy(it).size <= 40, "must have at most 40 bytes"
+pub type Sentence = Text where fits(it, 1, 2000), "must have 1 to 2000 bytes"
+pub type Unit = Text where fits(it, 0, 40), "must have at most 40 bytes"
 pub type Bound = Decimal(6)
 
 // Free text, which is kept as it was sent.

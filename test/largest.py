@@ -100,6 +100,21 @@ def refuse_oversized():
     huge = marks(1_980_000)
     for title, wording in [("a", {"text": huge}), (huge, {"text": "a"}), ("a", with_unit(huge))]:
         call(400, "POST", "/requirements", {"title": title, "conditions": [wording]})
+
+    # Each route's body is filled with one text, or with many that are each too long.
+    for count in [1, 10, 99, 100, 200, 400]:
+        text = marks(1_980_000 // count - 50)
+        for wording in [{"text": text}, with_unit(text)]:
+            call(400, "POST", "/requirements", {"title": "a", "conditions": [wording] * count})
+        parts = [{"title": text, "conditions": [1]}] * count
+        call(400, "POST", "/requirements/1/split", {"into": parts})
+
+    text = marks(65_000)
+    call(400, "PUT", "/requirements/1/title", {"title": text})
+    call(400, "POST", "/requirements/merge", {"requirements": [1, 2], "title": text})
+    for wording in [{"text": text}, with_unit(text)]:
+        call(400, "POST", "/requirements/1/conditions", wording)
+        call(400, "PUT", "/conditions/1/wording", wording)
     assert call(200, "GET", "/requirements")["items"] == []
 
 
