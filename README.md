@@ -101,8 +101,10 @@ gets 409 `retired`.
 | `not_run` | It has tests, and none has a result |
 | `unlinked` | No test covers it |
 
-A requirement can have 200 conditions, and a condition 50 tests. A text can have 2,000 bytes, a unit
-40, and a bound six decimal places. A test's name has up to 100 ASCII letters, digits and `-_.:`.
+A requirement can have 200 conditions, and a condition 50 tests. A text or a title can have 2,000
+bytes and a unit 40, once spacing and Unicode's spellings are evened out, and each can have 20,000 as
+it's sent. A bound can have six decimal places. A test's name has up to 100 ASCII letters, digits and
+`-_.:`.
 
 ## What's proved, and what isn't
 

@@ -17,9 +17,7 @@ pub fn add_routes(edit router: http.Router<Bearer>) {
   router.read("GET /requirements", list_requirements)
   router.query("GET /requirements/:number", show_requirement)
   router.query("GET /conditions/:id", show_condition)
-  router.with(http.Options { max_body: 2_000_000 }, large => {
-    large.change("POST /requirements", add_requirement)
-  })
+  router.with(wordings.many_texts, large => { large.change("POST /requirements", add_requirement) })
 }
 
 pub type Retirement = split | merge

@@ -78,3 +78,15 @@ test "a requirement needs conditions that say something, and that differ" {
     expect lead().get("/requirements").int_at("items.size") == 0
   })
 }
+
+test "a text, a title or a unit can have 20,000 bytes as it's sent, and no more" {
+  with_server(() => {
+    for (size, status) in [(20_000, 201), (20_001, 400)] {
+      padded = json.quote("a".pad_end(size))
+      expect add_with(`{"text":` + padded + "}").status() == status
+      expect add_with(`{"text":"a","limit":{"max":1,"unit":` + padded + "}}").status() == status
+      titled = `{"conditions":[{"text":"a"}],"title":` + padded + "}"
+      expect lead().post("/requirements", titled).status() == status
+    }
+  })
+}

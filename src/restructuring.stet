@@ -15,7 +15,7 @@ import ./reviews
 
 pub fn add_routes(edit router: http.Router<Bearer>) {
   router.change("POST /requirements/merge", merge)
-  router.with(http.Options { max_body: 2_000_000 }, large => {
+  router.with(wordings.many_texts, large => {
     large.change("POST /requirements/:number/split", split)
   })
 }

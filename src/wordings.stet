@@ -10,6 +10,10 @@ import server/row_ids { Id }
 import server/verbs { Verbs }
 import ./access { Bearer, Member, Wordings }
 
+// For a route that takes a text for each of a requirement's conditions. Every text in a body is
+// tidied before any is refused, and the slowest can take more than the usual 250 ms in all.
+pub const many_texts = http.Options { max_body: 2_000_000, cpu: 2s }
+
 pub fn add_routes(edit router: http.Router<Bearer>) {
   router.query("GET /wordings/:id", show_wording)
 }
@@ -25,7 +29,9 @@ pub fn tidy(text: Str) -> Text {
   unicode.words(unicode.nfc(text)).join(" ")
 }
 
-fn fits(text: Str, least: Int, most: Int) -> Bool { least <= tidy(text).size <= most }
+fn fits(text: Str, least: Int, most: Int) -> Bool {
+  text.size <= max_as_sent and least <= tidy(text).size <= most
+}
 
 // These sizes keep a wording within what Postgres can index.
 pub type Sentence = Text where fits(it, 1, 2000), "must have 1 to 2000 bytes"
