@@ -49,6 +49,9 @@ fn heirs_of(held: [Condition], successors: [Int], shares: [List<Condition>]) -> 
     }
   }
 
+  // They stay in the order that they were dealt, which is the order in which they're given ids.
+  claim result.map(heir => heir.condition) == shares.flat_map(share => share)
+
   var heirs = List<Heir>()
   for at, share in shares {
     heirs.append(share.map(condition => {
@@ -61,6 +64,10 @@ fn heirs_of(held: [Condition], successors: [Int], shares: [List<Condition>]) -> 
 
 // Copies each condition into its successor, and marks its sources as having become the copy.
 fn add_heirs(edit tx: Tx, heirs: [Heir]) {
+  claim before conditions.add_copies(_, copies) {
+    copies == heirs.map(heir => (heir.successor, heir.condition))
+  }
+
   ids = conditions.add_copies(edit tx, heirs.map(heir => (heir.successor, heir.condition)))
   var became = Map<Int, Int>()
   for at, heir in heirs {

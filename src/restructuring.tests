@@ -4,7 +4,7 @@ import server/scenarios { Reply, now, set_peer, wait }
 import ./helpers {
   add_requirement, heir_of, ints_in, is_verified, lead, link, listed, merge_pair, numbered_texts,
   post_requirement, review, report, reword, run_test, shown, split_into, status_of, test_keys,
-  with_server, wording_of,
+  with_server, wording_json, wording_of,
 }
 
 with scenarios
@@ -39,6 +39,17 @@ test "each successor has its own part's title, conditions and lineage" {
       expect shown(number).text_at("title") == title
       expect shown(number).text_at("conditions.0.wording.text") == text
     }
+  })
+}
+
+test "a successor lists its conditions in their old order, whatever order its part named them in" {
+  with_server(() => {
+    texts: List<Str> = ["Fuel is cut off", "An overspeed is logged", "The crew is alerted"]
+    _ = (add_requirement(texts[..2]), link(1, "HIL-204"), reword(1, texts[0], 20))
+    _ = lead().post("/requirements/1/conditions", wording_json(texts[2], none))
+    expect split_into(1, [[3, 1], [2]]).status() == 201
+    expect [0, 1].map(at => shown(2).text_at("conditions.{at}.wording.text"))
+      == [texts[0], texts[2]]
   })
 }
 
