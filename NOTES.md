@@ -1,24 +1,17 @@
 # Notes
 
 ## Open questions
-SPEC.md is silent on these. Each has the answer that the service gives today.
+Each has the answer that the service gives today.
 
-1. **One test passes and another fails: is the condition met?** No. A test that failed holds its
-   condition back until that same test passes or a lead unlinks it, even if the condition is
-   reworded or merged meanwhile. A linked test that hasn't run, or whose pass is stale, doesn't hold
-   it back.
-2. **Does evidence go stale only when a limit changes?** It goes stale on any change to the text or
-   the limit, even a looser limit. Changing the wording back doesn't revive it.
-3. **When are two conditions identical?** When their text, bounds and unit are the same, apart from
-   spacing and Unicode's equivalent spellings. Case matters, as in mA and MA, and units aren't
-   converted. A title isn't part of the wording, so a condition has to make sense by itself.
-4. **Do reviews count toward verification?** No, and a rejection doesn't block it. They follow
-   their conditions and go stale as results do.
-5. **Can a condition or a requirement be withdrawn?** No. A requirement only retires by a split or
-   a merge, so that its number always leads somewhere.
-6. **Who may report a result?** Anyone who's signed in. So an engineer, who can't unlink a test that
-   failed, can report a pass for it and then unlink it. The history shows who reported each result.
-   Reporting could be kept to a role for test rigs.
+1. **Should a failure that's late for a merge lose to its twin's pass?** It does, if the pass ran
+   later. Say that a test fails one condition at 10:00, and passes an identical one at 11:00. If the
+   failure is uploaded before they merge, the merge keeps it. If it's uploaded afterward, it gets
+   201 but is overtaken, and the folded condition stays `passing`. It could be compared only with
+   the results of the condition that it was sent for.
+2. **Should a merge keep a current failure over a stale one that ran later?** It does, and a pass
+   then only has to be later than the one that was kept. So with a stale failure from 10:00 and a
+   current one from 09:00, a pass from 09:30 that's uploaded after the merge clears both. A merge
+   could keep whichever failure ran later.
 
 ## Rules that must always hold
 1. When I split a requirement, each of its conditions ends up in exactly one successor.
@@ -29,12 +22,28 @@ SPEC.md is silent on these. Each has the answer that the service gives today.
 5. When a limit changes, the evidence from before the change stops counting.
 6. The lead's list has every live condition that isn't passing, and no other.
 7. A token that's been replaced is refused, even in a request that was still being sent.
-8. A split or a merge never costs me a result that its condition would otherwise have accepted, while
-   the wording and the link are unchanged.
+8. A split or a merge never costs me a result that its condition would otherwise have accepted,
+   while the wording and the link are unchanged.
 9. A pass never replaces a failure that ran at the same time or later, whichever is uploaded first.
 
 ## Other rules
 - The team shares everything, so anyone who's signed in can read and change any requirement.
+- Anyone who's signed in may report a result. So an engineer, who can't unlink a test that failed,
+  can report a pass for it and then unlink it. The history shows who reported each result.
+- A test that failed holds its condition back until that same test passes in a later run, or a lead
+  unlinks it, even if the condition is reworded or merged meanwhile. A linked test that hasn't run,
+  or whose pass is stale, doesn't hold it back.
+- Evidence goes stale on any change to the text or the limit, even a looser limit. Changing the
+  wording back doesn't revive it.
+- `wording_id` alone says which wording a result is for. So one that names the current wording is
+  current, even if it ran before the wording was changed and changed back.
+- Two conditions are identical when their text, bounds and unit are the same, apart from spacing and
+  Unicode's equivalent spellings. Case matters, as in mA and MA, and units aren't converted. A title
+  isn't part of the wording.
+- Reviews don't count toward verification, and a rejection doesn't block it. They follow their
+  conditions and go stale as results do.
+- A condition or a requirement can't be withdrawn. A requirement only retires by a split or a merge,
+  so that its number always leads somewhere.
 - Unlinking a test drops its result from the condition, so it needs a new one if it's linked again.
   The result stays in the test's history.
 - A requirement can't have two identical conditions, so adding or rewording one into a copy of
@@ -44,5 +53,5 @@ SPEC.md is silent on these. Each has the answer that the service gives today.
   of them before the merge.
 - If a test has results for both of two folded conditions, one is kept: a failure if there is one,
   then a current result, then the one that ran later, and then the one that was reported later.
-- Other writes may wait while a large split or merge has its turn, for up to 10 s. A write that still
-  can't get through gets 503, and can be sent again.
+- Other writes may wait while a large split or merge has its turn, for up to 10 s. A write that
+  still can't get through gets 503, and can be sent again.

@@ -280,3 +280,29 @@ test "an overtaken result that's sent again with its key gets the first reply" {
     expect again.body == first.body and overtaken_by(again) == failure and history().size == 2
   })
 }
+
+// NOTES.md's first question.
+test "a failure that's late for a merge loses to its twin's later pass, though an early one wins" {
+  (is_late, expected) = each((false, "failing"), (true, "passing"))
+  with_overspeed(() => {
+    add_stated([wording_json(cut_off, 20)])
+    _ = (link(3, "HIL-204"), report_run(3, "passed", "11:00:00"))
+    if not is_late { _ = report_run(1, "failed", "10:00:00") }
+    _ = merge_pair(1, 2)
+    if is_late { _ = report_run(1, "failed", "10:00:00") }
+    expect status_of(heir_of(1)) == expected
+  })
+}
+
+// NOTES.md's second question.
+test "after a merge, a pass only has to be later than the failure that was kept" {
+  with_overspeed(() => {
+    _ = (report_run(1, "failed", "10:00:00"), reword(1, cut_off, 15), reword(1, cut_off, 20))
+    add_stated([wording_json(cut_off, 20)])
+    _ = link(3, "HIL-204")
+    current = report_run(3, "failed", "09:00:00").int_at("id")
+    expect merge_pair(1, 2).int_at("conditions.0.tests.0.result_id") == current
+    _ = report_run(1, "passed", "09:30:00")
+    expect status_of(heir_of(1)) == "passing"
+  })
+}
