@@ -5,6 +5,10 @@ When a requirement is split or two are merged, tests and reviews follow the cond
 cover, identical conditions fold into one, and the old numbers lead to the new. When a condition's
 text or limit changes, its evidence goes stale. NOTES.md has the rules and the open questions.
 
+**Identical conditions fold whatever their requirements' titles are.** If "Channel A" and "Channel
+B" each say "Fuel is cut off", merging them leaves one condition, which A's test alone can verify.
+So put "Channel A" in the condition's text.
+
 ## Running it
 
 Build it with `stet build`, and run `tmp/main` with these settings. It creates its own tables, and
@@ -72,7 +76,7 @@ token, which makes a new one each time.
 | `PUT`, `DELETE /conditions/:id/tests/:test` | Links or unlinks a test. Only a lead can unlink one that failed |
 | `POST /conditions/:id/tests/:test/results` | `{wording_id, outcome, reference?, ran_at?}`, where the outcome is `passed` or `failed` |
 | `GET /tests/:test/conditions` | The live conditions that a test covers |
-| `GET /tests/:test/results`, `GET /results/:id` | Results as they were reported, newest first |
+| `GET /tests/:test/results`, `GET /results/:id` | Results as they were reported, with the last upload first |
 | `GET /wordings/:id` | A wording, such as the one that a stale result ran against |
 | `GET /gaps` | The lead's list: live conditions that aren't passing. It takes `?requirement=` and `?status=` |
 
@@ -85,8 +89,8 @@ Without it, the result ran when it was reported.
 
 A condition holds one result for each test. A new result replaces it, unless the held one ran later.
 For the same instant, a failure beats a pass, and otherwise the new one wins. A stale pass never
-keeps out a failure. A result that's kept out still gets 201, and is in the test's history, but never
-changes a status. That reply alone has the held result's id, in `overtaken_by`.
+keeps out a failure. A result that's kept out still gets 201, and is in the test's history, but
+never changes a status. That reply alone has the held result's id, in `overtaken_by`.
 
 A result for a retired condition is treated as sent to the live one that it leads to, through any
 number of splits and merges, and has that one's `condition_id`. Any other write to anything retired
@@ -95,16 +99,16 @@ gets 409 `retired`.
 | A condition's status (the first that fits) | |
 |-|-|
 | `failing` | A test failed against the current wording |
-| `stale_failure` | A test failed before a rewording, and hasn't run since |
+| `stale_failure` | A test failed before a rewording, and no result has replaced that |
 | `passing` | A test passed against the current wording |
 | `stale` | A test passed before a rewording |
 | `not_run` | It has tests, and none has a result |
 | `unlinked` | No test covers it |
 
 A requirement can have 200 conditions, and a condition 50 tests. A text or a title can have 2,000
-bytes and a unit 40, once spacing and Unicode's spellings are evened out, and each can have 20,000 as
-it's sent. A bound can have six decimal places. A test's name has up to 100 ASCII letters, digits and
-`-_.:`.
+bytes and a unit 40, once spacing and Unicode's spellings are evened out, and each can have 20,000
+as it's sent. A bound can have six decimal places. A test's name has up to 100 ASCII letters, digits
+and `-_.:`.
 
 ## What's proved, and what isn't
 
@@ -112,20 +116,27 @@ it's sent. A bound can have six decimal places. A test's name has up to 100 ASCI
 - A split is accepted exactly when two or more parts, none empty, share out the requirement's
   conditions. Each condition is then in exactly one successor, with its wording, tests and results.
 - Conditions are verified exactly when there's at least one, each has a current pass against its
-  wording, and none has a test whose latest result is a failure. Each gets the status in the table.
+  wording, and none has a test whose held result is a failure. Each gets the status in the table.
 - A merge leaves one condition for each wording. It keeps every link to a test, and a test that had
   failed still has. A current pass is kept unless the same test also failed. Every result that it
-  keeps was there before, for the same wording. Two verified requirements merge into a verified one.
+  keeps was there before, for the same wording. Of a test's two results with the same status, it
+  keeps the one that ran later, and then the one with the later id. Two verified requirements merge
+  into a verified one.
 - In a split or a merge, an old condition is matched to the new one that got its evidence, and to
   no other.
-- A rewording marks every result as stale, and changes nothing else about the tests. No earlier pass
-  counts, even if the wording is changed back, and a condition that had a failure still has one.
-- A result is accepted exactly when its test is linked and it names the current wording.
+- A rewording marks every result as stale, and changes nothing else about the tests. No pass that
+  was held counts, even if the wording is changed back, and a condition that had a failure still has
+  one.
+- A result is accepted exactly when its test is linked and it names the current wording. It then
+  replaces the held one or is overtaken by it, as "Routes" says, and one that's overtaken changes
+  nothing.
+- A new result only clears the held failure if it's a pass that ran later. After a failure is
+  accepted, the test holds a failure, or else a current pass that ran later than the new one.
 - A test can be unlinked exactly when it's linked, and either it hasn't failed or a lead is asking.
 
 **Proved,** of the code around them:
-- The routes that split and merge pass on to be saved each condition that was decided on, once, and
-  no other.
+- The routes that split and merge pass on to be saved each condition that was decided on, once and
+  in the order dealt, and no other.
 - A result is judged by the wording and the outcome that its sender gave.
 - The links that a change sets out to delete and insert add up to the ones that were decided on, and
   turning a link into a row and back loses nothing.
@@ -134,6 +145,7 @@ it's sent. A bound can have six decimal places. A test's name has up to 100 ASCI
 - `leads_to` has the live requirement at the end of each condition's line of heirs, and no other.
   That the query found every heir is checked on every call, so a missing one is a 500 and never a
   shorter list.
+- No text, title or unit of over 20,000 bytes is normalized.
 
 The proofs stop at the SQL, since they can't see what a statement reads or writes. They also take
 from the database that a requirement's conditions have different ids and wordings. A route can still
@@ -150,7 +162,8 @@ refuse what a decision accepts, as when it's retired or over a quota.
   unless the same test also failed.
 - A rewording marks the condition's results and reviews as stale. A review stays so, and only a new
   result for that condition, or an identical one's in a merge, makes a test current again.
-- A new result is for a live condition's current wording, and becomes its test's latest.
+- A new result is for a live condition's current wording, and ran no later than it was reported. It
+  becomes the one that's held for its test exactly when the held one doesn't keep it out.
 - The status that the lead's list searches is the one that the stored results give.
 - Wordings and results never change.
 
@@ -160,12 +173,17 @@ that writes at the same moment, at a lower level, could get past them.
 **Only tested:**
 - That the lead's list has every gap, under each filter and across pages.
 - That a valid request is saved, and that the right rows are loaded.
+- That a result for a retired condition is saved on the live one, even if it races the split or
+  merge.
+- Reading `ran_at`, passing it on to be judged, and showing it and `overtaken_by`.
+- That a successor lists its conditions in the order dealt, and that a body full of oversized texts
+  gets its 400 in time.
 - That a requirement is shown with all of its conditions, and the rest of what replies show,
   including `predecessors` and `successors`.
 - That a change to one link leaves the stored others alone, and that a retired requirement's links
   stay as they were.
-- Which wordings are identical, which conditions a new review covers, and which of two failures, two
-  stale passes or two current passes a merge keeps.
+- Which wordings are identical, which conditions a new review covers, and that a merge keeps a
+  current failure over a stale one.
 - Signing in, that a new token ends the last one, who counts as a lead, and the quotas.
 - That a large or slow write gets through while results keep arriving.
 
