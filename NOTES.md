@@ -1,17 +1,7 @@
 # Notes
 
 ## Open questions
-Each has the answer that the service gives today.
-
-1. **Should a failure that's late for a merge lose to its twin's pass?** It does, if the pass ran
-   later. Say that a test fails one condition at 10:00, and passes an identical one at 11:00. If the
-   failure is uploaded before they merge, the merge keeps it. If it's uploaded afterward, it gets
-   201 but is overtaken, and the folded condition stays `passing`. It could be compared only with
-   the results of the condition that it was sent for.
-2. **Should a merge keep a current failure over a stale one that ran later?** It does, and a pass
-   then only has to be later than the one that was kept. So with a stale failure from 10:00 and a
-   current one from 09:00, a pass from 09:30 that's uploaded after the merge clears both. A merge
-   could keep whichever failure ran later.
+None.
 
 ## Rules that must always hold
 1. When I split a requirement, each of its conditions ends up in exactly one successor.
@@ -25,6 +15,10 @@ Each has the answer that the service gives today.
 8. A split or a merge never costs me a result that its condition would otherwise have accepted,
    while the wording and the link are unchanged.
 9. A pass never replaces a failure that ran at the same time or later, whichever is uploaded first.
+10. A baseline shows everything as it stood at one instant, even if a split, merge or result raced
+    it, and nothing done later changes what it shows.
+11. The list of changes never misses a condition that was reworded, lost a test or stopped passing,
+    however it was split or merged meanwhile.
 
 ## Other rules
 - The team shares everything, so anyone who's signed in can read and change any requirement.
@@ -53,5 +47,14 @@ Each has the answer that the service gives today.
   of them before the merge.
 - If a test has results for both of two folded conditions, one is kept: a failure if there is one,
   then a current result, then the one that ran later, and then the one that was reported later.
+- So a merge keeps a current failure over a stale one that ran later, and a pass then only has to be
+  later than the one that was kept. With a stale failure from 10:00 and a current one from 09:00, a
+  pass from 09:30 that's uploaded after the merge clears both.
+- A failure that's uploaded after a merge is compared with the folded condition's result, whichever
+  twin it was sent for. So it gets 201 but is overtaken if the other twin's pass ran later, though
+  the merge would have kept it if it had been uploaded first.
+- Baselines are in one order, even if two leads ask at once, and a later one never shows an earlier
+  state.
+- Case matters in a baseline's name, as in a test's, so R1 and r1 are two baselines.
 - Other writes may wait while a large split or merge has its turn, for up to 10 s. A write that
   still can't get through gets 503, and can be sent again.
