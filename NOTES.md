@@ -1,7 +1,11 @@
 # Notes
 
 ## Open questions
-None.
+Each has the answer that the service gives today.
+
+1. **May a baseline be named `.` or `..`?** No, they get 400. Both fit the rule for a test's name,
+   but a path can't have either as a segment. So no test has those names, and such a baseline could
+   never be read.
 
 ## Rules that must always hold
 1. When I split a requirement, each of its conditions ends up in exactly one successor.

@@ -69,14 +69,15 @@ pub Member is verbs.Caller<Bearer> {
 }
 
 // The same, for a route that's only for leads.
-pub check Lead { staff: Staff<Bearer> }
+pub check Lead { pub readonly account: Int, staff: Staff<Bearer> }
 
 pub Lead is verbs.Caller<Bearer> {
   checks = ["current token"]
 
   fn admit(take by: Staff<Bearer>, _: (), edit tx: Tx) -> Lead {
-    check_token(edit tx, http.caller_of_staff(by))
-    Lead { staff: by }
+    caller = http.caller_of_staff(by)
+    check_token(edit tx, caller)
+    Lead { account: caller.id.account, staff: by }
   }
 }
 
@@ -177,3 +178,15 @@ ReviewLinks is tables.Shared {
 }
 
 pub fn review_links() -> sql.Writable<ReviewLinks, sql.Everyone> { ReviewLinks.rows() }
+
+pub type Baselines {}
+Baselines is tables.Shared { name = "baseline" }
+
+pub fn baselines() -> sql.Writable<Baselines, sql.Everyone> { Baselines.rows() }
+
+pub type BaselineRequirements {}
+BaselineRequirements is tables.Shared { name = "baseline_requirement" }
+
+pub fn baseline_requirements() -> sql.Writable<BaselineRequirements, sql.Everyone> {
+  BaselineRequirements.rows()
+}

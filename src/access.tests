@@ -3,7 +3,7 @@ import server/access_test { Customer }
 import server/request_search
 import server/scenarios
 import ./helpers {
-  add_engineer, add_requirement, lead, merge_pair, review, reword, run_test, split_into, test_keys,
+  add_engineer, add_requirement, lead, merge_pair, review, reword, run_test, split_into, take_baseline, test_keys,
   with_distinct_ids, with_server, wording_of,
 }
 
@@ -17,13 +17,17 @@ fn set_up(name: Str) -> Customer {
   (second, _) = add_requirement(["{name} b"])
   for id in ids { run_test(id, "HIL-1", "passed") }
   _ = review(first, [(ids[0], wording_of(ids[0]))])
+  _ = take_baseline(name)
   _ = reword(ids[0], "{name} a", 15)
   parts = split_into(first, ids.map(id => [id]))
   _ = merge_pair(parts.int_at("successors.1.number"), second)
-  Customer { people: [lead(), engineer], refused: [(engineer, "POST /accounts/*")] }
+  Customer {
+    people: [lead(), engineer],
+    refused: [(engineer, "POST /accounts/*"), (engineer, "POST /baselines")],
+  }
 }
 
-test "every route needs a real token, and an engineer can't manage accounts" {
+test "every route needs a real token, and an engineer can't manage accounts or take a baseline" {
   set_time_limit(5m)
   access_test.run(with_server, set_up, [:shared("/*")])
 }

@@ -17,7 +17,7 @@ pub fn add_routes(edit router: http.Router<Bearer>) {
 
 type Paging = owned.Wanted<100>
 
-fn live() -> sql.Rows<Conditions> { access.conditions().read_only().where("became is null") }
+pub fn live() -> sql.Rows<Conditions> { access.conditions().read_only().where("became is null") }
 
 fn page_of(edit tx: Tx, rows: sql.Rows<Conditions>, paging: Paging) -> Page<ConditionView> {
   page = tx.page<ConditionRow>(rows, "id", paging.page())

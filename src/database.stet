@@ -212,5 +212,28 @@ pub Migrations is db.Schema {
       "alter table result add ran_at timestamptz check (ran_at <= reported_at)",
     ),
     db.step("verify_run_order", run_order_rules),
+
+    // A baseline is a copy of the live rows. It has no foreign key to them, since checking one would
+    // lock each, and conflict with every result that arrived meanwhile.
+    db.step(
+      "create_baseline",
+      """
+        create table baseline (
+          id bigint primary key,
+          name text not null unique,
+          taken_at timestamptz not null,
+          taken_by bigint not null references account,
+          requirements bigint not null,
+          verified bigint not null,
+          conditions bigint not null,
+          gaps bigint not null);
+        create table baseline_requirement (
+          baseline_id bigint not null,
+          number bigint not null,
+          title text not null,
+          is_verified boolean not null,
+          primary key (baseline_id, number))
+        """,
+    ).ignorable(),
   ]
 }

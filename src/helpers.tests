@@ -150,3 +150,27 @@ pub fn review(
 }
 
 pub fn numbered_texts(count: Int) -> List<Text> { List.filled_by(count, at => "Condition {at}") }
+
+pub fn take_baseline(name: Str, client: TestClient = lead()) -> Reply {
+  client.post("/baselines", json.object().put("name", name).finish())
+}
+
+pub const fuel: Str = "Fuel is cut off"
+
+// Requirement 1 has conditions 1 and 2, which HIL-204 and HIL-9 passed. Requirement 2 has condition
+// 3, which is 2's twin and has no test. Baseline R1 records that.
+pub fn with_baseline(scene: fn()) {
+  with_server(() => {
+    logged = "An overspeed is logged"
+    stated = [wording_json(fuel, 20), wording_json(logged, none)].join(",")
+    _ = lead().post("/requirements", `{"title":"Overspeed","conditions":[` + stated + "]}")
+    _ = add_requirement([logged])
+    for (id, test) in [(1, "HIL-204"), (2, "HIL-9")] {
+      wording = link(id, test).int_at("wording.id")
+      expect report(id, test, wording, "passed", ran_at: "2024-01-09T09:00:00Z").status() == 201
+    }
+
+    expect take_baseline("R1").status() == 201
+    scene()
+  })
+}

@@ -11,6 +11,7 @@ import server/db { Db, Tx }
 import server/http
 import ./access { Bearer, Role }
 import ./accounts
+import ./baselines
 import ./database
 import ./reviews
 import ./restructuring
@@ -29,6 +30,7 @@ fn add_routes(edit router: http.Router<Bearer>) {
   coverage.add_routes(edit router)
   restructuring.add_routes(edit router)
   reviews.add_routes(edit router)
+  baselines.add_routes(edit router)
   router.health("/healthz", () => true)
 }
 

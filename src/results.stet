@@ -27,7 +27,7 @@ pub fn add_routes(edit router: http.Router<Bearer>) {
 // Tests live in other tools, and are known here by their names there, such as HIL-204.
 pub type TestName = Text where is_test_name(it)
 
-fn is_test_name(name: Str) -> Bool {
+pub fn is_test_name(name: Str) -> Bool {
   1 <= name.size <= 100
     and name.bytes.all(byte => byte.is_letter() or byte.is_digit() or byte is '-' | '_' | '.' | ':')
 }

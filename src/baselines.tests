@@ -1,0 +1,87 @@
+import json
+import keys
+import server/scenarios { Reply }
+import ./helpers {
+  add_engineer, ints_in, lead, split_into, take_baseline, test_keys, with_baseline, with_server,
+  with_token,
+}
+
+with scenarios
+with Keys, keys.KeyChecks = test_keys()
+
+fn counts(baseline: Reply) -> List<Int> {
+  ["requirements", "verified", "conditions", "gaps"].map(field => baseline.int_at(field))
+}
+
+fn names(page: Reply) -> List<Text> {
+  List.filled_by(page.int_at("items.size"), at => page.text_at("items.{at}.name"))
+}
+
+test "a baseline records every live requirement, gaps or not, and anyone may read it" {
+  with_baseline(() => {
+    ann = add_engineer("ann")
+    expect counts(ann.get("/baselines/R1")) == [2, 1, 3, 1]
+    expect ann.get("/baselines/R1/requirements").json_at("items")
+      == `[{"number":1,"title":"Overspeed","is_verified":true},`
+        + `{"number":2,"title":"Overspeed","is_verified":false}]`
+
+    _ = split_into(1, [[1], [2]])
+    expect counts(take_baseline("R2")) == [3, 2, 3, 1]
+    page = ann.get("/baselines/R2/requirements?limit=2")
+    rest = ann.get("/baselines/R2/requirements?after={page.text_at("next")}")
+    expect ints_in(page, "items", "number") == [2, 3] and ints_in(rest, "items", "number") == [4]
+    for list in ["", "/requirements"] { expect ann.get("/baselines/R9{list}").status() == 404 }
+  })
+}
+
+test "a baseline says who took it and when, and they're listed newest first" {
+  with_server(() => {
+    id = lead().post("/accounts", `{"name":"lee","role":"lead"}`).int_at("id")
+    lee = with_token("lee", lead().post("/accounts/{id}/token", "").text_at("token"))
+    taken = take_baseline("B", lee)
+    expect taken.status() == 201 and taken.body == lead().get("/baselines/B").body
+    expect taken.body
+      == json.object()
+        .put("name", "B")
+        .put("taken_at", taken.text_at("taken_at"))
+        .put("taken_by", id)
+        .put("requirements", 0)
+        .put("verified", 0)
+        .put("conditions", 0)
+        .put("gaps", 0)
+        .finish()
+
+    _ = (take_baseline("C"), take_baseline("A"))
+    page = lead().get("/baselines?limit=2")
+    expect names(page) == ["A", "C"]
+    expect lead().get("/baselines?after={page.text_at("next")}").json_at("items")
+      == "[{taken.body}]"
+  })
+}
+
+test "only a lead takes a baseline, under a name that's valid and free" {
+  with_baseline(() => {
+    expect take_baseline("R2", add_engineer("ann")).status() == 403
+    again = take_baseline("R1")
+    expect again.status() == 409 and again.text_at("code") == "name_taken"
+    for name in ["R 2", "", "a/b", "é", ".", "..", "x".repeat(101)] {
+      expect take_baseline(name).status() == 400
+    }
+
+    for name in ["r1", "v1.2_rc-3:a", "...", "x".repeat(100)] {
+      expect take_baseline(name).status() == 201
+      expect lead().get("/baselines/{name}").text_at("name") == name
+    }
+
+    expect lead().delete("/baselines/R1").status() == 405
+    expect lead().put("/baselines/R1", `{"name":"R2"}`).status() == 405
+  })
+}
+
+test "a baseline that's asked for again under the same key gets the first reply" {
+  with_baseline(() => {
+    client = lead().with_header("idempotency-key", "release-2")
+    (first, repeat) = (take_baseline("R2", client), take_baseline("R2", client))
+    expect repeat.status() == 201 and repeat.body == first.body
+  })
+}
