@@ -190,3 +190,15 @@ BaselineRequirements is tables.Shared { name = "baseline_requirement" }
 pub fn baseline_requirements() -> sql.Writable<BaselineRequirements, sql.Everyone> {
   BaselineRequirements.rows()
 }
+
+pub type BaselineConditions {}
+BaselineConditions is tables.Shared { name = "baseline_condition" }
+
+pub fn baseline_conditions() -> sql.Writable<BaselineConditions, sql.Everyone> {
+  BaselineConditions.rows()
+}
+
+pub type BaselineLinks {}
+BaselineLinks is tables.Shared { name = "baseline_link" }
+
+pub fn baseline_links() -> sql.Writable<BaselineLinks, sql.Everyone> { BaselineLinks.rows() }

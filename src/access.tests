@@ -3,8 +3,8 @@ import server/access_test { Customer }
 import server/request_search
 import server/scenarios
 import ./helpers {
-  add_engineer, add_requirement, lead, merge_pair, review, reword, run_test, split_into, take_baseline, test_keys,
-  with_distinct_ids, with_server, wording_of,
+  add_engineer, add_requirement, lead, merge_pair, review, reword, run_test, split_into,
+  take_baseline, test_keys, with_distinct_ids, with_server, wording_of,
 }
 
 with scenarios

@@ -9,7 +9,10 @@ import server/owned
 import server/row_ids
 import server/verbs { Verbs }
 import ./access { Bearer, Lead, Member }
+import ./conditions { ConditionView }
 import ./coverage
+import ./evidence { Status }
+import ./points { Point, PointRow }
 import ./results
 
 pub fn add_routes(edit router: http.Router<Bearer>) {
@@ -17,6 +20,8 @@ pub fn add_routes(edit router: http.Router<Bearer>) {
   router.read("GET /baselines", list_baselines)
   router.query("GET /baselines/:name", show_baseline)
   router.query("GET /baselines/:name/requirements", list_requirements)
+  router.query("GET /baselines/:name/conditions", list_conditions)
+  router.query("GET /baselines/:name/gaps", list_gaps)
 }
 
 type Paging = owned.Wanted<100>
@@ -84,6 +89,15 @@ fn add_baseline(lead: Lead, edit tx: Tx, new: NewBaseline) -> Created<Baseline> 
     insert into {access.baseline_requirements()} (baseline_id, number, title, is_verified)
     select {added.id}, number, title, is_verified from {live_requirements()}
     """)
+  tx.execute("""
+    insert into {access.baseline_conditions()} (baseline_id, id, requirement, wording_id, status)
+    select {added.id}, id, requirement, wording_id, status from {coverage.live()}
+    """)
+  tx.execute("""
+    insert into {access.baseline_links()} (baseline_id, condition_id, test, result_id, is_stale)
+    select {added.id}, condition_id, test, result_id, is_stale
+    from {coverage.live()} join {access.links()} on link.condition_id = condition.id
+    """)
 
   Created(added)
 }
@@ -96,8 +110,54 @@ fn list_baselines(_: Member, paging: Paging) -> Page<Baseline> {
 
 fn show_baseline(_: Member, edit tx: Tx, name: Str) -> Baseline { find(edit tx, name) }
 
+fn Baseline.summaries(self) -> sql.Rows<Summary> {
+  "select number, title, is_verified from {access.baseline_requirements()} where baseline_id = {@id}"
+}
+
 fn list_requirements(_: Member, edit tx: Tx, name: Str, paging: Paging) -> Page<Summary> {
   baseline = find(edit tx, name)
-  rows = access.baseline_requirements().where("baseline_id = {baseline.id}")
-  tx.page<Summary>(rows, "number", paging.page())
+  tx.page<Summary>(baseline.summaries(), "number", paging.page())
+}
+
+data Filter is http.Query { requirement: Int? = none, status: Status? = none }
+
+fn list_conditions(
+  _: Member,
+  edit tx: Tx,
+  name: Str,
+  filter: Filter,
+  paging: Paging,
+) -> Page<ConditionView> {
+  page_of(edit tx, name, filter, only_gaps: false, paging)
+}
+
+fn list_gaps(
+  _: Member,
+  edit tx: Tx,
+  name: Str,
+  filter: Filter,
+  paging: Paging,
+) -> Page<ConditionView> {
+  page_of(edit tx, name, filter, only_gaps: true, paging)
+}
+
+fn page_of(
+  edit tx: Tx,
+  name: Str,
+  filter: Filter,
+  only_gaps: Bool,
+  paging: Paging,
+) -> Page<ConditionView> {
+  baseline = find(edit tx, name)
+  point = Point.baseline(baseline.id)
+  var rows = point.conditions()
+  if only_gaps { rows = rows.where("status <> 'passing'") }
+  if filter.status is some(status) { rows = rows.where("status = {status}") }
+  if filter.requirement is some(number) {
+    _ = error.found(tx.one<Summary>("select * from {baseline.summaries()} where number = {number}"))
+    rows = rows.where("requirement = {number}")
+  }
+
+  page = tx.page<PointRow>(rows, "id", paging.page())
+  Page { items: point.views(edit tx, page.items), next: page.next }
 }

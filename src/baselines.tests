@@ -1,9 +1,9 @@
 import json
 import keys
-import server/scenarios { Reply }
+import server/scenarios { Reply, kill, start }
 import ./helpers {
-  add_engineer, ints_in, lead, split_into, take_baseline, test_keys, with_baseline, with_server,
-  with_token,
+  add_engineer, fuel, link, listed, merge_pair, report, reword, wording_of, ints_in, lead,
+  split_into, take_baseline, test_keys, with_baseline, with_server, with_token,
 }
 
 with scenarios
@@ -83,5 +83,57 @@ test "a baseline that's asked for again under the same key gets the first reply"
     client = lead().with_header("idempotency-key", "release-2")
     (first, repeat) = (take_baseline("R2", client), take_baseline("R2", client))
     expect repeat.status() == 201 and repeat.body == first.body
+  })
+}
+
+test "a baseline lists its conditions and its gaps as they were shown" {
+  with_baseline(() => {
+    gaps = add_engineer("ann").get("/baselines/R1/gaps")
+    expect ints_in(gaps, "items") == [3] and gaps.text_at("items.0.status") == "unlinked"
+    expect listed("/baselines/R1/conditions?requirement=1") == [1, 2]
+    shown = [1, 2, 3].map(id => lead().get("/conditions/{id}").body)
+    expect lead().get("/baselines/R1/conditions").json_at("items") == "[{shown.join(",")}]"
+
+    for list in ["conditions", "gaps"] {
+      expect lead().get("/baselines/R9/{list}").status() == 404
+      expect lead().get("/baselines/R1/{list}?requirement=7").status() == 404
+      expect lead().get("/baselines/R1/{list}?status=fine").status() == 400
+    }
+  })
+}
+
+fn all_of(name: Str) -> List<Text> {
+  ["", "/requirements", "/conditions", "/gaps"].map(
+    list => lead().get("/baselines/{name}{list}").body
+  )
+}
+
+test "nothing that's done later changes what a baseline shows" {
+  with_baseline(() => {
+    as_taken = all_of("R1")
+
+    // This ran before the baseline was taken, but wasn't uploaded until afterward.
+    failure = report(1, "HIL-204", wording_of(1), "failed", ran_at: "2024-01-09T10:00:00Z")
+    replies = [
+      failure,
+      lead().put("/requirements/1/title", `{"title":"Trip"}`),
+      reword(1, fuel, 25),
+      lead().delete("/conditions/2/tests/HIL-9"),
+      link(3, "HIL-7"),
+      split_into(1, [[1], [2]]),
+      merge_pair(2, 4),
+      take_baseline("R2"),
+    ]
+
+    expect replies.all(reply => reply.status() is 200 | 201)
+    kill()
+    start([])
+
+    expect all_of("R1") == as_taken
+    expect as_taken[1].contains(`{"number":1,"title":"Overspeed","is_verified":true}`)
+    expect not as_taken[2].contains("became")
+    expect listed("/baselines/R1/conditions?requirement=1") == [1, 2]
+    expect lead().get("/baselines/R1/conditions?requirement=3").status() == 404
+    expect lead().get("/baselines/R2/conditions?requirement=1").status() == 404
   })
 }

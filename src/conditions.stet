@@ -42,13 +42,24 @@ fn LinkRow.link(self) -> Link {
   })
 }
 
+pub fn current_links() -> sql.Rows<StoredLink> { "select * from {access.links()}" }
+
 // Returns the condition for each row, with its evidence.
 pub fn load(edit tx: Tx, rows: [ConditionRow]) -> List<Condition> {
+  load_from(edit tx, rows, current_links())
+}
+
+// The same, where the links may be a baseline's.
+pub fn load_from(
+  edit tx: Tx,
+  rows: [ConditionRow],
+  source: sql.Rows<StoredLink>,
+) -> List<Condition> {
   ids = rows.map(stored => stored.id)
   links = tx.all<LinkRow>("""
     select link.*, result.wording_id, result.outcome,
       coalesce(result.ran_at, result.reported_at) as ran_at
-    from {access.links()} left join {access.results()} on result.id = link.result_id
+    from {source} link left join {access.results()} on result.id = link.result_id
     where link.condition_id = any({ids}) order by link.test
     """)
 
@@ -64,19 +75,20 @@ pub fn load(edit tx: Tx, rows: [ConditionRow]) -> List<Condition> {
   by_id.values()
 }
 
-data NewLink is Row { condition_id: Int, test: Text, result_id: Int?, is_stale: Bool }
+pub data StoredLink { condition_id: Int, test: Text, result_id: Int?, is_stale: Bool }
+pub StoredLink is Row
 
-fn NewLink.of(condition_id: Int, test: Text, link: Link) -> NewLink {
+fn StoredLink.of(condition_id: Int, test: Text, link: Link) -> StoredLink {
   match link {
-    :not_run => NewLink { condition_id, test, result_id: none, is_stale: false }
-    :ran(it) => NewLink { condition_id, test, result_id: it.result_id, is_stale: it.is_stale }
+    :not_run => StoredLink { condition_id, test, result_id: none, is_stale: false }
+    :ran(it) => StoredLink { condition_id, test, result_id: it.result_id, is_stale: it.is_stale }
   }
 }
 
 // A link that's saved, and joined to its result again, is the same link.
 pub proof fn a_link_loads_as_it_was_saved(link: Link, test: Text, stored: LinkRow) {
-  require stored.result_id == NewLink.of(stored.condition_id, test, link).result_id
-  require stored.is_stale == NewLink.of(stored.condition_id, test, link).is_stale
+  require stored.result_id == StoredLink.of(stored.condition_id, test, link).result_id
+  require stored.is_stale == StoredLink.of(stored.condition_id, test, link).is_stale
   require if link is :ran(it) {
     stored.wording_id == it.wording and stored.outcome == it.outcome and stored.ran_at == it.ran_at
   }
@@ -118,7 +130,10 @@ fn save_links(edit tx: Tx, condition_id: Int, before: Map<Text, Link>, after: Ma
     )
   }
 
-  _ = tx.insert_all(access.links(), added.map((test, link) => NewLink.of(condition_id, test, link)))
+  _ = tx.insert_all(
+    access.links(),
+    added.map((test, link) => StoredLink.of(condition_id, test, link)),
+  )
 }
 
 pub fn find(edit tx: Tx, id: Int) -> ConditionRow {
@@ -181,10 +196,10 @@ pub fn add_copies(edit tx: Tx, copies: [(Int, Condition)]) -> List<Int> {
     it => id_by_key.get((it.requirement, it.wording_id)) else panic("it was just added")
   )
 
-  var links = List<NewLink>()
+  var links = List<StoredLink>()
   for at, (_, condition) in copies {
     check_link_count(condition.links.size)
-    links.append(condition.links.map((test, link) => NewLink.of(ids[at], test, link)))
+    links.append(condition.links.map((test, link) => StoredLink.of(ids[at], test, link)))
   }
 
   _ = tx.insert_all(access.links(), links)

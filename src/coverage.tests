@@ -3,7 +3,7 @@ import server/scenarios
 import ./evidence { Status }
 import ./helpers {
   add_requirement, heir_of, ints_in, lead, link, listed, merge_pair, pages, reword, run_test,
-  split_into, test_keys, with_server,
+  split_into, take_baseline, test_keys, with_server,
 }
 
 with scenarios
@@ -48,7 +48,9 @@ fn add_every_status() -> (Int, List<(Int, Status)>) {
   (number, List.filled_by(ids.size, at => (ids[at], statuses[at])))
 }
 
-test "the lead's list is complete under every filter, on pages of any size" {
+test "the lead's list and a baseline's are complete under every filter, on pages of any size" {
+  (list, only_gaps) =
+    each(("/gaps", true), ("/baselines/R1/gaps", true), ("/baselines/R1/conditions", false))
   with_server(() => {
     // One requirement stays as it was added. The other's conditions retire, and have heirs.
     ((kept, ours), (retired, theirs)) = (add_every_status(), add_every_status())
@@ -56,12 +58,13 @@ test "the lead's list is complete under every filter, on pages of any size" {
     successors = ints_in(split_into(retired, [ids[..8], ids[8..]]), "successors", "number")
     var live = ours.map(((id, status)) => (kept, id, status))
     for at, (id, status) in theirs { live.push((successors[at / 8], heir_of(id), status)) }
+    _ = take_baseline("R1")
 
     for number in [none, some(kept), some(successors[0]), some(successors[1])] {
       for status in [none] + Status.all.map(it => some(it)) {
         expected = live
           .filter(((holder, _, actual)) => {
-            actual is not :passing
+            (actual is not :passing or not only_gaps)
               and (number else holder) == holder
               and (status else actual) == actual
           })
@@ -69,7 +72,7 @@ test "the lead's list is complete under every filter, on pages of any size" {
 
         query = "requirement={number.map(it => "{it}") else ""}&status={status?.name else ""}"
         for limit in [1, 2, 7, 100] {
-          expect pages("/gaps?{query}&limit={limit}").flat_map(page => page) == expected
+          expect pages("{list}?{query}&limit={limit}").flat_map(page => page) == expected
         }
       }
     }

@@ -213,8 +213,8 @@ pub Migrations is db.Schema {
     ),
     db.step("verify_run_order", run_order_rules),
 
-    // A baseline is a copy of the live rows. It has no foreign key to them, since checking one would
-    // lock each, and conflict with every result that arrived meanwhile.
+    // A baseline is a copy of the live rows. It has no foreign key to them, since checking one
+    // would lock each, and conflict with every result that arrived meanwhile.
     db.step(
       "create_baseline",
       """
@@ -233,6 +233,27 @@ pub Migrations is db.Schema {
           title text not null,
           is_verified boolean not null,
           primary key (baseline_id, number))
+        """,
+    ).ignorable(),
+
+    // Wordings and results never change, so a baseline only needs their ids.
+    db.step(
+      "create_baseline_condition",
+      """
+        create table baseline_condition (
+          baseline_id bigint not null,
+          id bigint not null,
+          requirement bigint not null,
+          wording_id bigint not null,
+          status text not null,
+          primary key (baseline_id, id));
+        create table baseline_link (
+          baseline_id bigint not null,
+          condition_id bigint not null,
+          test text not null,
+          result_id bigint,
+          is_stale boolean not null,
+          primary key (baseline_id, condition_id, test))
         """,
     ).ignorable(),
   ]

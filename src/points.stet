@@ -1,0 +1,42 @@
+// The conditions that were live at one point, which is a baseline or the present.
+import sql { Row }
+import server/db { Tx }
+import ./access
+import ./conditions { ConditionRow, ConditionView, StoredLink }
+import ./coverage
+import ./evidence { Status }
+
+pub type Point = baseline(Int) | present
+
+pub data PointRow { id: Int, requirement: Int, wording_id: Int, status: Status }
+pub PointRow is Row
+
+pub fn Point.conditions(self) -> sql.Rows<PointRow> {
+  match self {
+    :present => "select id, requirement, wording_id, status from {coverage.live()}"
+    :baseline(id) => """
+      select id, requirement, wording_id, status from {access.baseline_conditions()}
+      where baseline_id = {id}
+      """
+  }
+}
+
+fn Point.links(self) -> sql.Rows<StoredLink> {
+  match self {
+    :present => conditions.current_links()
+    :baseline(id) => """
+      select condition_id, test, result_id, is_stale from {access.baseline_links()}
+      where baseline_id = {id}
+      """
+  }
+}
+
+// Shows each of these as it was at this point, when it hadn't become anything.
+pub fn Point.views(self, edit tx: Tx, held: [PointRow]) -> List<ConditionView> {
+  rows = held.map(it => {
+    ConditionRow { id: it.id, requirement: it.requirement, wording_id: it.wording_id, became: none }
+  })
+
+  loaded = conditions.load_from(edit tx, rows, @links())
+  conditions.views(edit tx, rows, loaded)
+}
