@@ -10,6 +10,7 @@ import server/idempotency_sql
 const retirement_rules: Sql = embed "rules/retirement.sql"
 const staleness_rules: Sql = embed "rules/staleness.sql"
 const run_order_rules: Sql = embed "rules/run_order.sql"
+const baseline_rules: Sql = embed "rules/baselines.sql"
 
 pub type Migrations {}
 
@@ -256,5 +257,6 @@ pub Migrations is db.Schema {
           primary key (baseline_id, condition_id, test))
         """,
     ).ignorable(),
+    db.step("verify_baselines", baseline_rules).ignorable(),
   ]
 }

@@ -7,7 +7,7 @@ import server/test_db
 import ./evidence { Status }
 import ./helpers {
   add_requirement, lead, link, report, review, reword, run_test, split_into, status_of, test_keys,
-  with_server, wording_of,
+  with_baseline, with_server, wording_of, take_baseline,
 }
 import ./main
 
@@ -370,5 +370,58 @@ test "a result from before there was a ran_at ran when it was reported" {
     expect held.text_at("ran_at") == reported_at and status_of(1) == "failing"
     expect report(1, "HIL-1", 1, "passed", ran_at: reported_at).int_at("overtaken_by") == 1
     expect report(1, "HIL-1", 1, "passed").status() == 201 and status_of(1) == "passing"
+  })
+}
+
+test "the database refuses any change to a baseline" {
+  with_baseline(() => {
+    writes: List<Sql> = [
+      "update baseline set name = 'R2'",
+      "update baseline_requirement set title = 'Trip'",
+      "update baseline_condition set wording_id = 1",
+      "update baseline_link set is_stale = true",
+      "delete from baseline",
+      "delete from baseline_requirement",
+      "delete from baseline_condition",
+      "delete from baseline_link",
+      "insert into baseline_requirement values (1, 3, 'Late', false)",
+      "insert into baseline_condition values (1, 4, 1, 1, 'unlinked')",
+      "insert into baseline_link values (1, 3, 'HIL-1', null, false)",
+      "insert into baseline_link values (2, 3, 'HIL-1', null, false)",
+    ]
+
+    for statement in writes { expect outcome_of([statement]).contains("baseline_is_final") }
+  })
+}
+
+test "the database refuses a baseline whose counts don't agree with its lists" {
+  counts = each([1, 0, 2, 1], [2, 0, 2, 1], [1, 1, 2, 1], [1, 0, 1, 1], [1, 0, 2, 2])
+  with_server(() => {
+    outcome = outcome_of([
+      """
+        insert into baseline
+        values (1, 'R1', now(), 1, {counts[0]}, {counts[1]}, {counts[2]}, {counts[3]})
+        """,
+      "insert into baseline_requirement values (1, 1, 'Trip', false)",
+      "insert into baseline_condition values (1, 1, 1, 1, 'passing'), (1, 2, 1, 2, 'stale')",
+    ])
+
+    expect outcome
+      == if counts == [1, 0, 2, 1] { "saved" } else { "it broke the rule baseline_counts_agree" }
+  })
+}
+
+test "a database from before there were baselines can have one taken" {
+  stored: Sql = """
+    with w as (insert into wording (text, unit) values ('a', '')),
+      q as (insert into requirement (title) values ('Old')),
+      c as (insert into condition (requirement, wording_id, status) values (1, 1, 'not_run'))
+    insert into link values (1, 'HIL-1', null, false)
+    """
+
+  before_baselines = Migrations.steps[..30]
+  test_db.run(main.main, before_baselines, inserts: [stored], () => {
+    expect take_baseline("R1").int_at("gaps") == 1
+    expect lead().get("/baselines/R1/gaps").body == lead().get("/gaps").body
   })
 }
