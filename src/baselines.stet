@@ -9,10 +9,11 @@ import server/owned
 import server/row_ids
 import server/verbs { Verbs }
 import ./access { Bearer, Lead, Member }
+import ./comparison { State }
 import ./conditions { ConditionView }
 import ./coverage
 import ./evidence { Status }
-import ./points { Point, PointRow }
+import ./points { Point }
 import ./results
 
 pub fn add_routes(edit router: http.Router<Bearer>) {
@@ -26,7 +27,6 @@ pub fn add_routes(edit router: http.Router<Bearer>) {
 
 type Paging = owned.Wanted<100>
 
-// Ids are in the order that the baselines were taken.
 data Baseline {
   id: Int = 0,
   name: Text,
@@ -45,6 +45,9 @@ Baseline is row_ids.Searchable { skip name }
 fn find(edit tx: Tx, name: Str) -> Baseline {
   error.found(tx.one<Baseline>("select * from {access.baselines()} where name = {name}"))
 }
+
+// Ids are in the order that the baselines were taken.
+pub fn id_of(edit tx: Tx, name: Str) -> Int { find(edit tx, name).id }
 
 // ## Taking one
 
@@ -158,6 +161,6 @@ fn page_of(
     rows = rows.where("requirement = {number}")
   }
 
-  page = tx.page<PointRow>(rows, "id", paging.page())
+  page = tx.page<State>(rows, "id", paging.page())
   Page { items: point.views(edit tx, page.items), next: page.next }
 }

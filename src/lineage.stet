@@ -1,5 +1,6 @@
 // Where a requirement came from and where it leads. Both follow from its conditions, since each
 // condition of a retired requirement names the one that it became.
+import sql { Row }
 import server/db { Tx }
 import ./access
 import ./conditions { ConditionRow }
@@ -39,6 +40,23 @@ pub fn live_heir(edit tx: Tx, row: ConditionRow) -> ConditionRow {
   }
 
   last_heir(row, descendants(edit tx, [row])) else panic("each heir is later, and was loaded")
+}
+
+data Succession is Row { id: Int, became: Int }
+
+// The heir of each of these conditions, and of those heirs in turn, up to the id `last`. The subquery
+// makes each step one lookup, where a join may be planned to read the whole table at every step.
+pub fn heirs_up_to(edit tx: Tx, ids: [Int], last: Int) -> Map<Int, Int> {
+  found = tx.all<Succession>("""
+    with recursive descent as (
+      select id, became from {access.conditions()} where id = any({ids}) and became is not null
+      union
+      select became, (select became from {access.conditions()} where id = descent.became)
+      from descent where became <= {last})
+    select * from descent where became <= {last}
+    """)
+
+  Map.of(found, step => (step.id, step.became))
 }
 
 // All that these conditions became, by id.

@@ -12,6 +12,7 @@ import server/http
 import ./access { Bearer, Role }
 import ./accounts
 import ./baselines
+import ./changes
 import ./database
 import ./reviews
 import ./restructuring
@@ -31,6 +32,7 @@ fn add_routes(edit router: http.Router<Bearer>) {
   restructuring.add_routes(edit router)
   reviews.add_routes(edit router)
   baselines.add_routes(edit router)
+  changes.add_routes(edit router)
   router.health("/healthz", () => true)
 }
 

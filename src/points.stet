@@ -2,16 +2,16 @@
 import sql { Row }
 import server/db { Tx }
 import ./access
+import ./comparison { State }
 import ./conditions { ConditionRow, ConditionView, StoredLink }
 import ./coverage
 import ./evidence { Status }
 
 pub type Point = baseline(Int) | present
 
-pub data PointRow { id: Int, requirement: Int, wording_id: Int, status: Status }
-pub PointRow is Row
+data Stored is Row { id: Int, requirement: Int, wording_id: Int, status: Status }
 
-pub fn Point.conditions(self) -> sql.Rows<PointRow> {
+fn Point.stored(self) -> sql.Rows<Stored> {
   match self {
     :present => "select id, requirement, wording_id, status from {coverage.live()}"
     :baseline(id) => """
@@ -31,8 +31,15 @@ fn Point.links(self) -> sql.Rows<StoredLink> {
   }
 }
 
+pub fn Point.conditions(self) -> sql.Rows<State> {
+  """
+    select held.*, array(select test from {@links()} link where condition_id = held.id) as tests
+    from {@stored()} held
+    """
+}
+
 // Shows each of these as it was at this point, when it hadn't become anything.
-pub fn Point.views(self, edit tx: Tx, held: [PointRow]) -> List<ConditionView> {
+pub fn Point.views(self, edit tx: Tx, held: [State]) -> List<ConditionView> {
   rows = held.map(it => {
     ConditionRow { id: it.id, requirement: it.requirement, wording_id: it.wording_id, became: none }
   })
