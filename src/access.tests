@@ -18,6 +18,8 @@ fn set_up(name: Str) -> Customer {
   for id in ids { run_test(id, "HIL-1", "passed") }
   _ = review(first, [(ids[0], wording_of(ids[0]))])
   _ = take_baseline(name)
+  _ = lead().delete("/conditions/{ids[1]}/tests/HIL-1")
+  run_test(ids[1], "HIL-1", "passed")
   _ = reword(ids[0], "{name} a", 15)
   parts = split_into(first, ids.map(id => [id]))
   _ = merge_pair(parts.int_at("successors.1.number"), second)

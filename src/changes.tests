@@ -2,8 +2,8 @@ import json
 import keys
 import server/scenarios
 import ./helpers {
-  add_engineer, add_requirement, fuel, lead, link, merge_pair, report, reword, run_test, split_into,
-  take_baseline, test_keys, with_baseline, with_server, wording_of,
+  add_engineer, add_requirement, fuel, ints_in, lead, link, merge_pair, numbered_texts, report,
+  reword, run_test, split_into, take_baseline, test_keys, with_baseline, with_server, wording_of,
 }
 
 with scenarios
@@ -124,5 +124,27 @@ test "a change is still listed if it's split while the lead is between pages" {
       "4 was [2]: moved test_dropped status_changed regressed",
       "5 was [1]: moved reworded status_changed regressed",
     ]
+  })
+}
+
+test "changes are found in every batch, on pages of any size" {
+  with_server(() => {
+    for _ in 0..batch_size * 2 / 200 + 1 { _ = add_requirement(numbered_texts(200)) }
+    _ = take_baseline("R1")
+    ids = [1, batch_size, batch_size + 1, batch_size * 2 + 1]
+    for id in ids { _ = link(id, "HIL-1") }
+
+    for limit in 1..=5 {
+      var pages = List<List<Int>>(), after = ""
+      loop {
+        page = lead().get("/baselines/R1/changes?limit={limit}&after={after}")
+        pages.push(ints_in(page, "items", "condition.id"))
+        after = json.parse(page.body).at("next").opt_text() else break
+      }
+
+      expect pages == ids[..].chunks(limit).map(chunk => copy chunk)
+    }
+
+    expect lead().get("/baselines/R1/changes?after=x").status() == 400
   })
 }

@@ -65,105 +65,96 @@ fn changes_of(now: State, was: [State]) -> List<Change> {
 
 // ## Following conditions
 
-// The id of the first `later` condition on the line of heirs from `id`, or none if it reaches none.
+// The first of the `later` conditions on the line of heirs from `id`, or none if it reaches none.
 // `became` has each retired condition's heir, which was added after it, and so has a higher id.
-spec fn leads_to(id: Int, later: [State], became: Map<Int, Int>) -> Int? {
+spec fn leads_to(id: Int, later: [Int], became: Map<Int, Int>) -> Int? {
   decreases Int.max_value() - id
-  claim if result is some(end) {
-    any now in later { now.id == end }
-  }
+  claim if result is some(end) { later.has(end) }
 
-  if any now in later { now.id == id } { return id }
+  if later.has(id) { return id }
   heir = became.get(id) else return none
   if heir > id { leads_to(heir, later, became) } else { none }
 }
 
-// Groups the earlier conditions by the later one that each leads to. No proof can see what a query
-// returns, so a line that's broken is a panic, and not a condition that goes missing.
-fn group_by_heir(earlier: [State], later: [State], became: Map<Int, Int>) -> Map<Int, List<State>> {
-  claim every source in earlier { leads_to(source.id, later, became) is not none }
+// For each later condition, the ids of the earlier ones that lead to it.
+pub type Sources = Map<Int, List<Int>>
+
+// No proof can see what a query returns. So a line that's broken is a panic, and not a condition
+// that goes missing.
+pub fn sources_by_heir(earlier: [Int], later: [Int], became: Map<Int, Int>) -> Sources {
   claim every id: Int {
-    (result.get(id) else []) == earlier.filter(it => leads_to(it.id, later, became) == id)
+    (result.get(id) else []) == earlier.filter(it => leads_to(it, later, became) == id)
   }
 
-  live = Set.of(later.map(now => now.id))
-  var groups = Map<Int, List<State>>()
+  // No earlier condition drops out of sight.
+  claim every source in earlier { any id in later { (result.get(id) else []).has(source) } }
+
+  live = Set.of(later)
+  var sources = Map<Int, List<Int>>()
   for at, source in earlier {
-    invariant every it in earlier[..at] { leads_to(it.id, later, became) is not none }
+    invariant every it in earlier[..at] { leads_to(it, later, became) is not none }
     invariant every id: Int {
-      (groups.get(id) else []) == earlier[..at].filter(it => leads_to(it.id, later, became) == id)
+      (sources.get(id) else []) == earlier[..at].filter(it => leads_to(it, later, became) == id)
     }
 
-    var latest = source.id
+    var latest = source
     while not live.has(latest) {
-      invariant leads_to(latest, later, became) == leads_to(source.id, later, became)
-
+      invariant leads_to(latest, later, became) == leads_to(source, later, became)
       heir = became.get(latest) else panic("each heir was loaded")
       if heir <= latest { panic("each heir has a higher id") }
       latest = heir
     }
 
-    groups.get_or_insert(latest, []).push(source)
+    sources.get_or_insert(latest, []).push(source)
   }
 
-  groups
+  sources
 }
 
-// ## All of them
+// ## Many conditions
 
 // A condition at the later point, and the earlier point's that lead to it.
 pub data Difference { now: State, was: List<State>, changes: List<Change> }
 
 spec fn reports(items: [Difference], source: State, now: State, change: Change) -> Bool {
-  any item in items {
-    item.now == now and item.was.has(source) and item.changes.has(change)
-  }
+  any item in items { item.now == now and item.was.has(source) and item.changes.has(change) }
 }
 
-// Returns the later conditions that have changed. It keeps the order of both lists.
-pub fn compare(earlier: [State], later: [State], became: Map<Int, Int>) -> List<Difference> {
+// Returns those of the `later` conditions that have changed. `earlier` has their sources, by id.
+pub fn compare(earlier: Map<Int, State>, later: [State], sources: Sources) -> List<Difference> {
   // Each item has exactly the conditions that lead to it, and the changes that are due.
   claim every item in result {
     later.has(item.now)
-      and item.was == earlier.filter(it => leads_to(it.id, later, became) == item.now.id)
+      and item.was == (sources.get(item.now.id) else []).filter_map(id => earlier.get(id))
       and item.changes.size > 0
-      and every change: Change {
-        item.changes.has(change) == is_due(change, item.now, item.was)
-      }
+      and every change: Change { item.changes.has(change) == is_due(change, item.now, item.was) }
   }
 
   // One is only left out if no change is due.
   claim every now in later {
-    was = earlier.filter(it => leads_to(it.id, later, became) == now.id)
+    was = (sources.get(now.id) else []).filter_map(id => earlier.get(id))
     every change: Change {
-      if is_due(change, now, was) {
-        any item in result { item.now == now }
-      }
+      if is_due(change, now, was) { any item in result { item.now == now } }
     }
   }
 
-  // No earlier condition drops out of sight, and none is weakened without a word.
-  claim every source in earlier {
-    any now in later { leads_to(source.id, later, became) == now.id }
-  }
-
-  claim every source in earlier {
-    every now in later {
-      if leads_to(source.id, later, became) == now.id {
-        (now.wording_id == source.wording_id or reports(result, source, now, :reworded))
-          and (source.tests.all(test => now.tests.has(test))
-            or reports(result, source, now, :test_dropped))
-          and (source.status is not :passing
-            or now.status is :passing
-            or reports(result, source, now, :regressed))
-      }
+  // None is reworded, loses a test or stops passing without a word.
+  claim every now in later {
+    every id in sources.get(now.id) else [] {
+      earlier.get(id) is some(source)
+        and (now.wording_id == source.wording_id or reports(result, source, now, :reworded))
+        and (source.tests.all(test => now.tests.has(test))
+          or reports(result, source, now, :test_dropped))
+        and (source.status is not :passing
+          or now.status is :passing
+          or reports(result, source, now, :regressed))
     }
   }
 
-  sources = group_by_heir(earlier, later, became)
   later
     .map(now => {
-      was = sources.get(now.id) else []
+      ids = sources.get(now.id) else []
+      was = ids.map(id => earlier.get(id) else panic("each source was loaded"))
       Difference { now, was, changes: changes_of(now, was) }
     })
     .filter(difference => not difference.changes.is_empty())

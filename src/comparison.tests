@@ -30,6 +30,8 @@ test "only a condition that was passing regresses" {
 
 test "a condition is followed as far as the later point, and no further" {
   became = Map.of_pairs([(1, 4), (4, 6), (3, 6), (6, 9)])
-  found = compare([1, 2, 3].map(id => state(id)), [2, 5, 6].map(id => state(id)), became)
+  sources = sources_by_heir([1, 2, 3], [2, 5, 6], became)
+  earlier = Map.of([1, 2, 3], id => (id, state(id)))
+  found = compare(earlier, [2, 5, 6].map(id => state(id)), sources)
   expect found.map(it => (it.now.id, it.was.map(source => source.id))) == [(5, []), (6, [1, 3])]
 }
