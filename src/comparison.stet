@@ -87,7 +87,9 @@ pub fn sources_by_heir(earlier: [Int], later: [Int], became: Map<Int, Int>) -> S
   }
 
   // No earlier condition drops out of sight.
-  claim every source in earlier { any id in later { (result.get(id) else []).has(source) } }
+  claim every source in earlier {
+    any id in later { (result.get(id) else []).has(source) }
+  }
 
   live = Set.of(later)
   var sources = Map<Int, List<Int>>()
@@ -100,6 +102,7 @@ pub fn sources_by_heir(earlier: [Int], later: [Int], became: Map<Int, Int>) -> S
     var latest = source
     while not live.has(latest) {
       invariant leads_to(latest, later, became) == leads_to(source, later, became)
+
       heir = became.get(latest) else panic("each heir was loaded")
       if heir <= latest { panic("each heir has a higher id") }
       latest = heir
@@ -117,7 +120,9 @@ pub fn sources_by_heir(earlier: [Int], later: [Int], became: Map<Int, Int>) -> S
 pub data Difference { now: State, was: List<State>, changes: List<Change> }
 
 spec fn reports(items: [Difference], source: State, now: State, change: Change) -> Bool {
-  any item in items { item.now == now and item.was.has(source) and item.changes.has(change) }
+  any item in items {
+    item.now == now and item.was.has(source) and item.changes.has(change)
+  }
 }
 
 // Returns those of the `later` conditions that have changed. `earlier` has their sources, by id.
@@ -127,14 +132,18 @@ pub fn compare(earlier: Map<Int, State>, later: [State], sources: Sources) -> Li
     later.has(item.now)
       and item.was == (sources.get(item.now.id) else []).filter_map(id => earlier.get(id))
       and item.changes.size > 0
-      and every change: Change { item.changes.has(change) == is_due(change, item.now, item.was) }
+      and every change: Change {
+        item.changes.has(change) == is_due(change, item.now, item.was)
+      }
   }
 
   // One is only left out if no change is due.
   claim every now in later {
     was = (sources.get(now.id) else []).filter_map(id => earlier.get(id))
     every change: Change {
-      if is_due(change, now, was) { any item in result { item.now == now } }
+      if is_due(change, now, was) {
+        any item in result { item.now == now }
+      }
     }
   }
 

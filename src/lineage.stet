@@ -44,8 +44,9 @@ pub fn live_heir(edit tx: Tx, row: ConditionRow) -> ConditionRow {
 
 data Succession is Row { id: Int, became: Int }
 
-// The heir of each of these conditions, and of those heirs in turn, up to the id `last`. The subquery
-// makes each step one lookup, where a join may be planned to read the whole table at every step.
+// The heir of each of these conditions, and of those heirs in turn, up to the id `last`. The
+// subquery makes each step one lookup, where a join may be planned to read the whole table at every
+// step.
 pub fn heirs_up_to(edit tx: Tx, ids: [Int], last: Int) -> Map<Int, Int> {
   found = tx.all<Succession>("""
     with recursive descent as (

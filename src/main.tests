@@ -6,7 +6,7 @@ import time
 import server/scenarios { Reply, TestClient, kill, start }
 import ./helpers {
   add_engineer, add_requirement, heir_of, ints_in, lead, link, merge_pair, pages, report, review,
-  reword, shown, split_into, test_keys, with_distinct_ids, wording_json, wording_of,
+  reword, shown, split_into, take_baseline, test_keys, with_distinct_ids, wording_json, wording_of,
 }
 
 with scenarios
@@ -79,6 +79,9 @@ data Item {
   reviews: Map<Int, Bool> = Map(),
 }
 
+// The live conditions when it was taken, and each as the server showed it then.
+data Baseline { name: Text, items: List<Item>, shown: Map<Int, Text> }
+
 // `retired` has each condition as it was when it retired, and `moves` has each requirement that a
 // condition left, with the one that it went to. `forwarded` has the answers that results for
 // retired conditions have had.
@@ -90,6 +93,7 @@ type Model {
   retired: List<Item> = [],
   moves: Set<(Int, Int)> = Set(),
   forwarded: Set<Text> = Set(),
+  baselines: List<Baseline> = [],
 }
 
 fn Item.passes(self) -> Bool {
@@ -458,6 +462,92 @@ fn Model.compare(self, step: Step) {
   }
 }
 
+// ## Baselines
+
+fn Model.present(self, name: Text) -> Baseline {
+  items = @items.sorted_by(item => item.id)
+  shown = Map.of(items, item => (item.id, lead().get("/conditions/{item.id}").body))
+  Baseline { name, items, shown }
+}
+
+fn Model.add_baseline(edit self) {
+  baseline = @present("R{@baselines.size}")
+  expect take_baseline(baseline.name).status() == 201
+  @baselines.push(baseline)
+}
+
+fn Baseline.json_of(self, items: [Item]) -> Text {
+  "[{items.map(item => @shown.get(item.id) else panic("each was shown")).join(",")}]"
+}
+
+fn Baseline.compare(self) {
+  path = "/baselines/{@name}"
+  gaps = @items.filter(item => not item.passes())
+  expect lead().get("{path}/conditions").json_at("items") == @json_of(@items)
+  expect lead().get("{path}/gaps").json_at("items") == @json_of(gaps)
+
+  numbers = Set.of(@items.map(item => item.number)).keys().sorted()
+  is_verified = numbers.map(number => not gaps.any(item => item.number == number))
+  requirements = lead().get("{path}/requirements")
+  expect ints_in(requirements, "items", "number") == numbers
+  for at, it in is_verified {
+    expect requirements.json_at("items.{at}.is_verified") == "{it}"
+  }
+
+  summary = lead().get(path)
+  expect ["requirements", "verified", "conditions", "gaps"].map(count => summary.int_at(count))
+    == [numbers.size, is_verified.count(it => it), @items.size, gaps.size]
+}
+
+fn Item.changes_since(self, was: [Item]) -> List<Text> {
+  if was.is_empty() { return ["added"] }
+  had = Set.of(was.flat_map(it => it.marks.keys()))
+  has = Set.of(@marks.keys())
+  rows: List<(Text, Bool)> = [
+    ("moved", not was.all(it => it.number == @number)),
+    ("folded", was.size > 1),
+    ("reworded", not was.all(it => it.stated == @stated)),
+    ("test_added", not had.has_all(has)),
+    ("test_dropped", not has.has_all(had)),
+    ("status_changed", not was.all(it => it.status() == @status())),
+    ("regressed", not @passes() and was.any(it => it.passes())),
+  ]
+
+  rows.filter(row => row.1).map(row => row.0)
+}
+
+// Returns the changes that were met. The present has no name.
+fn Baseline.compare_changes(self, later: Baseline) -> List<Text> {
+  reply = lead().get("/baselines/{@name}/changes?to={later.name}")
+  var at = 0, met = List<Text>()
+  for item in later.items {
+    was = @items.filter(it => it.id == item.id or item.former_ids.has(it.id))
+    changes = item.changes_since(was)
+    if changes.is_empty() { continue }
+
+    expect reply.json_at("items.{at}.condition") == later.shown.get(item.id)
+    expect reply.json_at("items.{at}.was") == @json_of(was)
+    expect reply.json_at("items.{at}.changes") == json.encode(changes)
+    met.append(changes)
+    at += 1
+  }
+
+  expect reply.int_at("items.size") == at
+  met
+}
+
+// Compares each baseline with itself, with each later one, and with the present.
+fn Model.compare_baselines(self) -> List<Text> {
+  points = @baselines + [@present("")]
+  var met = List<Text>()
+  for at, baseline in @baselines {
+    baseline.compare()
+    for later in points[at..] { met.append(baseline.compare_changes(later)) }
+  }
+
+  met
+}
+
 // ## The tests
 
 // Three requirements that overlap, with a pass for each condition.
@@ -477,10 +567,13 @@ test "the server agrees with a plain model" (steps: Steps) {
   set_time_limit(5m)
   with_distinct_ids(() => {
     var model = starting_model()
-    for step in steps {
+    for at, step in steps {
+      if at % 5 == 0 { model.add_baseline() }
       _ = model.take_step(step)
       model.compare(step)
     }
+
+    _ = model.compare_baselines()
   })
 }
 
@@ -501,17 +594,19 @@ fn step_after(last: Step, run: Run, edit rng: random.Rng) -> Step {
 // The generated lists are short, and may never reach a state that takes a dozen steps.
 test "long walks agree with the model, and meet every answer as both kinds of user" {
   set_time_limit(5m)
-  var met = Set<(Action, Text, Bool)>(), forwarded = Set<Text>()
+  var met = Set<(Action, Text, Bool)>(), forwarded = Set<Text>(), changes = Set<Text>()
   for seed in 0..4 {
     with_distinct_ids(() => {
       var model = starting_model(), rng = random.new(seed), step = Step { action: :pass, pick: 0 }
       var timing = random.new(seed + 100)
-      for _ in 0..100 {
+      for at in 0..100 {
+        if at % 20 == 0 { model.add_baseline() }
         step = step_after(step, Run.all[timing.below(4)], edit rng)
         reply = model.take_step(step)
         met.add((step.action, outcome(reply), step.is_lead))
         if reply.contains("overtaken_by") { met.add((step.action, "overtaken", step.is_lead)) }
         model.compare(step)
+        if at % 10 == 9 { changes.extend(model.compare_baselines()) }
       }
 
       forwarded.add_all(model.forwarded)
@@ -519,6 +614,7 @@ test "long walks agree with the model, and meet every answer as both kinds of us
   }
 
   expect forwarded == Set.of(["201", "not_linked", "wording_changed"])
+  expect changes.size == 8
   expect met.has((:unlink, "has_failed", false))
   for is_lead in [false, true] {
     for action in Action.all.filter(it => it is not :write_to_retired) {
