@@ -1,6 +1,8 @@
 import json
 import keys
-import server/scenarios { Reply, kill, start }
+import tasks
+import time
+import server/scenarios { Reply, kill, set_peer, start, wait }
 import ./helpers {
   add_engineer, fuel, link, listed, merge_pair, report, reword, wording_of, ints_in, lead,
   split_into, take_baseline, test_keys, with_baseline, with_server, with_token,
@@ -135,5 +137,90 @@ test "nothing that's done later changes what a baseline shows" {
     expect listed("/baselines/R1/conditions?requirement=1") == [1, 2]
     expect lead().get("/baselines/R1/conditions?requirement=3").status() == 404
     expect lead().get("/baselines/R2/conditions?requirement=1").status() == 404
+  })
+}
+
+// The counts, each requirement, and each condition with its tests.
+fn contents(name: Str) -> (List<Int>, List<Text>) {
+  (counts(lead().get("/baselines/{name}")), all_of(name)[1..])
+}
+
+type Write = failure | split | merge
+
+fn Write.send(self) -> Reply {
+  match self {
+    :failure => report(1, "HIL-204", 1, "failed")
+    :split => split_into(1, [[1], [2]])
+    :merge => merge_pair(1, 2)
+  }
+}
+
+test "a baseline has all of a write that lands between its statements, or none of it" {
+  write = each(Write.all)
+  var met = Set<Bool>()
+  for lag in 0..8 {
+    with_baseline(() => {
+      set_peer("sql", :slow(10ms))
+      (raced, written) = tasks.all(
+        () => {
+          wait(30ms * lag)
+          take_baseline("raced")
+        },
+        () => write.send(),
+      )
+
+      expect [raced, written, take_baseline("after")].all(reply => reply.status() == 201)
+      has_write = contents("raced") != contents("R1")
+      expect not has_write or contents("raced") == contents("after")
+      met.add(has_write)
+    })
+  }
+
+  expect met.size == 2
+}
+
+test "baselines that race each other, a split and a result are in the order of what they show" {
+  with_baseline(() => {
+    statuses = simulate(only: [], () => tasks.map_index(4, at => match at {
+      0 => Write.split.send().status()
+      1 => Write.failure.send().status()
+      else => take_baseline("R{at}").status()
+    }))
+
+    expect statuses == [201, 201, 201, 201]
+    all = lead().get("/baselines")
+    for count in ["requirements", "gaps"] {
+      expect ints_in(all, "items", count).reversed().is_sorted()
+    }
+
+    expect time.parse(all.text_at("items.0.taken_at")) is some(newer)
+      and time.parse(all.text_at("items.1.taken_at")) is some(older)
+      and older <= newer
+
+    [newest, previous, _] = names(all) else panic("there are three")
+    expect lead().get("/baselines/{previous}/changes?to={newest}").status() == 200
+  })
+}
+
+test "when two leads race for a name, only one gets it" {
+  with_baseline(() => {
+    statuses = simulate(only: [], () => tasks.map_index(2, _ => take_baseline("R2").status()))
+    expect statuses.sorted() == [201, 409] and names(lead().get("/baselines")) == ["R2", "R1"]
+  })
+}
+
+test "a baseline that takes seconds gets through while four rigs report, and so do they" {
+  with_baseline(() => {
+    set_peer("sql", :slow(150ms))
+    _ = tasks.map_index(5, at => {
+      if at == 4 {
+        wait(1s)
+        expect take_baseline("R2").status() == 201
+        return
+      }
+
+      (id, test) = if at < 2 { (1, "HIL-204") } else { (2, "HIL-9") }
+      for _ in 0..3 { expect report(id, test, id, "passed").status() == 201 }
+    })
   })
 }
