@@ -147,6 +147,7 @@ def exercise():
     assert merge(409, first, twin)["code"] == "too_many_tests"
     call(200, "DELETE", twins_link)
 
+    assert call(201, "POST", "/baselines", {"name": TESTS[0]})["conditions"] == MAX_CONDITIONS * 2 + 1
     merged = merge(201, first, twin)
     assert merged["is_verified"] and len(merged["conditions"]) == MAX_CONDITIONS
     merged_path = f"/requirements/{merged['number']}"
@@ -169,6 +170,13 @@ def exercise():
     assert [it["status"] for it in reworded["tests"]] == ["stale"] * MAX_TESTS
     gaps = call(200, "GET", "/gaps")["items"]
     assert [it["id"] for it in gaps] == [extra["conditions"][0]["id"], heir]
+
+    baseline = f"/baselines/{TESTS[0]}"
+    assert len(listed(f"{baseline}/conditions")) == MAX_CONDITIONS * 2 + 1
+    changes = call(200, "GET", f"{baseline}/changes", port=PORTS[1])["items"]
+    assert [len(it["was"]) for it in changes] == [2] * 100
+    assert changes[0]["condition"] == reworded
+    assert changes[0]["changes"] == ["moved", "folded", "reworded", "status_changed", "regressed"]
 
 
 servers = [
