@@ -62,3 +62,5 @@ Each has the answer that the service gives today.
 - Case matters in a baseline's name, as in a test's, so R1 and r1 are two baselines.
 - Other writes may wait while a large split or merge has its turn, for up to 10 s. A write that
   still can't get through gets 503, and can be sent again.
+- A baseline makes writes that conflict with each other likelier to be run again. So if several are
+  being taken at once while rigs report, a split or a merge may get that 503.

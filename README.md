@@ -3,7 +3,8 @@
 An HTTP service on Postgres that keeps requirements, each made of separately checkable conditions.
 When a requirement is split or two are merged, tests and reviews follow the conditions that they
 cover, identical conditions fold into one, and the old numbers lead to the new. When a condition's
-text or limit changes, its evidence goes stale. NOTES.md has the rules and the open questions.
+text or limit changes, its evidence goes stale. A baseline records it all for a release, and lists
+what has changed since. NOTES.md has the rules and the open questions.
 
 **Identical conditions fold whatever their requirements' titles are.** If "Channel A" and "Channel
 B" each say "Fuel is cut off", merging them leaves one condition, which A's test alone can verify.
@@ -36,6 +37,9 @@ Then, once it's listening:
     api /conditions/1/tests/HIL-204 -X PUT
     api /conditions/1/tests/HIL-204/results --json '{"wording_id": 1, "outcome": "passed"}'
 
+    # Record that for a release.
+    api /baselines --json '{"name": "R1"}'
+
     # Requirement 2 gets the test, and is verified. Requirement 3 isn't.
     api /requirements/1/split --json '{"into": [
       {"title": "Overspeed cutoff", "conditions": [1]}, {"title": "Logging", "conditions": [2]}]}'
@@ -48,6 +52,9 @@ Then, once it's listening:
     # Merge them again. Number 1 now leads to 4.
     api /requirements/merge --json '{"requirements": [2, 3], "title": "Overspeed"}'
     api /requirements/1
+
+    # Both conditions have moved twice since R1, but only one was reworded.
+    api '/baselines/R1/changes?change=reworded'
 
 ## Routes
 
@@ -79,6 +86,11 @@ token, which makes a new one each time.
 | `GET /tests/:test/results`, `GET /results/:id` | Results as they were reported, with the last upload first |
 | `GET /wordings/:id` | A wording, such as the one that a stale result ran against |
 | `GET /gaps` | The lead's list: live conditions that aren't passing. It takes `?requirement=` and `?status=` |
+| `POST /baselines` | `{name}`, which follows the rule for a test's name. One that's in use gets 409 `name_taken`. For leads only |
+| `GET /baselines`, `GET /baselines/:name` | `name`, `taken_at`, `taken_by`, and counts of `requirements`, `verified`, `conditions` and `gaps`, with the newest first |
+| `GET /baselines/:name/requirements` | Each one's `number`, `title` and `is_verified` |
+| `GET /baselines/:name/conditions`, `GET /baselines/:name/gaps` | Its conditions as they were shown then, or those that weren't passing. They take `?requirement=` and `?status=` |
+| `GET /baselines/:name/changes` | `{condition, was, changes}` for each condition that has changed. It takes `?to=` and `?change=` |
 
 A wording is `{text, limit?: {min?, max?, unit?}}`, and its bounds are inclusive. A result or a
 review names the wording that it saw, and gets 409 `wording_changed` if that isn't the current one.
@@ -110,9 +122,39 @@ bytes and a unit 40, once spacing and Unicode's spellings are evened out, and ea
 as it's sent. A bound can have six decimal places. A test's name has up to 100 ASCII letters, digits
 and `-_.:`.
 
+## Baselines
+
+A baseline records every live requirement as it stood at one instant, without its reviews. It can't
+be changed or deleted, and a result that's uploaded afterward never enters it, whenever it ran.
+
+Its changes are against the present, or the baseline that `?to=` names. An unknown one gets 404, and
+one that was taken earlier gets 400 `taken_earlier`. Each of its conditions is followed through
+splits and merges to the one that was live at the later point. That's the item's `condition`, and
+`was` has those that lead to it. Only the two points are compared, and titles and result ids aren't.
+
+If `was` is empty, `changes` is just `added`. Otherwise it has each of these that fits, and a
+condition that has none isn't listed.
+
+| Change | The condition |
+|-|-|
+| `moved` | is in another requirement than some in `was` |
+| `folded` | has two or more in `was` |
+| `reworded` | has another wording than some in `was` |
+| `test_added` | has a test that none in `was` had |
+| `test_dropped` | lacks a test that some in `was` had |
+| `status_changed` | has another status than some in `was` |
+| `regressed` | isn't passing, and some in `was` was |
+
+Each page against the present sees it afresh, so for a release's record, take a baseline and pass it
+as `?to=`.
+
+With 10,000 conditions of 3 tests each, on four cores, a baseline took under 0.2 s while rigs were
+reporting, and a page of changes under 0.5 s.
+
 ## What's proved, and what isn't
 
-**Proved,** of the functions that make the decisions (src/evidence.stet and src/dealing.stet):
+**Proved,** of the functions that make the decisions (src/evidence.stet, src/dealing.stet and
+src/comparison.stet):
 - A split is accepted exactly when two or more parts, none empty, share out the requirement's
   conditions. Each condition is then in exactly one successor, with its wording, tests and results.
 - Conditions are verified exactly when there's at least one, each has a current pass against its
@@ -133,6 +175,12 @@ and `-_.:`.
 - A new result only clears the held failure if it's a pass that ran later. After a failure is
   accepted, the test holds a failure, or else a current pass that ran later than the new one.
 - A test can be unlinked exactly when it's linked, and either it hasn't failed or a lead is asking.
+- A later condition's `was` has exactly the baseline's conditions whose line of heirs reaches it
+  first. That every line reaches a later condition, and that each in `was` was loaded, is checked on
+  every call, so a missing one is a 500 and never a shorter list.
+- Of the conditions that are compared, one is reported exactly when a change in the table fits it,
+  and with just those that fit. So one that was reworded, lost a test or stopped passing is always
+  reported as that. Loading every condition to be compared, and paging the report, are only tested.
 
 **Proved,** of the code around them:
 - The routes that split and merge pass on to be saved each condition that was decided on, once and
@@ -166,6 +214,8 @@ refuse what a decision accepts, as when it's retired or over a quota.
   becomes the one that's held for its test exactly when the held one doesn't keep it out.
 - The status that the lead's list searches is the one that the stored results give.
 - Wordings and results never change.
+- Only the transaction that takes a baseline adds to it, and none changes or deletes any of it. Its
+  four counts agree with its lists.
 
 The checks in src/rules/ rely on the writers being serializable, as the server is. Another program
 that writes at the same moment, at a lower level, could get past them.
@@ -186,7 +236,14 @@ that writes at the same moment, at a lower level, could get past them.
   current failure over a stale one.
 - Signing in, that a new token ends the last one, who counts as a lead, and the quotas.
 - That a large or slow write gets through while results keep arriving.
+- That a baseline copies what was live at one instant, even if a write races it, and that baselines
+  that race are in the order of what they show.
+- That the list of changes goes through every condition, in order, across pages and under `?change=`,
+  and the order of an item's `changes`.
+- That at 10,000 conditions a baseline takes under 10 s and costs no rig a result, and a page takes
+  under 2 s.
 
 The tests compare the server with a plain model, as a lead and as an engineer, and send it generated
-requests. They race splits, merges, rewordings, reviews and results, crash it during a split, take
-large requirements through two real copies, and send the database bad writes by hand.
+requests. They race splits, merges, rewordings, reviews, results and baselines, crash it during a
+split, take large requirements through two real copies, and send the database bad writes by
+hand.
