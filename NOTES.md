@@ -3,9 +3,17 @@
 ## Open questions
 Each has the answer that the service gives today.
 
-1. **May a baseline be named `.` or `..`?** No, they get 400. Both fit the rule for a test's name,
-   but a path can't have either as a segment. So no test has those names, and such a baseline could
-   never be read.
+1. **What should a report do for a condition that was reworded after its run began?** The ticket
+   records a result for each condition, but an old pass would then verify a new limit, against rules
+   2 and 5. So that condition's result names the wording that it had when the run began, and is
+   stale from the start. Such a pass never replaces a failure or a current pass, and such a failure
+   still holds the condition back. The report's other results aren't affected.
+2. **And for a run from before the upgrade that added reports?** Nothing recorded when a condition
+   was reworded until then. So the result is stale, though it names the wording at the upgrade,
+   unless the condition then held a current result that was reported for it before the run began. A
+   new run counts, and so does a single result with its `wording_id`.
+3. **Should a report count for a condition that was added, or linked to the test, after the run
+   began?** It does, as the ticket says, unless the condition was also reworded since the run began.
 
 ## Rules that must always hold
 1. When I split a requirement, each of its conditions ends up in exactly one successor.
@@ -23,6 +31,9 @@ Each has the answer that the service gives today.
     it, and nothing done later changes what it shows.
 11. The list of changes never misses a condition that was reworded, lost a test or stopped passing,
     however it was split or merged meanwhile.
+12. A report of a whole run is saved whole or not at all.
+13. A report gives no condition two results, even if a split or a merge races it, and never touches
+    a condition that its test isn't linked to.
 
 ## Other rules
 - The team shares everything, so anyone who's signed in can read and change any requirement.
@@ -33,8 +44,12 @@ Each has the answer that the service gives today.
   or whose pass is stale, doesn't hold it back.
 - Evidence goes stale on any change to the text or the limit, even a looser limit. Changing the
   wording back doesn't revive it.
-- `wording_id` alone says which wording a result is for. So one that names the current wording is
-  current, even if it ran before the wording was changed and changed back.
+- `wording_id` alone says which wording a single result is for. So one that names the current
+  wording is current, even if it ran before the wording was changed and changed back. A report has
+  only `ran_at` to go by, so its result would be stale.
+- A rewording since a report's run began is followed through splits and merges. Where twins were
+  folded, the result is current if a twin that had the test wasn't reworded. If neither had the
+  test, it's stale if either was reworded.
 - Two conditions are identical when their text, bounds and unit are the same, apart from spacing and
   Unicode's equivalent spellings. Case matters, as in mA and MA, and units aren't converted. A title
   isn't part of the wording.
@@ -59,6 +74,7 @@ Each has the answer that the service gives today.
   the merge would have kept it if it had been uploaded first.
 - Baselines are in one order, even if two leads ask at once, and a later one never shows an earlier
   state.
+- A baseline can't be named `.` or `..`, and gets 400, since no path could then read it.
 - Case matters in a baseline's name, as in a test's, so R1 and r1 are two baselines.
 - Other writes may wait while a large split or merge has its turn, for up to 10 s. A write that
   still can't get through gets 503, and can be sent again.
