@@ -140,8 +140,8 @@ pub fn find(edit tx: Tx, id: Int) -> ConditionRow {
   error.found(tx.find<ConditionRow>(access.conditions(), id))
 }
 
-// Every change to a condition's tests or wording goes through here, so that its stored status keeps
-// up.
+// Every change to a condition's tests or wording goes through here or `record_all`, so that its
+// stored status keeps up.
 pub fn change(edit tx: Tx, stored: ConditionRow, apply: fn(edit Condition) fails Refusal) {
   if stored.became is some(heir) {
     fail error.conflict("That condition was retired, and became {heir}.", code: "retired")
@@ -162,6 +162,32 @@ pub fn change(edit tx: Tx, stored: ConditionRow, apply: fn(edit Condition) fails
     update {access.conditions()}
     set wording_id = {condition.wording}, status = {condition.status()} where id = {stored.id}
     """)
+}
+
+// Gives each of these live conditions the test's result that's beside it, and returns the result
+// that it holds instead, if any.
+pub fn record_all(edit tx: Tx, rows: [ConditionRow], test: Text, runs: [Evidence]) -> List<Int?> {
+  require rows.size == runs.size
+
+  var loaded = load(edit tx, rows)
+  var overtaken_by = List<Int?>(), links = List<StoredLink>(), statuses = List<Text>()
+  for at, edit condition in loaded {
+    held = condition.record(test, runs[at]) catch refusal { fail error_for(refusal) }
+    overtaken_by.push(held)
+    if held is none {
+      links.push(StoredLink.of(condition.id, test, :ran(runs[at])))
+      statuses.push(condition.status().name)
+    }
+  }
+
+  ids = links.map(link => link.condition_id)
+  tx.execute("delete from {access.links()} where test = {test} and condition_id = any({ids})")
+  _ = tx.insert_all(access.links(), links)
+  tx.execute("""
+    update {access.conditions()}
+    set status = ({statuses}::text[])[array_position({ids}::bigint[], id)] where id = any({ids})
+    """)
+  overtaken_by
 }
 
 fn error_for(refusal: Refusal) -> error.Error {

@@ -39,9 +39,10 @@ fn list_gaps(_: Member, edit tx: Tx, filter: GapFilter, paging: Paging) -> Page<
   page_of(edit tx, rows, paging)
 }
 
-fn list_covered(_: Member, edit tx: Tx, test: TestName, paging: Paging) -> Page<ConditionView> {
-  rows =
-    live().where("id in (select link.condition_id from {access.links()} where link.test = {test})")
+pub fn covered_by(test: TestName) -> sql.Rows<Conditions> {
+  live().where("id in (select link.condition_id from {access.links()} where link.test = {test})")
+}
 
-  page_of(edit tx, rows, paging)
+fn list_covered(_: Member, edit tx: Tx, test: TestName, paging: Paging) -> Page<ConditionView> {
+  page_of(edit tx, covered_by(test), paging)
 }

@@ -4,7 +4,7 @@ import json
 import keys { FakeKeys }
 import sql
 import server/db { Schema }
-import server/scenarios { Reply, TestClient, as_user }
+import server/scenarios { Reply, TestClient, as_user, checkpoint, wait }
 import server/test_db
 import ./database
 import ./main
@@ -79,6 +79,22 @@ pub fn report(
   var body = json.object().put("wording_id", wording).put("outcome", outcome)
   if ran_at is some(text) { body = body.put("ran_at", text) }
   client.post("/conditions/{condition}/tests/{test}/results", body.finish())
+}
+
+// The scene's clock, a moment after all that has happened so far.
+pub fn read_clock() -> Text {
+  wait(2ms)
+  "{Moment.from_ms(checkpoint().at)}"
+}
+
+pub fn report_all(
+  test: Str,
+  outcome: Str,
+  ran_at: Text? = none,
+  client: TestClient = lead(),
+) -> Reply {
+  body = json.object().put("outcome", outcome).put("ran_at", ran_at else read_clock()).finish()
+  client.post("/tests/{test}/results", body)
 }
 
 // Links the test, and reports its result against the condition's current wording.
@@ -174,3 +190,26 @@ pub fn with_baseline(scene: fn()) {
     scene()
   })
 }
+
+// Requirement 1 has conditions 1 to 3, and requirement 2 has 4, which is 2's twin. HIL-9 covers 3,
+// and HIL-204 the others.
+pub fn with_rigs(scene: fn()) {
+  with_server(() => {
+    logged = "An overspeed is logged"
+    stated = [
+      wording_json(fuel, 20),
+      wording_json(logged, none),
+      wording_json("A lamp is lit", none),
+    ]
+    _ = lead()
+      .post("/requirements", `{"title":"Overspeed","conditions":[` + stated.join(",") + "]}")
+    _ = add_requirement([logged])
+    for id in 1..=4 {
+      expect link(id, if id == 3 { "HIL-9" } else { "HIL-204" }).status() == 200
+    }
+
+    scene()
+  })
+}
+
+pub fn statuses_of(ids: [Int]) -> List<Text> { ids.map(id => status_of(id)) }

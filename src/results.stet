@@ -11,7 +11,8 @@ import server/row
 import server/row_ids { Id }
 import server/verbs { Verbs }
 import ./access { Bearer, Member, Results }
-import ./conditions { ConditionView }
+import ./conditions { ConditionRow, ConditionView }
+import ./coverage
 import ./evidence { Condition, Evidence, Outcome }
 import ./lineage
 import ./wordings { Remark }
@@ -20,6 +21,7 @@ pub fn add_routes(edit router: http.Router<Bearer>) {
   router.change("PUT /conditions/:id/tests/:test", link_test)
   router.change("DELETE /conditions/:id/tests/:test", unlink_test)
   router.change("POST /conditions/:id/tests/:test/results", record_result)
+  router.change("POST /tests/:test/results", record_report)
   router.query("GET /results/:id", show_result)
   router.read("GET /tests/:test/results", list_results)
 }
@@ -132,6 +134,40 @@ fn record_result(
   var overtaken_by: Int? = none
   conditions.change(edit tx, stored, condition => { overtaken_by = condition.record(test, run) })
   Created(Recorded { added: Flat(added), overtaken_by })
+}
+
+// A whole run of a test, which gives a result to each live condition that the test covers.
+data NewReport is Json { outcome: Outcome, ran_at: Text, reference: Remark? = none }
+data Report is Json { items: List<Recorded> }
+
+fn record_report(caller: Member, edit tx: Tx, test: TestName, new: NewReport) -> Created<Report> {
+  ran_at = time_of_run(edit tx, new.ran_at)
+  rows = tx.all<ConditionRow>("select * from {coverage.covered_by(test)} order by id")
+  if rows.is_empty() {
+    fail error.conflict("That test doesn't cover any live condition.", code: "not_linked")
+  }
+
+  (ids, wording_ids) = (rows.map(stored => stored.id), rows.map(stored => stored.wording_id))
+  added = tx.execute_all<TestResult>("""
+    insert into {access.results()}
+      (test, condition_id, wording_id, outcome, reference, reported_by, ran_at)
+    select {test}, condition_id, wording_id, {new.outcome}, {new.reference}, {caller.account},
+      {ran_at}
+    from unnest({ids}::bigint[], {wording_ids}::bigint[]) covered (condition_id, wording_id)
+    returning {shown_columns}
+    """)
+    .sorted_by(it => it.condition_id)
+
+  runs = added.map(it => {
+    Evidence { result_id: it.id.value, wording: it.wording_id, outcome: new.outcome, ran_at }
+  })
+
+  overtaken_by = conditions.record_all(edit tx, rows, test, runs)
+  Created(Report {
+    items: List.filled_by(added.size, at => {
+      Recorded { added: Flat(added[at]), overtaken_by: overtaken_by[at] }
+    }),
+  })
 }
 
 fn show_result(_: Member, edit tx: Tx, id: Int) -> TestResult {

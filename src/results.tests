@@ -1,10 +1,11 @@
 import json
 import keys
 import tasks
-import server/scenarios { Reply, checkpoint }
+import server/scenarios { Reply, checkpoint, wait }
 import ./helpers {
   add_engineer, add_requirement, heir_of, is_verified, lead, link, listed, merge_pair, report,
-  reword, run_test, shown, split_into, status_of, test_keys, with_server, wording_json, wording_of,
+  ints_in, read_clock, report_all, statuses_of, take_baseline, with_rigs, reword, run_test, shown,
+  split_into, status_of, test_keys, with_server, wording_json, wording_of,
 }
 
 with scenarios
@@ -304,5 +305,112 @@ test "after a merge, a pass only has to be later than the failure that was kept"
     expect merge_pair(1, 2).int_at("conditions.0.tests.0.result_id") == current
     _ = report_run(1, "passed", "09:30:00")
     expect status_of(heir_of(1)) == "passing"
+  })
+}
+
+// ## Reports of a whole run
+
+fn overtakers(reply: Reply) -> List<Int?> {
+  json.parse(reply.body).at("items").items().map(item => item.at("overtaken_by").opt_int())
+}
+
+test "a report gives a result to each condition that its test covers" {
+  with_rigs(() => {
+    (ann, ran_at) = (add_engineer("ann"), read_clock())
+    body = json.object().put("outcome", "passed").put("ran_at", ran_at).put("reference", "build 77")
+    reply = ann.post("/tests/HIL-204/results", body.finish())
+    expect reply.status() == 201 and not reply.contains("overtaken_by")
+    expect ints_in(reply, "items", "condition_id") == [1, 2, 4]
+    expect ints_in(reply, "items", "wording_id") == [1, 2, 2]
+    expect ints_in(reply, "items", "reported_by") == [2, 2, 2]
+    expect ints_in(reply, "items") == [1, 2, 3] and history() == [3, 2, 1]
+    for at in 0..3 {
+      expect reply.text_at("items.{at}.ran_at") == ran_at
+      expect reply.text_at("items.{at}.reference") == "build 77"
+      expect reply.json_at("items.{at}") == lead().get("/results/{at + 1}").body
+    }
+
+    expect is_verified(2) and listed("/gaps") == [3] and status_of(3) == "not_run"
+  })
+}
+
+test "a failure that's reported after a baseline is a regression of each condition" {
+  with_rigs(() => {
+    _ = (report_all("HIL-204", "passed"), take_baseline("R1"), report_all("HIL-204", "failed"))
+    expect listed("/gaps?status=failing") == [1, 2, 4] and history().size == 6
+    expect listed("/baselines/R1/conditions?status=passing") == [1, 2, 4]
+
+    changes = lead().get("/baselines/R1/changes")
+    expect ints_in(changes, "items", "condition.id") == [1, 2, 4]
+    for at in 0..3 {
+      expect changes.json_at("items.{at}.changes") == `["status_changed","regressed"]`
+    }
+  })
+}
+
+test "each of a report's results is held or overtaken on its own" {
+  with_rigs(() => {
+    earlier = read_clock()
+    wait(1s)
+    failure = report(2, "HIL-204", 2, "failed", ran_at: read_clock()).int_at("id")
+    expect overtakers(report_all("HIL-204", "passed", earlier)) == [none, failure, none]
+    expect statuses_of([1, 2, 4]) == ["passing", "failing", "passing"]
+
+    // This one changes no condition at all.
+    expect overtakers(report_all("HIL-204", "failed", "2024-01-09T09:00:00Z")) == [2, failure, 4]
+    expect statuses_of([1, 2, 4]) == ["passing", "failing", "passing"] and history().size == 7
+  })
+}
+
+test "a report after a merge reaches only the live conditions" {
+  with_rigs(() => {
+    expect ints_in(merge_pair(1, 2), "conditions") == [5, 6, 7]
+    expect ints_in(report_all("HIL-204", "passed"), "items", "condition_id") == [5, 6]
+    expect statuses_of([1, 2, 4, 7]).all(status => status == "not_run")
+
+    // Only retired conditions are left with this test.
+    _ = lead().delete("/conditions/7/tests/HIL-9")
+    expect report_all("HIL-9", "passed").text_at("code") == "not_linked"
+  })
+}
+
+test "a new run follows a rewording and an unlinking" {
+  with_rigs(() => {
+    _ = report_all("HIL-204", "passed")
+    expect reword(1, cut_off, 15).text_at("status") == "stale"
+    _ = lead().delete("/conditions/4/tests/HIL-204")
+
+    reply = report_all("HIL-204", "passed")
+    expect ints_in(reply, "items", "condition_id") == [1, 2]
+    expect ints_in(reply, "items", "wording_id") == [wording_of(1), 2]
+    expect statuses_of([1, 4]) == ["passing", "unlinked"]
+  })
+}
+
+test "a bad report is refused, and one that's sent again with its key is saved once" {
+  with_rigs(() => {
+    for body in [
+      `{"outcome":"passed"}`,
+      `{"outcome":"passed","ran_at":null}`,
+      `{"ran_at":"2024-01-09T09:00:00Z"}`,
+      `{"outcome":"passed","ran_at":"2024-01-09T09:00:00Z","reference":""}`,
+    ] {
+      expect lead().post("/tests/HIL-204/results", body).status() == 400
+    }
+
+    for ran_at in ["{Moment.from_ms(checkpoint().at) + 24h}", "2024-01-09T10:00:00+01"] {
+      expect report_all("HIL-204", "passed", ran_at).status() == 400
+    }
+
+    expect report_all("HIL-204", "skipped").status() == 400
+    unlinked = report_all("HIL-1", "passed")
+    expect unlinked.status() == 409 and unlinked.text_at("code") == "not_linked"
+    expect history().is_empty() and listed("/tests/HIL-1/results").is_empty()
+
+    (rig, ran_at) = (lead().with_header("idempotency-key", "k"), read_clock())
+    first = report_all("HIL-204", "passed", ran_at, rig)
+    again = report_all("HIL-204", "passed", ran_at, rig)
+    expect first.status() == 201 and again.status() == 201
+    expect again.body == first.body and history().size == 3
   })
 }
