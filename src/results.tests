@@ -382,7 +382,7 @@ test "a new run follows a rewording and an unlinking" {
 
     reply = report_all("HIL-204", "passed")
     expect ints_in(reply, "items", "condition_id") == [1, 2]
-    expect ints_in(reply, "items", "wording_id") == [wording_of(1), 2]
+    expect ints_in(reply, "items", "wording_id") == [4, 2]
     expect statuses_of([1, 4]) == ["passing", "unlinked"]
   })
 }

@@ -84,8 +84,19 @@ fn NewWording.tidied(self) -> Tidied {
 // Returns, for each wording, the id that all identical ones share. It stores any that's the first.
 pub fn ids_of(edit tx: Tx, new: [NewWording]) -> List<Int> {
   wanted = new.map(wording => wording.tidied())
-  _ = tx.insert_all(access.wordings(), wanted, on_conflict: "do nothing")
-  tx.all<Int>("""
+
+  // Those that are stored are left out, since an insert that does nothing still uses up an id.
+  var missing = List<Tidied>()
+  for at, id in stored_ids(edit tx, wanted) {
+    if id is none { missing.push(wanted[at]) }
+  }
+
+  _ = tx.insert_all(access.wordings(), missing, on_conflict: "do nothing")
+  stored_ids(edit tx, wanted).map(id => id else panic("it was just added"))
+}
+
+fn stored_ids(edit tx: Tx, wanted: [Tidied]) -> List<Int?> {
+  tx.all<Int?>("""
     select (
       select id from {access.wordings()}
       where wording.text = wanted.text and wording.unit = wanted.unit
