@@ -11,6 +11,7 @@ const retirement_rules: Sql = embed "rules/retirement.sql"
 const staleness_rules: Sql = embed "rules/staleness.sql"
 const run_order_rules: Sql = embed "rules/run_order.sql"
 const baseline_rules: Sql = embed "rules/baselines.sql"
+const stale_arrival_rules: Sql = embed "rules/stale_arrivals.sql"
 
 pub type Migrations {}
 
@@ -258,5 +259,6 @@ pub Migrations is db.Schema {
         """,
     ).ignorable(),
     db.step("verify_baselines", baseline_rules).ignorable(),
+    db.step("add_stale_arrivals", stale_arrival_rules).ignorable(),
   ]
 }

@@ -352,6 +352,39 @@ test "the database refuses every status but the one that the results give" {
   })
 }
 
+// Gives condition 1 a pass that arrived stale, and ran after any other.
+fn stale_pass_by_hand() -> Sql {
+  """
+    insert into result (id, test, condition_id, wording_id, outcome, reported_by, arrived_stale)
+    values (100, 'HIL-1', 1, 1, 'passed', 1, true)
+    """
+}
+
+fn hold_by_hand(status: Status) -> List<Sql> {
+  [
+    stale_pass_by_hand(),
+    "update link set result_id = 100, is_stale = {status is :stale}",
+    "update condition set status = {status}",
+  ]
+}
+
+test "the database never lets a pass that arrived stale count, or displace a result that does" {
+  with_server(() => {
+    _ = (add_requirement(["a"]), link(1, "HIL-1"))
+    expect outcome_of(hold_by_hand(:passing)).contains("new_result_counts")
+    for outcome in ["passed", "failed"] {
+      run_test(1, "HIL-1", outcome)
+      expect outcome_of(hold_by_hand(:stale)).contains("later_run_is_kept")
+    }
+
+    _ = reword(1, "b")
+    expect outcome_of(hold_by_hand(:stale)).contains("later_run_is_kept")
+    _ = (lead().delete("/conditions/1/tests/HIL-1"), link(1, "HIL-1"))
+    expect outcome_of([stale_pass_by_hand()]).contains("new_result_counts")
+    expect outcome_of(hold_by_hand(:stale)) == "saved"
+  })
+}
+
 test "a result from before there was a ran_at ran when it was reported" {
   stored: Sql = """
     with w as (insert into wording (text, unit) values ('a', '')),

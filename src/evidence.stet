@@ -134,8 +134,14 @@ pub fn Condition.unlink(edit self, test: Text, may_drop_failure: Bool) {
 }
 
 // The held result stays if it ran later, or if it's a failure and the new one is a pass at the same
-// instant. But a stale pass never keeps out a failure.
+// instant. But a stale pass never keeps out a failure, and only ever replaces another stale pass.
 spec fn is_kept_out(new: Evidence, link: Link, wording: Int) -> Bool {
+  if new.is_stale
+      and new.outcome is :passed
+      and (is_failure(link) or is_pass_against(link, wording)) {
+    return true
+  }
+
   link is :ran(held)
     and (held.ran_at > new.ran_at
       or (held.ran_at == new.ran_at and is_failure(link) and new.outcome is :passed))
@@ -143,9 +149,9 @@ spec fn is_kept_out(new: Evidence, link: Link, wording: Int) -> Bool {
 }
 
 // Returns the held result's id if that stays, and the new one is kept out. A run against another
-// wording says nothing about this one, so it's refused.
+// wording says nothing about this one, so it's refused unless it's marked as stale.
 pub fn Condition.record(edit self, test: Text, new: Evidence) -> Int? {
-  claim succeeds == ((old @links).has(test) and new.wording == @wording)
+  claim succeeds == ((old @links).has(test) and (new.wording == @wording or new.is_stale))
   claim if succeeds
       and (old @links).get(test) is some(link)
       and not is_kept_out(new, link, @wording) {
@@ -164,10 +170,16 @@ pub fn Condition.record(edit self, test: Text, new: Evidence) -> Int? {
       }
   }
 
-  // A failure is only cleared by a pass that ran after it.
+  // A failure is only cleared by a current pass that ran after it.
   claim if (old @links).get(test) is some(:ran(held)) and held.outcome is :failed {
-    @links.get(test) is some(:ran(kept)) and (kept.outcome is :failed or kept.ran_at > held.ran_at)
+    @links.get(test) is some(:ran(kept))
+      and (kept.outcome is :failed
+        or (is_pass_against(:ran(kept), @wording) and kept.ran_at > held.ran_at))
   }
+
+  // A result from before a rewording never helps to verify the condition.
+  claim if new.is_stale and has_current_pass(self) { has_current_pass(old self) }
+  claim if new.is_stale and has_failure(old self) { has_failure(self) }
 
   // A failure that's accepted holds the condition back, unless a current pass ran after it.
   claim if succeeds and new.outcome is :failed {
@@ -177,10 +189,15 @@ pub fn Condition.record(edit self, test: Text, new: Evidence) -> Int? {
   }
 
   link = @links.get(test) else fail Refusal.not_linked
-  if new.wording != @wording { fail Refusal.wording_changed }
-  if link is :ran(held) and held.precedence() > new.precedence() {
-    is_overruled = link.status(@wording) is :stale and new.outcome is :failed
-    if not is_overruled { return held.result_id }
+  if new.wording != @wording and not new.is_stale { fail Refusal.wording_changed }
+  if link is :ran(held) {
+    stays = match (link.status(@wording), new.outcome) {
+      (:stale, :failed) => false
+      (:passing | :stale_failure | :failing, :passed) if new.is_stale => true
+      else => held.precedence() > new.precedence()
+    }
+
+    if stays { return held.result_id }
   }
 
   @links[test] = :ran(new)

@@ -32,3 +32,26 @@ test "a requirement needs every condition to pass" {
   expect not is_verified([passing, with_links([:not_run])])
   expect not is_verified([])
 }
+
+test "a result from before a rewording is held as stale, but such a pass displaces nothing that counts" {
+  (held, outcome, expected) = each(
+    (Link.not_run, Outcome.passed, Status.stale),
+    (Link.not_run, Outcome.failed, Status.stale_failure),
+    (ran(:passed), Outcome.passed, Status.passing),
+    (ran(:passed), Outcome.failed, Status.stale_failure),
+    (ran(:failed), Outcome.passed, Status.failing),
+    (ran(:failed, is_stale: true), Outcome.passed, Status.stale_failure),
+  )
+
+  var condition = with_links([held])
+  later = Evidence {
+    result_id: 2,
+    wording: 6,
+    outcome,
+    ran_at: Moment.epoch() + 1h,
+    is_stale: true,
+  }
+
+  _ = condition.record("T0", later)
+  expect condition.status() == expected
+}

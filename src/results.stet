@@ -105,7 +105,10 @@ fn record_result(
 ) -> Created<Recorded> {
   // The database can't check this, since the row below always has the condition's own wording.
   claim before Condition.record(_, named, given) {
-    named == test and given.wording == new.wording_id and given.outcome == new.outcome
+    named == test
+      and given.wording == new.wording_id
+      and given.outcome == new.outcome
+      and not given.is_stale
   }
 
   ran_at = if new.ran_at is some(sent) { time_of_run(edit tx, sent) } else { none }
