@@ -133,6 +133,12 @@ Conditions is tables.Shared {
 
 pub fn conditions() -> sql.Writable<Conditions, sql.Everyone> { Conditions.rows() }
 
+pub type Rewordings {}
+Rewordings is tables.Shared { name = "rewording" }
+
+// Only the database adds to these.
+pub fn rewordings() -> sql.Rows<Rewordings> { Rewordings.rows().read_only() }
+
 pub type Results {}
 
 Results is tables.Shared {

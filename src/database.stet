@@ -12,6 +12,7 @@ const staleness_rules: Sql = embed "rules/staleness.sql"
 const run_order_rules: Sql = embed "rules/run_order.sql"
 const baseline_rules: Sql = embed "rules/baselines.sql"
 const stale_arrival_rules: Sql = embed "rules/stale_arrivals.sql"
+const rewording_history: Sql = embed "rules/rewordings.sql"
 
 pub type Migrations {}
 
@@ -260,5 +261,6 @@ pub Migrations is db.Schema {
     ).ignorable(),
     db.step("verify_baselines", baseline_rules).ignorable(),
     db.step("add_stale_arrivals", stale_arrival_rules).ignorable(),
+    db.step("create_rewording", rewording_history).ignorable(),
   ]
 }

@@ -15,6 +15,7 @@ import ./conditions { ConditionRow, ConditionView }
 import ./coverage
 import ./evidence { Condition, Evidence, Outcome }
 import ./lineage
+import ./rewordings
 import ./wordings { Remark }
 
 pub fn add_routes(edit router: http.Router<Bearer>) {
@@ -150,19 +151,28 @@ fn record_report(caller: Member, edit tx: Tx, test: TestName, new: NewReport) ->
     fail error.conflict("That test doesn't cover any live condition.", code: "not_linked")
   }
 
-  (ids, wording_ids) = (rows.map(stored => stored.id), rows.map(stored => stored.wording_id))
+  // A condition that was reworded after the run began gets a stale result, for its wording then.
+  former = rewordings.since(edit tx, test, ran_at)
   added = tx.execute_all<TestResult>("""
     insert into {access.results()}
-      (test, condition_id, wording_id, outcome, reference, reported_by, ran_at)
-    select {test}, condition_id, wording_id, {new.outcome}, {new.reference}, {caller.account},
+      (test, condition_id, wording_id, arrived_stale, outcome, reference, reported_by, ran_at)
+    select {test}, id, wording_id, is_stale, {new.outcome}, {new.reference}, {caller.account},
       {ran_at}
-    from unnest({ids}::bigint[], {wording_ids}::bigint[]) covered (condition_id, wording_id)
+    from unnest(
+      {rows.map(it => it.id)}::bigint[],
+      {rows.map(it => former.get(it.id) else it.wording_id)}::bigint[],
+      {rows.map(it => former.has(it.id))}::boolean[]
+    ) as covered (id, wording_id, is_stale)
     returning {shown_columns}
     """)
     .sorted_by(it => it.condition_id)
 
-  runs = added.map(it => {
-    Evidence { result_id: it.id.value, wording: it.wording_id, outcome: new.outcome, ran_at }
+  runs = added.map(it => Evidence {
+    result_id: it.id.value,
+    wording: it.wording_id,
+    outcome: new.outcome,
+    ran_at,
+    is_stale: former.has(it.condition_id),
   })
 
   overtaken_by = conditions.record_all(edit tx, rows, test, runs)

@@ -1,0 +1,143 @@
+import keys
+import sql
+import tasks
+import server/db { Schema }
+import server/scenarios { checkpoint }
+import server/test_db
+import ./database
+import ./helpers {
+  add_requirement, fuel, heir_of, ints_in, is_verified, lead, link, merge_pair, read_clock,
+  report_all, reword, run_test, split_into, status_of, statuses_of, test_keys, with_rigs,
+  with_server,
+}
+import ./main
+
+with scenarios
+with Keys, keys.KeyChecks = test_keys()
+
+test "a run from before a limit changed is stale for that condition, and counts for the others" {
+  (outcome, expected) =
+    each(("passed", "stale passing passing"), ("failed", "stale_failure failing failing"))
+
+  with_rigs(() => {
+    run_test(3, "HIL-9", "passed")
+    began = read_clock()
+    _ = (reword(1, fuel, 15), reword(2, "An overspeed  is logged"))
+
+    reply = report_all("HIL-204", outcome, began)
+    expect reply.status() == 201 and not reply.contains("overtaken_by")
+    expect ints_in(reply, "items", "wording_id") == [1, 2, 2]
+    expect statuses_of([1, 2, 4]).join(" ") == expected and not is_verified(1)
+
+    _ = report_all("HIL-204", "passed")
+    expect is_verified(1)
+  })
+}
+
+test "a late result names the wording of its time, and stays stale though that's changed back" {
+  with_rigs(() => {
+    runs = [15, 10, 20].map(most_ms => {
+      began = read_clock()
+      _ = reword(1, fuel, most_ms)
+      began
+    })
+
+    for at, wording in [1, 4, 5] {
+      expect report_all("HIL-204", "passed", runs[at]).int_at("items.0.wording_id") == wording
+      expect status_of(1) == "stale"
+    }
+  })
+}
+
+test "a pass from before a rewording doesn't clear a failure" {
+  with_rigs(() => {
+    failure = report_all("HIL-204", "failed").int_at("items.0.id")
+    began = read_clock()
+    _ = reword(1, fuel, 15)
+    run_test(1, "HIL-9", "passed")
+    expect report_all("HIL-204", "passed", began).int_at("items.0.overtaken_by") == failure
+    expect statuses_of([1, 2]) == ["stale_failure", "passing"]
+  })
+}
+
+test "a rewording is found through splits and merges, and for a test that's linked afterward" {
+  with_rigs(() => {
+    began = read_clock()
+    _ = (reword(1, fuel, 15), split_into(1, [[1], [2, 3]]))
+    (cut_off, _) = (heir_of(1), merge_pair(3, 2))
+    live = heir_of(cut_off)
+    _ = (reword(live, fuel, 10), link(live, "HIL-1"))
+
+    for test in ["HIL-204", "HIL-1"] { _ = report_all(test, "passed", began) }
+    expect lead().get("/tests/HIL-1/results").int_at("items.0.wording_id") == 1
+    expect statuses_of([live, heir_of(2), heir_of(4)]) == ["stale", "passing", "passing"]
+  })
+}
+
+test "after twins fold, a run counts only if its test covered the one that wasn't reworded" {
+  (reworded, steady) = each((1, 2), (2, 1))
+  with_server(() => {
+    for id in 1..=2 {
+      _ = add_requirement([if id == steady { "new" } else { "old" }])
+    }
+
+    _ = (link(reworded, "REWORDED"), link(steady, "STEADY"), link(1, "BOTH"), link(2, "BOTH"))
+    began = read_clock()
+    _ = (reword(reworded, "new"), merge_pair(1, 2), link(3, "NEITHER"))
+
+    for test in ["BOTH", "NEITHER", "REWORDED", "STEADY"] { _ = report_all(test, "passed", began) }
+    shown = lead().get("/conditions/3")
+    expect [0, 1, 2, 3].map(at => shown.text_at("tests.{at}.status"))
+      == ["passing", "stale", "stale", "passing"]
+  })
+}
+
+test "a report that races a rewording never verifies the new limit" {
+  with_rigs(() => {
+    began = read_clock()
+    statuses = simulate(only: [], () => tasks.map_index(2, at => {
+      if at == 0 { return reword(1, fuel, 15).status() }
+      report_all("HIL-204", "passed", began).status()
+    }))
+
+    expect statuses == [200, 201] and statuses_of([1, 2]) == ["stale", "passing"]
+    expect ints_in(lead().get("/tests/HIL-204/results"), "items", "wording_id") == [2, 2, 1]
+  })
+}
+
+test "in an older database, a run only counts from when the wording is known to have stood" {
+  // An hour ago, condition 1 got a pass that's still current. Condition 2's is stale, and 3 has
+  // none.
+  stored: Sql = """
+    with w as (insert into wording (text, unit) values ('a', ''), ('b', ''), ('c', ''), ('d', '')),
+      q as (insert into requirement (title) values ('Old')),
+      c as (
+        insert into condition (requirement, wording_id, status)
+        values (1, 1, 'passing'), (1, 2, 'passing'), (1, 3, 'not_run')),
+      r as (
+        insert into result (test, condition_id, wording_id, outcome, reported_by)
+        values ('HIL-1', 1, 1, 'passed', 1), ('HIL-1', 2, 2, 'passed', 1))
+    insert into link
+    values (1, 'HIL-1', 1, false), (2, 'HIL-1', 2, false), (3, 'HIL-1', null, false)
+    """
+
+  reworded: Sql = """
+    with l as (update link set is_stale = true where condition_id = 2)
+    update condition set wording_id = 4, status = 'stale' where id = 2
+    """
+
+  before_reports = database.Migrations.steps[..33]
+  test_db.run(main.main, before_reports, inserts: [stored, reworded], () => {
+    now = Moment.from_ms(checkpoint().at)
+    for id in 1..=3 { _ = link(id, "HIL-2") }
+    for (began, expected) in [
+      ("{now - 2h}", "stale stale stale"),
+      ("{now - 30m}", "passing stale stale"),
+      (read_clock(), "passing passing passing"),
+    ] {
+      _ = report_all("HIL-2", "passed", began)
+      held = [1, 2, 3].map(id => lead().get("/conditions/{id}").text_at("tests.1.status"))
+      expect held.join(" ") == expected
+    }
+  })
+}
