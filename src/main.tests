@@ -3,10 +3,11 @@
 import json
 import random
 import time
-import server/scenarios { Reply, TestClient, kill, start }
+import server/scenarios { Reply, TestClient, checkpoint, kill, start }
 import ./helpers {
-  add_engineer, add_requirement, heir_of, ints_in, lead, link, merge_pair, pages, report, review,
-  reword, shown, split_into, take_baseline, test_keys, with_distinct_ids, wording_json, wording_of,
+  add_engineer, add_requirement, heir_of, ints_in, lead, link, merge_pair, pages, read_clock,
+  report, report_all, review, reword, shown, split_into, take_baseline, test_keys,
+  with_distinct_ids, wording_json, wording_of,
 }
 
 with scenarios
@@ -38,6 +39,7 @@ type Action =
   | pass
   | flunk
   | report_unchecked
+  | report_run
   | review
   | reword
   | change_limit
@@ -67,7 +69,8 @@ type Mark = not_run | stale | passing | stale_failure | failing
 
 // A live condition. `past` has every requirement that it has been in, and `former_ids` every id
 // that it has had. `results` has the one that counts for each test, and `reviews` says whether each
-// review is current.
+// review is current. `rewordings` has when it was reworded, and what it said until then. `sources`
+// has the conditions that retired into it.
 data Item {
   id: Int,
   number: Int,
@@ -77,6 +80,8 @@ data Item {
   marks: Map<Text, Mark> = Map(),
   results: Map<Text, (Moment, Int)> = Map(),  // when it ran, and its id
   reviews: Map<Int, Bool> = Map(),
+  rewordings: List<(Moment, Stated)> = [],
+  sources: List<Int> = [],
 }
 
 // The live conditions when it was taken, and each as the server showed it then.
@@ -84,7 +89,7 @@ data Baseline { name: Text, items: List<Item>, shown: Map<Int, Text> }
 
 // `retired` has each condition as it was when it retired, and `moves` has each requirement that a
 // condition left, with the one that it went to. `forwarded` has the answers that results for
-// retired conditions have had.
+// retired conditions have had. `began` has the time before each step.
 type Model {
   engineer: TestClient,
   items: List<Item> = [],
@@ -94,6 +99,8 @@ type Model {
   moves: Set<(Int, Int)> = Set(),
   forwarded: Set<Text> = Set(),
   baselines: List<Baseline> = [],
+  began: List<Moment> = [],
+  reported: Set<(Mark, Bool)> = Set(),  // each kind of result in a report, and whether it was held
 }
 
 fn Item.passes(self) -> Bool {
@@ -107,6 +114,7 @@ fn Item.status(self) -> Text {
 
 fn Item.reword(edit self, stated: Stated) {
   if stated == @stated { return }
+  @rewordings.push((Moment.from_ms(checkpoint().at), @stated))
   @stated = stated
   for _, edit is_current in @reviews { is_current = false }
   for _, edit mark in @marks {
@@ -118,6 +126,7 @@ fn Item.reword(edit self, stated: Stated) {
 fn Item.absorb(edit self, twin: Item) {
   @past.add_all(twin.past)
   @former_ids.extend(twin.former_ids)
+  @sources.extend(twin.sources)
   for id, is_current in twin.reviews { @reviews[id] = is_current or @reviews.get(id) == true }
   for name, mark in twin.marks {
     if @rank(name) > twin.rank(name) { continue }
@@ -165,6 +174,8 @@ fn Model.move(edit self, ids: [Int], number: Int) {
       number,
       past: item.past.union(Set.of([number])),
       former_ids: item.former_ids + [item.id],
+      rewordings: [],
+      sources: [item.id],
     }
 
     if edit moved.first_where(it => it.stated == heir.stated) is some(twin) {
@@ -267,6 +278,55 @@ fn Model.report(edit self, step: Step, against: Stated) -> Reply {
   reply
 }
 
+// What the condition said when this test's run began, if it has been reworded since.
+fn Model.stated_at(self, item: Item, name: Text, ran_at: Moment) -> Stated? {
+  own = item.rewordings.first_where(it => it.0 > ran_at).map(it => it.1)
+  sources = @retired.filter(it => item.sources.has(it.id)).sorted_by(it => it.id)
+  tested = sources.filter(it => it.marks.has(name))
+  if tested.any(it => @stated_at(it, name, ran_at) is none) { return own }
+  followed = if tested.is_empty() { sources } else { tested }
+  followed.filter_map(it => @stated_at(it, name, ran_at)).first() else own
+}
+
+// The run began at one of the fixed times, or else before this step or an earlier one.
+fn Model.report_run(edit self, step: Step) -> Reply {
+  (name, has_failed) = (step.rig.name, step.stated.words is :a)
+  fixed = if step.other % 4 == 0 { step.run.ran_at } else { none }
+  sent = fixed else "{@began[max(@began.size - 1 - step.other, 0)]}"
+  reply = report_all(name, if has_failed { "failed" } else { "passed" }, sent, @client(step))
+  covered = @items.filter(item => item.marks.has(name)).sorted_by(item => item.id)
+  expect outcome(reply) == if covered.is_empty() { "not_linked" } else { "201" }
+  if covered.is_empty() { return reply }
+
+  expect ints_in(reply, "items", "condition_id") == ids_of(covered)
+  ran_at = time.parse(sent) else panic("it's a time")
+  for at, item in covered {
+    (added, former) = (json.parse(reply.json_at("items.{at}")), @stated_at(item, name, ran_at))
+    expect added.at("wording_id").int() == @wording_ids.get(former else item.stated)
+    mark: Mark = match (former is none, has_failed) {
+      (true, true) => :failing
+      (true, false) => :passing
+      (false, true) => :stale_failure
+      (false, false) => :stale
+    }
+
+    overtaken_by = if mark is :stale and item.marks.get(name) != some(:stale) {
+      item.results.get(name).map(held => held.1)
+    } else {
+      item.keeps_out(name, ran_at, has_failed)
+    }
+
+    expect added.at("overtaken_by").opt_int() == overtaken_by
+    @reported.add((mark, overtaken_by is none))
+    if overtaken_by is none and edit @items.first_where(it => it.id == item.id) is some(live) {
+      live.marks[name] = mark
+      live.results[name] = (ran_at, added.at("id").int())
+    }
+  }
+
+  reply
+}
+
 // Covers one or two of a requirement's conditions.
 fn Model.review(edit self, step: Step) -> Reply {
   item = @items[@place(step.pick)]
@@ -362,6 +422,7 @@ fn Model.write_to_retired(self, step: Step) -> Reply {
 }
 
 fn Model.take_step(edit self, step: Step) -> Reply {
+  @began.push(time.parse(read_clock()) else panic("it's a time"))
   current = @items[@place(step.pick)].stated
   match step.action {
     :link => @link(step)
@@ -371,6 +432,7 @@ fn Model.take_step(edit self, step: Step) -> Reply {
       @report(step, against: current)
     }
     :report_unchecked => @report(step, against: Stated { ..current, limit: step.stated.limit })
+    :report_run => @report_run(step)
     :review => @review(step)
     :reword => @reword(step, Stated { ..current, words: step.stated.words })
     :change_limit => @reword(step, Stated { ..current, limit: step.stated.limit })
@@ -578,10 +640,10 @@ test "the server agrees with a plain model" (steps: Steps) {
 }
 
 // It often stays with the last step's condition and test, so that their states build up.
-fn step_after(last: Step, run: Run, edit rng: random.Rng) -> Step {
+fn step_after(last: Step, actions: [Action], run: Run, edit rng: random.Rng) -> Step {
   stays = rng.chance(0.6)
   Step {
-    action: Action.all[rng.below(Action.all.size)],
+    action: actions[rng.below(actions.size)],
     pick: if stays { last.pick } else { rng.below(12) },
     other: rng.below(12),
     rig: if stays { last.rig } else { Rig.all[rng.below(2)] },
@@ -595,13 +657,14 @@ fn step_after(last: Step, run: Run, edit rng: random.Rng) -> Step {
 test "long walks agree with the model, and meet every answer as both kinds of user" {
   set_time_limit(5m)
   var met = Set<(Action, Text, Bool)>(), forwarded = Set<Text>(), changes = Set<Text>()
+  actions = Action.all.filter(it => it is not :report_run)  // Reports have a walk of their own.
   for seed in 0..4 {
     with_distinct_ids(() => {
       var model = starting_model(), rng = random.new(seed), step = Step { action: :pass, pick: 0 }
       var timing = random.new(seed + 100)
       for at in 0..100 {
         if at % 20 == 0 { model.add_baseline() }
-        step = step_after(step, Run.all[timing.below(4)], edit rng)
+        step = step_after(step, actions, Run.all[timing.below(4)], edit rng)
         reply = model.take_step(step)
         met.add((step.action, outcome(reply), step.is_lead))
         if reply.contains("overtaken_by") { met.add((step.action, "overtaken", step.is_lead)) }
@@ -617,7 +680,7 @@ test "long walks agree with the model, and meet every answer as both kinds of us
   expect changes.size == 8
   expect met.has((:unlink, "has_failed", false))
   for is_lead in [false, true] {
-    for action in Action.all.filter(it => it is not :write_to_retired) {
+    for action in actions.filter(it => it is not :write_to_retired) {
       expect met.has((action, "200", is_lead)) or met.has((action, "201", is_lead))
     }
 
@@ -636,4 +699,35 @@ test "long walks agree with the model, and meet every answer as both kinds of us
       expect met.has((action, refusal, is_lead))
     }
   }
+}
+
+test "walks with late reports agree with the model, and meet each kind of result, held and overtaken" {
+  set_time_limit(5m)
+  actions = [
+    Action.report_run,
+    :report_run,
+    :report_run,
+    :pass,
+    :link,
+    :unlink,
+    :reword,
+    :change_limit,
+    :split,
+    :merge,
+  ]
+  var reported = Set<(Mark, Bool)>()
+  for seed in 0..3 {
+    with_distinct_ids(() => {
+      var model = starting_model(), rng = random.new(seed), step = Step { action: :pass, pick: 0 }
+      for _ in 0..60 {
+        step = step_after(step, actions, Run.all[rng.below(4)], edit rng)
+        _ = model.take_step(step)
+        model.compare(step)
+      }
+
+      reported.add_all(model.reported)
+    })
+  }
+
+  expect reported.size == 8
 }
