@@ -1,11 +1,11 @@
 import json
 import keys
 import tasks
-import server/scenarios { Reply, checkpoint, wait }
+import server/scenarios { Reply, checkpoint, set_peer, wait }
 import ./helpers {
   add_engineer, add_requirement, heir_of, is_verified, lead, link, listed, merge_pair, report,
-  ints_in, read_clock, report_all, statuses_of, take_baseline, with_rigs, reword, run_test, shown,
-  split_into, status_of, test_keys, with_server, wording_json, wording_of,
+  ints_in, numbered_texts, read_clock, report_all, statuses_of, take_baseline, with_rigs, reword,
+  run_test, shown, split_into, status_of, test_keys, with_server, wording_json, wording_of,
 }
 
 with scenarios
@@ -412,5 +412,77 @@ test "a bad report is refused, and one that's sent again with its key is saved o
     again = report_all("HIL-204", "passed", ran_at, rig)
     expect first.status() == 201 and again.status() == 201
     expect again.body == first.body and history().size == 3
+  })
+}
+
+test "whatever fails, a report is saved whole or not at all, and once if it's sent again" {
+  set_time_limit(5m)
+  with_rigs(() => {
+    (rig, ran_at) = (lead().with_header("idempotency-key", "k"), read_clock())
+    _ = simulate(() => report_all("HIL-204", "passed", ran_at, rig))
+    expect (history().size, listed("/gaps")) is (0, [1, 2, 3, 4]) | (3, [3])
+
+    again = report_all("HIL-204", "passed", ran_at, rig)
+    expect ints_in(again, "items").reversed() == history() and history().size == 3
+    expect listed("/gaps") == [3]
+  })
+}
+
+test "a report that races a split or a merge gives each condition one result" {
+  is_merge = each(false, true)
+  with_rigs(() => {
+    ran_at = read_clock()
+    replies = simulate(only: [], () => tasks.map_index(2, at => {
+      if at == 0 { return report_all("HIL-204", "failed", ran_at) }
+      if is_merge { merge_pair(1, 2) } else { split_into(1, [[1], [2, 3]]) }
+    }))
+
+    expect replies.all(reply => reply.status() == 201)
+    reached = ints_in(replies[0], "items", "condition_id")
+    live = listed("/tests/HIL-204/conditions")
+    expect (reached == [1, 2, 4] or reached == live) and history().size == reached.size
+    expect listed("/gaps?status=failing") == live and status_of(heir_of(3)) == "not_run"
+  })
+}
+
+test "a report that races an unlinking either holds the condition back or leaves it alone" {
+  with_rigs(() => {
+    (ann, ran_at) = (add_engineer("ann"), read_clock())
+    replies = simulate(only: [], () => tasks.map_index(2, at => {
+      if at == 0 { return report_all("HIL-204", "failed", ran_at) }
+      ann.delete("/conditions/2/tests/HIL-204")
+    }))
+
+    reached = ints_in(replies[0], "items", "condition_id")
+    expect (reached, replies[1].status(), status_of(2)) is ([1, 2, 4], 403, "failing")
+      | ([1, 4], 200, "unlinked")
+  })
+}
+
+test "reports that race each other and a baseline are each seen whole, and the failure stays" {
+  with_rigs(() => {
+    ran_at = read_clock()
+    statuses = simulate(only: [], () => tasks.map_index(3, at => match at {
+      0 => report_all("HIL-204", "failed", ran_at).status()
+      1 => report_all("HIL-204", "passed", ran_at).status()
+      else => take_baseline("R1").status()
+    }))
+
+    expect statuses == [201, 201, 201] and history().size == 6
+    expect listed("/gaps?status=failing") == [1, 2, 4]
+    recorded = lead().get("/baselines/R1/conditions")
+    expect Set.of([0, 1, 3].map(at => recorded.text_at("items.{at}.status"))).size == 1
+  })
+}
+
+test "a report doesn't go to the database once for each condition" {
+  with_server(() => {
+    (_, ids) = add_requirement(numbered_texts(100))
+    for id in ids { _ = link(id, "HIL-204") }
+    set_peer("sql", :slow(10ms))
+    began_ms = checkpoint().at
+    expect report_all("HIL-204", "passed").int_at("items.size") == 100
+    round_trips = (checkpoint().at - began_ms) / 10
+    expect round_trips < 40
   })
 }
