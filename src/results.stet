@@ -145,6 +145,19 @@ data NewReport is Json { outcome: Outcome, ran_at: Text, reference: Remark? = no
 data Report is Json { items: List<Recorded> }
 
 fn record_report(caller: Member, edit tx: Tx, test: TestName, new: NewReport) -> Created<Report> {
+  // Each condition is judged by the sender's outcome, as stale exactly if a rewording was found.
+  claim before conditions.record_all(_, covered, named, given) {
+    named == test
+      and given.size == covered.size
+      and last rewordings.since(_, asked, began) returned found
+      and asked == test
+      and every at in 0..given.size {
+        given[at].outcome == new.outcome
+          and given[at].ran_at == began
+          and given[at].is_stale == found.has(covered[at].id)
+      }
+  }
+
   ran_at = time_of_run(edit tx, new.ran_at)
   rows = tx.all<ConditionRow>("select * from {coverage.covered_by(test)} order by id")
   if rows.is_empty() {
@@ -167,12 +180,12 @@ fn record_report(caller: Member, edit tx: Tx, test: TestName, new: NewReport) ->
     """)
     .sorted_by(it => it.condition_id)
 
-  runs = added.map(it => Evidence {
-    result_id: it.id.value,
-    wording: it.wording_id,
+  runs = List.filled_by(rows.size, at => Evidence {
+    result_id: added[at].id.value,
+    wording: added[at].wording_id,
     outcome: new.outcome,
     ran_at,
-    is_stale: former.has(it.condition_id),
+    is_stale: former.has(rows[at].id),
   })
 
   overtaken_by = conditions.record_all(edit tx, rows, test, runs)
