@@ -82,6 +82,7 @@ token, which makes a new one each time.
 | `PUT /conditions/:id/wording` | A wording |
 | `PUT`, `DELETE /conditions/:id/tests/:test` | Links or unlinks a test. Only a lead can unlink one that failed |
 | `POST /conditions/:id/tests/:test/results` | `{wording_id, outcome, reference?, ran_at?}`, where the outcome is `passed` or `failed` |
+| `POST /tests/:test/results` | `{outcome, ran_at, reference?}`, which reports a whole run |
 | `GET /tests/:test/conditions` | The live conditions that a test covers |
 | `GET /tests/:test/results`, `GET /results/:id` | Results as they were reported, with the last upload first |
 | `GET /wordings/:id` | A wording, such as the one that a stale result ran against |
@@ -92,12 +93,13 @@ token, which makes a new one each time.
 | `GET /baselines/:name/conditions`, `GET /baselines/:name/gaps` | Its conditions as they were shown then, or those that weren't passing. They take `?requirement=` and `?status=` |
 | `GET /baselines/:name/changes` | `{condition, was, changes}` for each condition that has changed. It takes `?to=` and `?change=` |
 
-A wording is `{text, limit?: {min?, max?, unit?}}`, and its bounds are inclusive. A result or a
-review names the wording that it saw, and gets 409 `wording_changed` if that isn't the current one.
+A wording is `{text, limit?: {min?, max?, unit?}}`, and its bounds are inclusive. A single result
+or a review names the wording that it saw, and gets 409 `wording_changed` if that isn't the current
+one.
 
 A result's `ran_at` is when its run began, as an RFC 3339 time with an offset. It's kept to the
 microsecond, and shown in UTC. One that's malformed, or ahead of the database's clock, gets 400.
-Without it, the result ran when it was reported.
+Without it, a single result ran when it was reported.
 
 A condition holds one result for each test. A new result replaces it, unless the held one ran later.
 For the same instant, a failure beats a pass, and otherwise the new one wins. A stale pass never
@@ -121,6 +123,23 @@ A requirement can have 200 conditions, and a condition 50 tests. A text or a tit
 bytes and a unit 40, once spacing and Unicode's spellings are evened out, and each can have 20,000
 as it's sent. A bound can have six decimal places. A test's name has up to 100 ASCII letters, digits
 and `-_.:`.
+
+## Reporting a whole run
+
+`POST /tests/:test/results` records a result for each live condition that the test is linked to, or
+gets 409 `not_linked` if there's none. The reply's `items` has them all, by condition id, each as a
+single result's reply would show it. They're saved together, and each is held or overtaken on its
+own.
+
+**A run doesn't count for a wording that came after it began.** If a condition has been reworded
+since `ran_at`, even before a split or a merge, its result names the earlier wording and is stale.
+Such a pass is also overtaken by any failure or current pass. So send the time when the run began,
+from a clock that's right. An older database doesn't say when its conditions were reworded, so a run
+from before the upgrade may be stale too (NOTES.md).
+
+With 1,000 conditions, on four cores, a report took under 1 s, and about 3 s while an engineer kept
+splitting and merging them. Large reports that conflict take turns, so with three rigs sending them
+back to back as well, one took 13 s.
 
 ## Baselines
 
@@ -153,8 +172,8 @@ reporting, and a page of changes under 0.5 s.
 
 ## What's proved, and what isn't
 
-**Proved,** of the functions that make the decisions (src/evidence.stet, src/dealing.stet and
-src/comparison.stet):
+**Proved,** of the functions that make the decisions (src/evidence.stet, src/dealing.stet,
+src/comparison.stet and src/rewordings.stet):
 - A split is accepted exactly when two or more parts, none empty, share out the requirement's
   conditions. Each condition is then in exactly one successor, with its wording, tests and results.
 - Conditions are verified exactly when there's at least one, each has a current pass against its
@@ -169,11 +188,15 @@ src/comparison.stet):
 - A rewording marks every result as stale, and changes nothing else about the tests. No pass that
   was held counts, even if the wording is changed back, and a condition that had a failure still has
   one.
-- A result is accepted exactly when its test is linked and it names the current wording. It then
-  replaces the held one or is overtaken by it, as "Routes" says, and one that's overtaken changes
-  nothing.
-- A new result only clears the held failure if it's a pass that ran later. After a failure is
-  accepted, the test holds a failure, or else a current pass that ran later than the new one.
+- A result is accepted exactly when its test is linked, and it names the current wording or arrives
+  stale. It then replaces the held one or is overtaken by it, as described above, and one that's
+  overtaken changes nothing.
+- A new result only clears the held failure if it's a current pass that ran later. After a failure
+  is accepted, the test holds a failure, or else a current pass that ran later than the new one.
+- A result that arrives stale never gives a condition a current pass, or clears a failure.
+- At each split or merge, a rewording that was found is passed on to the heir, unless the test also
+  covered a twin that had none. Then only the heir's own rewordings count. Finding the rewordings,
+  and following the whole line of heirs, are only tested.
 - A test can be unlinked exactly when it's linked, and either it hasn't failed or a lead is asking.
 - A later condition's `was` has exactly the baseline's conditions whose line of heirs reaches it
   first. That every line reaches a later condition, and that each in `was` was loaded, is checked on
@@ -185,7 +208,10 @@ src/comparison.stet):
 **Proved,** of the code around them:
 - The routes that split and merge pass on to be saved each condition that was decided on, once and
   in the order dealt, and no other.
-- A result is judged by the wording and the outcome that its sender gave.
+- A single result is judged by the wording and the outcome that its sender gave, and never arrives
+  stale.
+- A report passes on one result for each condition that it loaded, with its sender's outcome, and as
+  stale exactly where a rewording was found.
 - The links that a change sets out to delete and insert add up to the ones that were decided on, and
   turning a link into a row and back loses nothing.
 - A requirement is shown as verified exactly when it's live, has conditions, and shows them all as
@@ -210,8 +236,9 @@ refuse what a decision accepts, as when it's retired or over a quota.
   unless the same test also failed.
 - A rewording marks the condition's results and reviews as stale. A review stays so, and only a new
   result for that condition, or an identical one's in a merge, makes a test current again.
-- A new result is for a live condition's current wording, and ran no later than it was reported. It
-  becomes the one that's held for its test exactly when the held one doesn't keep it out.
+- A new result is for a live condition that its test is linked to, and ran no later than it was
+  reported. It's for the current wording, unless it arrives stale, and then it isn't held as current.
+  It becomes the one that's held for its test exactly when the held one doesn't keep it out.
 - The status that the lead's list searches is the one that the stored results give.
 - Wordings and results never change.
 - Only the transaction that takes a baseline adds to it, and none changes or deletes any of it. Its
@@ -225,6 +252,9 @@ that writes at the same moment, at a lower level, could get past them.
 - That a valid request is saved, and that the right rows are loaded.
 - That a result for a retired condition is saved on the live one, even if it races the split or
   merge.
+- That a report reaches each of its test's live conditions once, even if a split, a merge or an
+  unlinking races it, that it's saved whole or not at all, and that 1,000 take under 10 s.
+- That each rewording's time is recorded, and what's assumed of an older database's.
 - Reading `ran_at`, passing it on to be judged, and showing it and `overtaken_by`.
 - That a successor lists its conditions in the order dealt, and that a body full of oversized texts
   gets its 400 in time.
@@ -244,6 +274,6 @@ that writes at the same moment, at a lower level, could get past them.
   under 2 s.
 
 The tests compare the server with a plain model, as a lead and as an engineer, and send it generated
-requests. They race splits, merges, rewordings, reviews, results and baselines, crash it during a
-split, take large requirements through two real copies, and send the database bad writes by
-hand.
+requests. They race splits, merges, rewordings, reviews, results, reports and baselines, crash it
+during a split and a report, take large requirements through two real copies, and send the database
+bad writes by hand.
