@@ -176,54 +176,55 @@ reporting, and a page of changes under 0.5 s.
 src/comparison.stet and src/rewordings.stet):
 - A split is accepted exactly when two or more parts, none empty, share out the requirement's
   conditions. Each condition is then in exactly one successor, with its wording, tests and results.
-- Conditions are verified exactly when there's at least one, each has a current pass against its
-  wording, and none has a test whose held result is a failure. Each gets the status in the table.
-- A merge leaves one condition for each wording. It keeps every link to a test, and a test that had
-  failed still has. A current pass is kept unless the same test also failed. Every result that it
-  keeps was there before, for the same wording. Of a test's two results with the same status, it
-  keeps the one that ran later, and then the one with the later id. Two verified requirements merge
-  into a verified one.
+- A requirement is verified exactly when it has conditions, each holds a current pass, and none
+  holds a failure. Each condition gets the status in the table.
+- A merge leaves one condition for each wording, keeps every link to a test, and makes up no result.
+  Two verified requirements merge into a verified one.
+- After a merge, a test that held a failure still holds one. A current pass only gives way to
+  another, or to the same test's failure. Of two results with the same status, the one that ran
+  later is kept, and then the one with the later id.
 - In a split or a merge, an old condition is matched to the new one that got its evidence, and to
   no other.
 - A rewording marks every result as stale, and changes nothing else about the tests. No pass that
   was held counts, even if the wording is changed back, and a condition that had a failure still has
   one.
 - A result is accepted exactly when its test is linked, and it names the current wording or arrives
-  stale. It then replaces the held one or is overtaken by it, as described above, and one that's
-  overtaken changes nothing.
+  stale, as a report's does if its run began before a rewording. It then replaces the held one or is
+  overtaken by it, as described above, and one that's overtaken changes nothing.
 - A new result only clears the held failure if it's a current pass that ran later. After a failure
   is accepted, the test holds a failure, or else a current pass that ran later than the new one.
 - A result that arrives stale never gives a condition a current pass, or clears a failure.
-- At each split or merge, a rewording that was found is passed on to the heir, unless the test also
-  covered a twin that had none. Then only the heir's own rewordings count. Finding the rewordings,
-  and following the whole line of heirs, are only tested.
-- A test can be unlinked exactly when it's linked, and either it hasn't failed or a lead is asking.
-- A later condition's `was` has exactly the baseline's conditions whose line of heirs reaches it
-  first. That every line reaches a later condition, and that each in `was` was loaded, is checked on
-  every call, so a missing one is a 500 and never a shorter list.
-- Of the conditions that are compared, one is reported exactly when a change in the table fits it,
-  and with just those that fit. So one that was reworded, lost a test or stopped passing is always
-  reported as that. Loading every condition to be compared, and paging the report, are only tested.
+- One split or merge doesn't hide a rewording from a late report. The exception is a merge with an
+  identical condition that wasn't reworded, and that had the test by the time of the merge. Finding
+  the rewordings, and following them through several splits and merges, are only tested.
+- A lead can unlink any linked test, and an engineer any whose held result isn't a failure. So an
+  engineer can unlink a test that failed, once a pass has replaced that.
+- In a baseline's changes, a condition's `was` has exactly the baseline's conditions that lead to it.
+- A condition that's compared is listed exactly when a change in the table fits it, and with just
+  those that fit. So another wording, a lost test or a lost pass is always listed, unless it was put
+  back before the later point.
 
 **Proved,** of the code around them:
-- The routes that split and merge pass on to be saved each condition that was decided on, once and
-  in the order dealt, and no other.
+- A split or a merge sends to be saved just the conditions that were decided on, each once, and
+  without reordering them.
 - A single result is judged by the wording and the outcome that its sender gave, and never arrives
   stale.
-- A report passes on one result for each condition that it loaded, with its sender's outcome, and as
-  stale exactly where a rewording was found.
-- The links that a change sets out to delete and insert add up to the ones that were decided on, and
-  turning a link into a row and back loses nothing.
+- Each result that a report sends to be judged has its sender's outcome, and is stale exactly if a
+  rewording was found for its condition. That every condition gets its result, and holds the right
+  one afterward, isn't proved. The tests and the database check that.
+- When one condition is changed, the links to delete and insert add up to those that were decided
+  on. That doesn't cover a report, a split or a merge, which save theirs another way.
 - A requirement is shown as verified exactly when it's live, has conditions, and shows them all as
-  `passing`.
-- `leads_to` has the live requirement at the end of each condition's line of heirs, and no other.
-  That the query found every heir is checked on every call, so a missing one is a 500 and never a
-  shorter list.
-- No text, title or unit of over 20,000 bytes is normalized.
+  `passing`. That doesn't cover a baseline's `is_verified` or its count of `verified`.
+- `leads_to` is worked out as just the live requirements that the conditions lead to.
+- No time is spent evening out a text, title or unit of over 20,000 bytes.
 
-The proofs stop at the SQL, since they can't see what a statement reads or writes. They also take
-from the database that a requirement's conditions have different ids and wordings. A route can still
-refuse what a decision accepts, as when it's retired or over a quota.
+The proofs stop at the SQL, since they can't see what a statement reads or writes, or how long it
+takes. They also take from the database that a requirement's conditions have different ids and
+wordings. A route can still refuse what a decision accepts, as when it's retired or over a quota.
+
+For `was` and `leads_to`, every call checks that each condition was followed to its end, so a missing
+step is a 500 and never a shorter list.
 
 **Checked by the database at every commit,** whichever route writes:
 - A requirement is never deleted, and its number is never given out again.
@@ -253,13 +254,14 @@ that writes at the same moment, at a lower level, could get past them.
 - That a result for a retired condition is saved on the live one, even if it races the split or
   merge.
 - That a report reaches each of its test's live conditions once, even if a split, a merge or an
-  unlinking races it, that it's saved whole or not at all, and that 1,000 take under 10 s.
+  unlinking races it, and that it's saved whole or not at all.
+- That a report for 1,000 conditions takes under 10 s, if no other rig is reporting.
 - That each rewording's time is recorded, and what's assumed of an older database's.
 - Reading `ran_at`, passing it on to be judged, and showing it and `overtaken_by`.
-- That a successor lists its conditions in the order dealt, and that a body full of oversized texts
-  gets its 400 in time.
+- That a split keeps the conditions in their old order, whichever order a part lists them in.
+- That a body full of oversized texts gets its 400 in time.
 - That a requirement is shown with all of its conditions, and the rest of what replies show,
-  including `predecessors` and `successors`.
+  including `predecessors`, `successors`, and putting `leads_to` and `was` in the reply.
 - That a change to one link leaves the stored others alone, and that a retired requirement's links
   stay as they were.
 - Which wordings are identical, which conditions a new review covers, and that a merge keeps a
@@ -268,6 +270,7 @@ that writes at the same moment, at a lower level, could get past them.
 - That a large or slow write gets through while results keep arriving.
 - That a baseline copies what was live at one instant, even if a write races it, and that baselines
   that race are in the order of what they show.
+- Which of a baseline's requirements are verified.
 - That the list of changes goes through every condition, in order, across pages and under `?change=`,
   and the order of an item's `changes`.
 - That at 10,000 conditions a baseline takes under 10 s and costs no rig a result, and a page takes
