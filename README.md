@@ -256,6 +256,8 @@ that writes at the same moment, at a lower level, could get past them.
 - That a report reaches each of its test's live conditions once, even if a split, a merge or an
   unlinking races it, and that it's saved whole or not at all.
 - That a report for 1,000 conditions takes under 10 s, if no other rig is reporting.
+- That the database finds the end of each condition's line, and that a retired number takes under
+  2 s after 400 splits and merges of 200 conditions. The time grows in step with the history.
 - That each rewording's time is recorded, and what's assumed of an older database's.
 - Reading `ran_at`, passing it on to be judged, and showing it and `overtaken_by`.
 - That a split keeps the conditions in their old order, whichever order a part lists them in.

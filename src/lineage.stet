@@ -5,8 +5,8 @@ import server/db { Tx }
 import ./access
 import ./conditions { ConditionRow }
 
-// `sources` has the conditions that became those that it was loaded for, and `descent` has all that
-// they became.
+// `sources` has the conditions that became those that it was loaded for, and `descent` has their
+// heirs, and the live conditions that those lead to.
 pub type Lineage { sources: List<ConditionRow>, descent: Map<Int, ConditionRow> }
 
 pub fn load(edit tx: Tx, rows: [ConditionRow]) -> Lineage {
@@ -60,21 +60,26 @@ pub fn heirs_up_to(edit tx: Tx, ids: [Int], last: Int) -> Map<Int, Int> {
   Map.of(found, step => (step.id, step.became))
 }
 
-// All that these conditions became, by id.
+// The heir of each of these conditions, and the live one that it leads to, by id. An heir that has
+// retired leads straight there, since a line may have more steps than would fit in memory. Each
+// step is one lookup, as above.
 fn descendants(edit tx: Tx, rows: [ConditionRow]) -> Map<Int, ConditionRow> {
   heirs = rows.filter_map(row => row.became)
   if heirs.is_empty() { return Map() }
 
-  found = tx.all<ConditionRow>("""
-    with recursive descent as (
-      select id, requirement, wording_id, became from {access.conditions()} where id = any({heirs})
-      union
-      select condition.id, condition.requirement, condition.wording_id, condition.became
-      from descent join {access.conditions()} on condition.id = descent.became)
-    select * from descent
+  ends = tx.all<Succession>("""
+    with recursive line as (
+      select id as heir, id, became from {access.conditions()} where id = any({heirs})
+      union all
+      select heir, became, (select became from {access.conditions()} where id = line.became)
+      from line where became is not null)
+    select heir as id, id as became from line where became is null and id <> heir
     """)
 
-  Map.of(found, row => (row.id, row))
+  end_of = Map.of(ends, end => (end.id, end.became))
+  ids = heirs + end_of.values()
+  found = tx.all<ConditionRow>("select * from {access.conditions()} where id = any({ids})")
+  Map.of(found, row => (row.id, ConditionRow { ..row, became: end_of.get(row.id) else row.became }))
 }
 
 // The condition at the end of a line of heirs, or none if the line is broken.
