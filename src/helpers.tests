@@ -173,6 +173,20 @@ pub fn take_baseline(name: Str, client: TestClient = lead()) -> Reply {
 
 pub const fuel: Str = "Fuel is cut off"
 
+// Adds a requirement with just the fuel condition, and returns that condition's id.
+pub fn add_fuel(most_ms: Int) -> Int {
+  body = `{"title":"Overspeed","conditions":[` + wording_json(fuel, most_ms) + "]}"
+  lead().post("/requirements", body).int_at("conditions.0.id")
+}
+
+// Requirement 1 has condition 1, which has wording 1 and is covered by HIL-204.
+pub fn with_fuel(scene: fn()) {
+  with_server(() => {
+    expect link(add_fuel(20), "HIL-204").status() == 200
+    scene()
+  })
+}
+
 // Requirement 1 has conditions 1 and 2, which HIL-204 and HIL-9 passed. Requirement 2 has condition
 // 3, which is 2's twin and has no test. Baseline R1 records that.
 pub fn with_baseline(scene: fn()) {

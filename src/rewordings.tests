@@ -2,13 +2,13 @@ import keys
 import sql
 import tasks
 import server/db { Schema }
-import server/scenarios { checkpoint }
+import server/scenarios { Reply, checkpoint }
 import server/test_db
 import ./database
 import ./helpers {
-  add_requirement, fuel, heir_of, ints_in, is_verified, lead, link, merge_pair, read_clock,
-  report_all, reword, run_test, split_into, status_of, statuses_of, test_keys, with_rigs,
-  with_server,
+  add_fuel, listed, report, with_fuel, wording_json, add_requirement, fuel, heir_of, ints_in,
+  is_verified, lead, link, merge_pair, read_clock, report_all, reword, run_test, split_into,
+  status_of, statuses_of, test_keys, with_rigs, with_server,
 }
 import ./main
 
@@ -139,5 +139,60 @@ test "in an older database, a run only counts from when the wording is known to 
       held = [1, 2, 3].map(id => lead().get("/conditions/{id}").text_at("tests.1.status"))
       expect held.join(" ") == expected
     }
+  })
+}
+
+// ## Conditions that were added after a run began
+
+fn add_logging() -> Reply {
+  lead().post("/requirements/1/conditions", wording_json("An overspeed is logged", none))
+}
+
+test "a report is stale for a condition that was added after its run began, and a single result isn't" {
+  with_fuel(() => {
+    began = read_clock()
+    _ = link(add_fuel(15), "HIL-204")
+    expect ints_in(report_all("HIL-204", "passed", began), "items", "wording_id") == [1, 2]
+    expect statuses_of([1, 2]) == ["passing", "stale"] and listed("/gaps") == [2]
+
+    expect report(2, "HIL-204", 2, "passed", ran_at: began).status() == 201
+    expect status_of(2) == "passing"
+  })
+}
+
+test "a twin that was added after a run began doesn't let its pass clear a failure" {
+  with_fuel(() => {
+    failure = report_all("HIL-204", "failed").int_at("items.0.id")
+    began = read_clock()
+    _ = (reword(1, fuel, 15), link(add_fuel(15), "HIL-204"), merge_pair(1, 2))
+
+    late = report_all("HIL-204", "passed", began)
+    expect ints_in(late, "items", "overtaken_by") == [failure] and status_of(3) == "stale_failure"
+    _ = report_all("HIL-204", "passed")
+    expect status_of(3) == "passing"
+  })
+}
+
+test "a split, a merge or a link doesn't add a condition" {
+  with_fuel(() => {
+    _ = add_logging()
+    began = read_clock()
+    _ = (link(2, "HIL-204"), split_into(1, [[1], [2]]))
+    _ = (link(add_fuel(20), "HIL-204"), merge_pair(2, 4))
+    expect ints_in(report_all("HIL-204", "passed", began), "items", "condition_id") == [4, 6]
+    expect statuses_of([4, 6]) == ["passing", "passing"]
+  })
+}
+
+test "a report names an added condition's first wording, unless a twin had an earlier one" {
+  with_fuel(() => {
+    _ = add_logging()
+    began = read_clock()
+    _ = (link(add_fuel(10), "HIL-204"), reword(3, fuel, 15), reword(1, fuel, 15))
+    expect ints_in(report_all("HIL-204", "passed", began), "items", "wording_id") == [1, 3]
+
+    // After the split, the twin that was added has the lower id.
+    _ = (split_into(1, [[1], [2]]), merge_pair(2, 3))
+    expect ints_in(report_all("HIL-204", "passed", began), "items", "wording_id") == [1]
   })
 }
