@@ -70,12 +70,15 @@ type Mark = not_run | stale | passing | stale_failure | failing
 // A live condition. `past` has every requirement that it has been in, and `former_ids` every id
 // that it has had. `results` has the one that counts for each test, and `reviews` says whether each
 // review is current. `rewordings` has when it was reworded, and what it said until then. `sources`
-// has the conditions that retired into it.
+// has the conditions that retired into it, and one that has none was `added`, with its first
+// wording. It, or a twin that was folded into it, has said what it says now since `stood_since`.
 data Item {
   id: Int,
   number: Int,
   stated: Stated,
   past: Set<Int>,
+  added: (Moment, Stated)?,
+  stood_since: Moment,
   former_ids: List<Int> = [],
   marks: Map<Text, Mark> = Map(),
   results: Map<Text, (Moment, Int)> = Map(),  // when it ran, and its id
@@ -103,6 +106,8 @@ type Model {
   reported: Set<(Mark, Bool)> = Set(),  // each kind of result in a report, and whether it was held
 }
 
+fn now() -> Moment { Moment.from_ms(checkpoint().at) }
+
 fn Item.passes(self) -> Bool {
   @marks.any((_, mark) => mark is :passing)
     and not @marks.any((_, mark) => mark is :failing | :stale_failure)
@@ -114,7 +119,8 @@ fn Item.status(self) -> Text {
 
 fn Item.reword(edit self, stated: Stated) {
   if stated == @stated { return }
-  @rewordings.push((Moment.from_ms(checkpoint().at), @stated))
+  @rewordings.push((now(), @stated))
+  @stood_since = now()
   @stated = stated
   for _, edit is_current in @reviews { is_current = false }
   for _, edit mark in @marks {
@@ -127,6 +133,7 @@ fn Item.absorb(edit self, twin: Item) {
   @past.add_all(twin.past)
   @former_ids.extend(twin.former_ids)
   @sources.extend(twin.sources)
+  @stood_since = min(@stood_since, twin.stood_since)
   for id, is_current in twin.reviews { @reviews[id] = is_current or @reviews.get(id) == true }
   for name, mark in twin.marks {
     if @rank(name) > twin.rank(name) { continue }
@@ -174,6 +181,7 @@ fn Model.move(edit self, ids: [Int], number: Int) {
       number,
       past: item.past.union(Set.of([number])),
       former_ids: item.former_ids + [item.id],
+      added: none,
       rewordings: [],
       sources: [item.id],
     }
@@ -197,8 +205,9 @@ fn Model.add_wording(edit self, stated: Stated, id: Int) {
 }
 
 fn Model.add_item(edit self, id: Int, number: Int, stated: Stated) {
+  past = Set.of([number])
+  @items.push(Item { id, number, stated, past, added: (now(), stated), stood_since: now() })
   @add_wording(stated, wording_of(id))
-  @items.push(Item { id, number, stated, past: Set.of([number]) })
 }
 
 // ## The steps
@@ -278,14 +287,17 @@ fn Model.report(edit self, step: Step, against: Stated) -> Reply {
   reply
 }
 
-// What the condition said when this test's run began, if it has been reworded since.
-fn Model.stated_at(self, item: Item, name: Text, ran_at: Moment) -> Stated? {
-  own = item.rewordings.first_where(it => it.0 > ran_at).map(it => it.1)
+// What the condition said when this test's run began, if it has been reworded since. If it has been
+// added since, that's what it said first, and the Bool is true.
+fn Model.stated_at(self, item: Item, name: Text, ran_at: Moment) -> (Stated, Bool)? {
+  if item.added is some((added_at, first)) and added_at > ran_at { return (first, true) }
+
+  own = item.rewordings.first_where(it => it.0 > ran_at).map(it => (it.1, false))
   sources = @retired.filter(it => item.sources.has(it.id)).sorted_by(it => it.id)
   tested = sources.filter(it => it.marks.has(name))
   if tested.any(it => @stated_at(it, name, ran_at) is none) { return own }
   followed = if tested.is_empty() { sources } else { tested }
-  followed.filter_map(it => @stated_at(it, name, ran_at)).first() else own
+  followed.filter_map(it => @stated_at(it, name, ran_at)).sorted_by(it => it.1).first() else own
 }
 
 // The run began at one of the fixed times, or else before this step or an earlier one.
@@ -302,7 +314,10 @@ fn Model.report_run(edit self, step: Step) -> Reply {
   ran_at = time.parse(sent) else panic("it's a time")
   for at, item in covered {
     (added, former) = (json.parse(reply.json_at("items.{at}")), @stated_at(item, name, ran_at))
-    expect added.at("wording_id").int() == @wording_ids.get(former else item.stated)
+    expect added.at("wording_id").int() == @wording_ids.get(former.map(it => it.0) else item.stated)
+
+    // Whatever the rule is, a run never counts for a wording that came after it began.
+    expect former is not none or item.stood_since <= ran_at
     mark: Mark = match (former is none, has_failed) {
       (true, true) => :failing
       (true, false) => :passing
@@ -712,6 +727,8 @@ test "walks with late reports agree with the model, and meet each kind of result
     :unlink,
     :reword,
     :change_limit,
+    :add_condition,
+    :add_requirement,
     :split,
     :merge,
   ]
