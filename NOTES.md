@@ -1,19 +1,7 @@
 # Notes
 
 ## Open questions
-Each has the answer that the service gives today.
-
-1. **What should a report do for a condition that was reworded after its run began?** The ticket
-   records a result for each condition, but an old pass would then verify a new limit, against rules
-   2 and 5. So that condition's result names the wording that it had when the run began, and is
-   stale from the start. Such a pass never replaces a failure or a current pass, and such a failure
-   still holds the condition back. The report's other results aren't affected.
-2. **And for a run from before the upgrade that added reports?** Nothing recorded when a condition
-   was reworded until then. So the result is stale, though it names the wording at the upgrade,
-   unless the condition then held a current result that was reported for it before the run began. A
-   new run counts, and so does a single result with its `wording_id`.
-3. **Should a report count for a condition that was added, or linked to the test, after the run
-   began?** It does, as the ticket says, unless the condition was also reworded since the run began.
+None.
 
 ## Rules that must always hold
 1. When I split a requirement, each of its conditions ends up in exactly one successor.
@@ -47,9 +35,19 @@ Each has the answer that the service gives today.
 - `wording_id` alone says which wording a single result is for. So one that names the current
   wording is current, even if it ran before the wording was changed and changed back. A report has
   only `ran_at` to go by, so its result would be stale.
-- A rewording since a report's run began is followed through splits and merges. Where twins were
-  folded, the result is current if a twin that had the test wasn't reworded. If neither had the
-  test, it's stale if either was reworded.
+- A report's result for a condition that was reworded after its run began names the wording that it
+  had then, and is stale from the start. Such a pass never replaces a failure or a current pass, and
+  such a failure still holds the condition back. The report's other results aren't affected.
+- For a report, being added since the run began counts as being reworded since, in merges too. The
+  result names the condition's first wording, unless a twin that's followed had an earlier one. A
+  split or a merge doesn't add a condition, and one that was only linked since still counts. So
+  does one that an older build added, since nothing recorded when.
+- A report of a run from before the upgrade that added reports is stale, though it names the wording
+  at the upgrade, unless the condition then held a current result that was reported for it before
+  the run began. Nothing recorded when a condition was reworded until then.
+- A rewording since a run began is followed through splits and merges. Where twins were folded,
+  those that had the test are followed, and the result is current if one of them wasn't reworded. If
+  neither had the test, it's stale if either was reworded.
 - Two conditions are identical when their text, bounds and unit are the same, apart from spacing and
   Unicode's equivalent spellings. Case matters, as in mA and MA, and units aren't converted. A title
   isn't part of the wording.

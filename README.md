@@ -133,9 +133,10 @@ own.
 
 **A run doesn't count for a wording that came after it began.** If a condition has been reworded
 since `ran_at`, even before a split or a merge, its result names the earlier wording and is stale.
-Such a pass is also overtaken by any failure or current pass. So send the time when the run began,
-from a clock that's right. An older database doesn't say when its conditions were reworded, so a run
-from before the upgrade may be stale too (NOTES.md).
+So is the result for a condition that has been added since, which names its first wording. Such a
+pass is also overtaken by any failure or current pass. So send the time when the run began, from a
+clock that's right. An older database doesn't say when its conditions were reworded, so a run from
+before the upgrade may be stale too (NOTES.md).
 
 With 1,000 conditions, on four cores, a report took under 1 s, and about 3 s while an engineer kept
 splitting and merging them. Large reports that conflict take turns, so with three rigs sending them

@@ -134,10 +134,13 @@ Conditions is tables.Shared {
 pub fn conditions() -> sql.Writable<Conditions, sql.Everyone> { Conditions.rows() }
 
 pub type Rewordings {}
-Rewordings is tables.Shared { name = "rewording" }
 
-// Only the database adds to these.
-pub fn rewordings() -> sql.Rows<Rewordings> { Rewordings.rows().read_only() }
+Rewordings is tables.Shared {
+  name = "rewording"
+  fixed = ["condition_id", "former_wording_id", "kind"]
+}
+
+pub fn rewordings() -> sql.Writable<Rewordings, sql.Everyone> { Rewordings.rows() }
 
 pub type Results {}
 

@@ -8,6 +8,7 @@ import ./access
 import ./evidence { Condition, Evidence, Link, Outcome, Refusal, Status }
 import ./wordings { Wording }
 import ./reviews
+import ./rewordings
 
 pub const max_per_requirement = 200
 pub const max_links = 50
@@ -200,7 +201,9 @@ fn error_for(refusal: Refusal) -> error.Error {
 
 // Adds a condition with each wording, which no test covers yet, and returns their ids.
 pub fn add(edit tx: Tx, requirement: Int, wording_ids: [Int]) -> List<Int> {
-  add_copies(edit tx, wording_ids.map(wording => (requirement, Condition { id: 0, wording })))
+  ids = add_copies(edit tx, wording_ids.map(wording => (requirement, Condition { id: 0, wording })))
+  rewordings.note_added(edit tx, ids, wording_ids)
+  ids
 }
 
 data NewCondition is Row { requirement: Int, wording_id: Int, status: Status }

@@ -262,5 +262,7 @@ pub Migrations is db.Schema {
     db.step("verify_baselines", baseline_rules).ignorable(),
     db.step("add_stale_arrivals", stale_arrival_rules).ignorable(),
     db.step("create_rewording", rewording_history).ignorable(),
+    db.step("add_rewording_kind", "alter table rewording add kind text not null default 'recorded'")
+      .ignorable(),
   ]
 }

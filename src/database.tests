@@ -43,7 +43,7 @@ test "the database refuses a write that breaks a rule" {
       ("update condition set status = 'stale' where id = 3", "status_matches_the_evidence"),
       ("update condition set wording_id = 2 where id = 3", "status_matches_the_evidence"),
       ("delete from link where condition_id = 3", "status_matches_the_evidence"),
-      ("delete from condition where id = 2", "condition_is_kept"),
+      ("with r as (delete from rewording) delete from condition where id = 2", "condition_is_kept"),
       ("insert into requirement (title) values ('Empty')", "requirement_has_a_condition"),
       ("update requirement set title = 'Reused' where number = 1", "retirement_is_final"),
       ("update condition set became = 3 where id = 2", "heir_is_final_later_and_identical"),

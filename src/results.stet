@@ -149,7 +149,8 @@ fn record_report(caller: Member, edit tx: Tx, test: TestName, new: NewReport) ->
   claim before conditions.record_all(_, covered, named, given) {
     named == test
       and given.size == covered.size
-      and last rewordings.since(_, asked, began) returned found
+      and last rewordings.since(_, ids, asked, began) returned found
+      and ids == covered.map(it => it.id)
       and asked == test
       and every at in 0..given.size {
         given[at].outcome == new.outcome
@@ -164,8 +165,8 @@ fn record_report(caller: Member, edit tx: Tx, test: TestName, new: NewReport) ->
     fail error.conflict("That test doesn't cover any live condition.", code: "not_linked")
   }
 
-  // A condition that was reworded after the run began gets a stale result, for its wording then.
-  former = rewordings.since(edit tx, test, ran_at)
+  // A condition that was reworded or added after the run began gets a stale result.
+  former = rewordings.since(edit tx, rows.map(it => it.id), test, ran_at)
   added = tx.execute_all<TestResult>("""
     insert into {access.results()}
       (test, condition_id, wording_id, arrived_stale, outcome, reference, reported_by, ran_at)

@@ -1,16 +1,79 @@
-// Which conditions were reworded after a run began. A report names no wording, so only this keeps a
-// late upload from counting for a limit that it never ran against.
+// What conditions said when a run began. A report names no wording, so only this keeps a late
+// upload from counting for a limit that it never ran against.
 import sql { Row }
 import server/db { Tx }
+import server/row
 import ./access
 
-// A condition that retired into another. `former` is its wording when the run began, if it has been
-// reworded since.
-data Source { had_test: Bool, former: Int? }
+// For a condition that was `added`, the former wording is its first.
+type Kind = recorded | added
+Kind is Row
 
-// The same for a condition with these sources. `own` is what its own first rewording since then
-// replaced.
-fn former_wording(sources: [Source], own: Int?) -> Int? {
+data Rewording is Row { condition_id: Int, former_wording_id: Int, kind: Kind }
+
+// Notes that these conditions are new. A split's or a merge's copies aren't.
+pub fn note_added(edit tx: Tx, ids: [Int], wording_ids: [Int]) {
+  tx.execute("""
+    insert into {access.rewordings()} (condition_id, former_wording_id, kind, reworded_at)
+    select id, wording_id, {Kind.added}, statement_timestamp()
+    from unnest({ids}::bigint[], {wording_ids}::bigint[]) as added (id, wording_id)
+    """)
+}
+
+// ## Loading
+
+// `since` has its rewordings since the run began, in order.
+data Ancestor { id: Int, became: Int?, had_test: Bool, since: List<Rewording> }
+data AncestorRow is Row { id: Int, became: Int?, had_test: Bool }
+
+// These live conditions and those that they came from, leaving out the sources of any whose id is
+// below `first_heir`. An heir has a higher id than its sources, so it comes after them. The
+// subqueries make each step one lookup, where a join may be planned to read a whole table.
+fn ancestry(
+  edit tx: Tx,
+  ids: [Int],
+  first_heir: Int,
+  test: Text,
+  ran_at: Moment,
+) -> List<Ancestor> {
+  rows = tx.all<AncestorRow>("""
+    with recursive ancestry as (
+      select unnest({ids}::bigint[]) as id, null::bigint as became
+      union all
+      select unnest(array(select id from {access.conditions()} where became = ancestry.id)), id
+      from ancestry where id >= {first_heir})
+    select id, became, became is not null and exists (
+      select 1 from {access.links()} where link.condition_id = ancestry.id and link.test = {test}
+    ) as had_test
+    from ancestry order by id
+    """)
+
+  found = tx.all<Rewording>("""
+    select own.* from unnest({rows.map(it => it.id)}::bigint[]) as wanted (id), lateral (
+      select * from {access.rewordings()}
+      where rewording.condition_id = wanted.id and reworded_at > {ran_at} order by rewording.id) own
+    order by own.id
+    """)
+
+  by_id = found.group_by(it => it.condition_id)
+  rows.map(it => {
+    Ancestor {
+      id: it.id,
+      became: it.became,
+      had_test: it.had_test,
+      since: by_id.get(it.id) else [],
+    }
+  })
+}
+
+// ## Deciding
+
+// A condition that retired into another. `former` is the rewording that ended what it said when the
+// run began, if there has been one.
+data Source { had_test: Bool, former: Rewording? }
+
+// The same for a condition with these sources. `own` is its own first rewording since then.
+fn former_wording(sources: [Source], own: Rewording?) -> Rewording? {
   spec is_tested = any source in sources { source.had_test }
 
   // No split or merge hides a rewording, unless the test also covered a twin that had none.
@@ -27,44 +90,40 @@ fn former_wording(sources: [Source], own: Int?) -> Int? {
 
   tested = sources.filter(source => source.had_test)
   if tested.any(source => source.former is none) { return own }
-  if tested.first() is some(source) { return source.former }
-  sources.first_where(source => source.former is not none)?.former else own
+  formers = if tested.is_empty() {
+    sources.filter_map(it => it.former)
+  } else {
+    tested.filter_map(it => it.former)
+  }
+
+  // A twin that's been added since had no wording then, so the other's is better.
+  formers.first_where(former => former.kind is not :added) else formers.first() else own
 }
 
-data Affected is Row { id: Int, became: Int?, has_test: Bool, replaced: Int? }
-
-// The wording that each condition had when this run began, by id, if it has been reworded since.
-// That includes a rewording of a condition that it came from, and one that was changed back.
-pub fn since(edit tx: Tx, test: Text, ran_at: Moment) -> Map<Int, Int> {
-  // Those that were reworded, all that they became, and the twins that were folded in on the way.
-  affected = tx.all<Affected>("""
-    with recursive descent as (
-      select condition_id as id from {access.rewordings()} where reworded_at > {ran_at}
-      union
-      select (select became from {access.conditions()} where id = descent.id)
-      from descent where id is not null)
-    select id, became,
-      exists (
-        select 1 from {access.links()} where link.condition_id = condition.id and link.test = {test}
-      ) as has_test,
-      (select former_wording_id from {access.rewordings()}
-        where rewording.condition_id = condition.id and reworded_at > {ran_at}
-        order by rewording.id limit 1) as replaced
-    from {access.conditions()}
-    where id = any(array(select id from descent)) or became = any(array(select id from descent))
-    order by id
-    """)
-
-  // An heir has a higher id than its sources, so they've all been seen before it.
+// The wording that each live one of these had when the run began, by id, if it has been reworded
+// since. That includes a rewording of a condition that it came from, and one that was changed back.
+fn former_wordings(ancestors: [Ancestor]) -> Map<Int, Int> {
   var found = Map<Int, Int>(), sources = Map<Int, List<Source>>()
-  for row in affected {
-    former = former_wording(sources.swap_remove(row.id) else [], row.replaced)
-    if row.became is some(heir) {
-      sources.get_or_insert(heir, []).push(Source { had_test: row.has_test, former })
-    } else if former is some(wording) {
-      found[row.id] = wording
+  for it in ancestors {
+    former = former_wording(sources.swap_remove(it.id) else [], it.since.first())
+    if it.became is some(heir) {
+      sources.get_or_insert(heir, []).push(Source { had_test: it.had_test, former })
+    } else if former is some(rewording) {
+      found[it.id] = rewording.former_wording_id
     }
   }
 
   found
+}
+
+// The wording that a report names for each of these live conditions, by id, if it has been reworded
+// or added since the run began.
+pub fn since(edit tx: Tx, ids: [Int], test: Text, ran_at: Moment) -> Map<Int, Int> {
+  // No earlier split or merge can have passed such a change on, so a long history costs nothing.
+  first_heir = row.required(tx.one<Int?>("""
+    select min((select became from {access.conditions()} where condition.id = rewording.condition_id))
+    from {access.rewordings()} where reworded_at > {ran_at}
+    """))
+
+  former_wordings(ancestry(edit tx, ids, first_heir else Int.max_value(), test, ran_at))
 }
