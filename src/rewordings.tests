@@ -6,9 +6,9 @@ import server/scenarios { Reply, checkpoint }
 import server/test_db
 import ./database
 import ./helpers {
-  add_fuel, listed, report, with_fuel, wording_json, add_requirement, fuel, heir_of, ints_in,
-  is_verified, lead, link, merge_pair, read_clock, report_all, reword, run_test, split_into,
-  status_of, statuses_of, test_keys, with_rigs, with_server,
+  wording_of, add_fuel, listed, report, with_fuel, wording_json, add_requirement, fuel, heir_of,
+  ints_in, is_verified, lead, link, merge_pair, read_clock, report_all, reword, run_test,
+  split_into, status_of, statuses_of, test_keys, with_rigs, with_server,
 }
 import ./main
 
@@ -194,5 +194,76 @@ test "a report names an added condition's first wording, unless a twin had an ea
     // After the split, the twin that was added has the lower id.
     _ = (split_into(1, [[1], [2]]), merge_pair(2, 3))
     expect ints_in(report_all("HIL-204", "passed", began), "items", "wording_id") == [1]
+  })
+}
+
+// ## Single results
+
+test "a single pass from before a rewording is stale, though it names the new wording" {
+  with_fuel(() => {
+    began = read_clock()
+    _ = reword(1, fuel, 15)
+    late = report(1, "HIL-204", 2, "passed", ran_at: began)
+    expect late.status() == 201 and late.int_at("wording_id") == 1 and status_of(1) == "stale"
+    expect report(1, "HIL-204", 2, "passed").int_at("wording_id") == 2 and status_of(1) == "passing"
+  })
+}
+
+test "single results from before a wording was changed and changed back are stale" {
+  with_fuel(() => {
+    (first, second, third) = (read_clock(), read_clock(), read_clock())
+    _ = (report(1, "HIL-204", 1, "failed", ran_at: third), reword(1, fuel, 25))
+    _ = (report(1, "HIL-204", 2, "passed"), reword(1, fuel, 20))
+
+    failure = report(1, "HIL-204", 1, "failed", ran_at: first).int_at("id")
+    expect status_of(1) == "stale_failure"
+    expect report(1, "HIL-204", 1, "passed", ran_at: second).int_at("overtaken_by") == failure
+    expect status_of(1) == "stale_failure"
+  })
+}
+
+test "after a merge, a single pass counts just if an unchanged twin would have taken it" {
+  (twins_test, expected) = each(("HIL-204", "passing"), ("HIL-9", "stale"))
+  with_fuel(() => {
+    began = read_clock()
+    _ = (reword(1, fuel, 15), link(add_fuel(15), twins_test), merge_pair(1, 2))
+    expect report(1, "HIL-204", 2, "passed", ran_at: began).status() == 201
+    expect status_of(3) == expected
+  })
+}
+
+test "in an older database, a single result is only held to the rewordings that were recorded" {
+  stored: Sql = """
+    with w as (insert into wording (text, unit) values ('a', ''), ('b', ''), ('c', ''), ('d', '')),
+      q as (insert into requirement (title) values ('Old')),
+      c as (
+        insert into condition (requirement, wording_id, status)
+        select 1, n, 'not_run' from generate_series(1, 3) n)
+    insert into link select n, 'HIL-1', null, false from generate_series(1, 3) n
+    """
+
+  // The build that added reports assumed a rewording of each. Since then, it has recorded that 2
+  // was reworded and changed back, and that 3 was reworded.
+  history: List<Sql> = [
+    """
+      insert into rewording (condition_id, former_wording_id, reworded_at)
+      select id, wording_id, now() - interval '1 hour' from condition
+      """,
+    "update condition set wording_id = 4 where id = 2",
+    "update condition set wording_id = 2 where id = 2",
+    "update condition set wording_id = 4 where id = 3",
+  ]
+
+  before_additions = database.Migrations.steps[..35]
+  test_db.run(main.main, before_additions, inserts: [stored] + history, () => {
+    now = Moment.from_ms(checkpoint().at)
+    for (began, named, expected) in [
+      ("{now - 3h}", [1, 2, 3], "passing stale stale"),
+      ("{now - 30m}", [1, 2, 4], "passing passing passing"),
+    ] {
+      added = [1, 2, 3].map(id => report(id, "HIL-1", wording_of(id), "passed", ran_at: began))
+      expect added.map(it => it.int_at("wording_id")) == named
+      expect statuses_of([1, 2, 3]).join(" ") == expected
+    }
   })
 }
