@@ -24,11 +24,13 @@ table Limit | most_ms: Int? {
   tight     | 15
 }
 
+// A `recent` run began before this step or an earlier one.
 table Run | ran_at: Text? {
   undated | none
   nine    | "2024-01-09T09:00:00Z"
   ten     | "2024-01-09T10:00:00Z"
   eleven  | "2024-01-09T06:00:00-05:00"
+  recent  | none
 }
 
 data Stated { words: Words, limit: Limit = :unlimited }
@@ -71,7 +73,8 @@ type Mark = not_run | stale | passing | stale_failure | failing
 // that it has had. `results` has the one that counts for each test, and `reviews` says whether each
 // review is current. `rewordings` has when it was reworded, and what it said until then. `sources`
 // has the conditions that retired into it, and one that has none was `added`, with its first
-// wording. It, or a twin that was folded into it, has said what it says now since `stood_since`.
+// wording. It, or a twin that was folded into it, has said what it says now since `stood_since`,
+// and hasn't been reworded after `steady_since`.
 data Item {
   id: Int,
   number: Int,
@@ -79,6 +82,7 @@ data Item {
   past: Set<Int>,
   added: (Moment, Stated)?,
   stood_since: Moment,
+  steady_since: Moment = Moment.epoch(),
   former_ids: List<Int> = [],
   marks: Map<Text, Mark> = Map(),
   results: Map<Text, (Moment, Int)> = Map(),  // when it ran, and its id
@@ -104,6 +108,7 @@ type Model {
   baselines: List<Baseline> = [],
   began: List<Moment> = [],
   reported: Set<(Mark, Bool)> = Set(),  // each kind of result in a report, and whether it was held
+  singles: Set<(Mark, Bool)> = Set(),   // the same for single results
 }
 
 fn now() -> Moment { Moment.from_ms(checkpoint().at) }
@@ -121,6 +126,7 @@ fn Item.reword(edit self, stated: Stated) {
   if stated == @stated { return }
   @rewordings.push((now(), @stated))
   @stood_since = now()
+  @steady_since = now()
   @stated = stated
   for _, edit is_current in @reviews { is_current = false }
   for _, edit mark in @marks {
@@ -134,6 +140,7 @@ fn Item.absorb(edit self, twin: Item) {
   @former_ids.extend(twin.former_ids)
   @sources.extend(twin.sources)
   @stood_since = min(@stood_since, twin.stood_since)
+  @steady_since = min(@steady_since, twin.steady_since)
   for id, is_current in twin.reviews { @reviews[id] = is_current or @reviews.get(id) == true }
   for name, mark in twin.marks {
     if @rank(name) > twin.rank(name) { continue }
@@ -156,6 +163,37 @@ fn Item.keeps_out(self, name: Text, ran_at: Moment, has_failed: Bool) -> Int? {
   }
 
   if stays { id } else { none }
+}
+
+// Takes a result that the server saved, and returns its mark and whether it's held.
+fn Item.record(
+  edit self,
+  name: Text,
+  added: json.Node,
+  has_failed: Bool,
+  is_stale: Bool,
+) -> (Mark, Bool) {
+  ran_at = time.parse(added.at("ran_at").text()) else panic("it's a time")
+  mark: Mark = match (is_stale, has_failed) {
+    (false, true) => :failing
+    (false, false) => :passing
+    (true, true) => :stale_failure
+    (true, false) => :stale
+  }
+
+  overtaken_by = if mark is :stale and @marks.get(name) != some(:stale) {
+    @results.get(name).map(held => held.1)
+  } else {
+    @keeps_out(name, ran_at, has_failed)
+  }
+
+  expect added.at("overtaken_by").opt_int() == overtaken_by
+  if overtaken_by is none {
+    @marks[name] = mark
+    @results[name] = (ran_at, added.at("id").int())
+  }
+
+  (mark, overtaken_by is none)
 }
 
 fn Model.place(self, pick: Pick) -> Int { pick % @items.size }
@@ -248,23 +286,26 @@ fn Model.unlink(edit self, step: Step) -> Reply {
   reply
 }
 
+fn Model.recent_time(self, step: Step) -> Text { "{@began[max(@began.size - 1 - step.other, 0)]}" }
+
 // A rig may know a condition by any id that it has had, and that makes no difference.
 fn Model.report(edit self, step: Step, against: Stated) -> Reply {
-  (client, wording) = (@client(step), @wording_ids.get(against) else 0)
-  edit item = @items[@place(step.pick)]
-  has_failed = step.action is :flunk
+  (name, has_failed, at) = (step.rig.name, step.action is :flunk, @place(step.pick))
+  item = @items[at]
   known_as = item.former_ids.get(step.other % (item.former_ids.size + 1)) else item.id
+  sent = if step.run is :recent { @recent_time(step) } else { step.run.ran_at }
   reply = report(
     known_as,
-    step.rig.name,
-    wording,
+    name,
+    @wording_ids.get(against) else 0,
     if has_failed { "failed" } else { "passed" },
-    client,
-    step.run.ran_at,
+    @client(step),
+    sent,
   )
 
+  ran_at = time.parse(sent else "{now()}") else panic("it's a time")
   expect outcome(reply)
-    == if not item.marks.has(step.rig.name) {
+    == if not item.marks.has(name) {
       "not_linked"
     } else if against != item.stated {
       "wording_changed"
@@ -275,36 +316,45 @@ fn Model.report(edit self, step: Step, against: Stated) -> Reply {
   if known_as != item.id { @forwarded.add(outcome(reply)) }
   if reply.status() != 201 { return reply }
 
-  ran_at = time.parse(step.run.ran_at else reply.text_at("reported_at")) else panic("it's a time")
-  overtaken_by = item.keeps_out(step.rig.name, ran_at, has_failed)
-  expect reply.int_at("condition_id") == item.id and time.parse(reply.text_at("ran_at")) == ran_at
-  expect json.parse(reply.body).at("overtaken_by").opt_int() == overtaken_by
-  if overtaken_by is none {
-    item.marks[step.rig.name] = if has_failed { :failing } else { :passing }
-    item.results[step.rig.name] = (ran_at, reply.int_at("id"))
-  }
+  former = @stated_at(item, name, ran_at, counts_additions: false).map(it => it.0)
+  expect reply.int_at("condition_id") == item.id
+  expect time.parse(reply.text_at("ran_at")) == time.parse(sent else reply.text_at("reported_at"))
+  expect reply.int_at("wording_id") == @wording_ids.get(former else item.stated)
 
+  // Whatever the rule is, a run from before a rewording only counts for a twin that had none.
+  expect former is not none or item.steady_since <= ran_at
+  @singles.add(
+    @items[at].record(name, json.parse(reply.body).root(), has_failed, former is not none)
+  )
   reply
 }
 
 // What the condition said when this test's run began, if it has been reworded since. If it has been
 // added since, that's what it said first, and the Bool is true.
-fn Model.stated_at(self, item: Item, name: Text, ran_at: Moment) -> (Stated, Bool)? {
-  if item.added is some((added_at, first)) and added_at > ran_at { return (first, true) }
+fn Model.stated_at(
+  self,
+  item: Item,
+  name: Text,
+  ran_at: Moment,
+  counts_additions: Bool,
+) -> (Stated, Bool)? {
+  if counts_additions and item.added is some((added_at, first)) and added_at > ran_at {
+    return (first, true)
+  }
 
   own = item.rewordings.first_where(it => it.0 > ran_at).map(it => (it.1, false))
   sources = @retired.filter(it => item.sources.has(it.id)).sorted_by(it => it.id)
   tested = sources.filter(it => it.marks.has(name))
-  if tested.any(it => @stated_at(it, name, ran_at) is none) { return own }
   followed = if tested.is_empty() { sources } else { tested }
-  followed.filter_map(it => @stated_at(it, name, ran_at)).sorted_by(it => it.1).first() else own
+  formers = followed.filter_map(it => @stated_at(it, name, ran_at, counts_additions))
+  if formers.size < tested.size { own } else { formers.sorted_by(it => it.1).first() else own }
 }
 
 // The run began at one of the fixed times, or else before this step or an earlier one.
 fn Model.report_run(edit self, step: Step) -> Reply {
   (name, has_failed) = (step.rig.name, step.stated.words is :a)
   fixed = if step.other % 4 == 0 { step.run.ran_at } else { none }
-  sent = fixed else "{@began[max(@began.size - 1 - step.other, 0)]}"
+  sent = fixed else @recent_time(step)
   reply = report_all(name, if has_failed { "failed" } else { "passed" }, sent, @client(step))
   covered = @items.filter(item => item.marks.has(name)).sorted_by(item => item.id)
   expect outcome(reply) == if covered.is_empty() { "not_linked" } else { "201" }
@@ -313,30 +363,15 @@ fn Model.report_run(edit self, step: Step) -> Reply {
   expect ints_in(reply, "items", "condition_id") == ids_of(covered)
   ran_at = time.parse(sent) else panic("it's a time")
   for at, item in covered {
-    (added, former) = (json.parse(reply.json_at("items.{at}")), @stated_at(item, name, ran_at))
-    expect added.at("wording_id").int() == @wording_ids.get(former.map(it => it.0) else item.stated)
+    added = json.parse(reply.json_at("items.{at}"))
+    former = @stated_at(item, name, ran_at, counts_additions: true).map(it => it.0)
+    expect time.parse(added.at("ran_at").text()) == ran_at
+    expect added.at("wording_id").int() == @wording_ids.get(former else item.stated)
 
     // Whatever the rule is, a run never counts for a wording that came after it began.
     expect former is not none or item.stood_since <= ran_at
-    mark: Mark = match (former is none, has_failed) {
-      (true, true) => :failing
-      (true, false) => :passing
-      (false, true) => :stale_failure
-      (false, false) => :stale
-    }
-
-    overtaken_by = if mark is :stale and item.marks.get(name) != some(:stale) {
-      item.results.get(name).map(held => held.1)
-    } else {
-      item.keeps_out(name, ran_at, has_failed)
-    }
-
-    expect added.at("overtaken_by").opt_int() == overtaken_by
-    @reported.add((mark, overtaken_by is none))
-    if overtaken_by is none and edit @items.first_where(it => it.id == item.id) is some(live) {
-      live.marks[name] = mark
-      live.results[name] = (ran_at, added.at("id").int())
-    }
+    edit live = @items.first_where(it => it.id == item.id) else panic("it's covered")
+    @reported.add(live.record(name, added.root(), has_failed, former is not none))
   }
 
   reply
@@ -747,4 +782,35 @@ test "walks with late reports agree with the model, and meet each kind of result
   }
 
   expect reported.size == 8
+}
+
+test "walks with late single results agree with the model, and meet each kind, held and overtaken" {
+  set_time_limit(5m)
+  actions = [
+    Action.pass,
+    :pass,
+    :flunk,
+    :flunk,
+    :report_unchecked,
+    :reword,
+    :change_limit,
+    :add_requirement,
+    :split,
+    :merge,
+  ]
+  var singles = Set<(Mark, Bool)>()
+  for seed in 0..3 {
+    with_distinct_ids(() => {
+      var model = starting_model(), rng = random.new(seed), step = Step { action: :pass, pick: 0 }
+      for _ in 0..60 {
+        step = step_after(step, actions, :recent, edit rng)
+        _ = model.take_step(step)
+        model.compare(step)
+      }
+
+      singles.add_all(model.singles)
+    })
+  }
+
+  expect singles.size == 8
 }
