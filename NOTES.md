@@ -22,6 +22,8 @@ None.
 12. A report of a whole run is saved whole or not at all.
 13. A report gives no condition two results, even if a split or a merge races it, and never touches
     a condition that its test isn't linked to.
+14. A run from before a recorded rewording never verifies the new wording, singly or in a report,
+    unless an unchanged twin would have accepted it.
 
 ## Other rules
 - The team shares everything, so anyone who's signed in can read and change any requirement.
@@ -32,9 +34,10 @@ None.
   or whose pass is stale, doesn't hold it back.
 - Evidence goes stale on any change to the text or the limit, even a looser limit. Changing the
   wording back doesn't revive it.
-- `wording_id` alone says which wording a single result is for. So one that names the current
-  wording is current, even if it ran before the wording was changed and changed back. A report has
-  only `ran_at` to go by, so its result would be stale.
+- A single result whose condition was reworded since its `ran_at` is recorded as a report's would
+  be, even if the wording was changed back. Only rewordings whose times were recorded count, so one
+  from before its condition was added, or from before an upgrade, otherwise still counts. A twin
+  that was added since is therefore an unchanged one.
 - A report's result for a condition that was reworded after its run began names the wording that it
   had then, and is stale from the start. Such a pass never replaces a failure or a current pass, and
   such a failure still holds the condition back. The report's other results aren't affected.

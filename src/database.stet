@@ -264,5 +264,18 @@ pub Migrations is db.Schema {
     db.step("create_rewording", rewording_history).ignorable(),
     db.step("add_rewording_kind", "alter table rewording add kind text not null default 'recorded'")
       .ignorable(),
+
+    // Those that create_rewording made up are the ones that left the wording as it was.
+    db.step(
+      "mark_assumed_rewordings",
+      """
+        update rewording set kind = 'assumed'
+        where kind = 'recorded' and former_wording_id = coalesce(
+          (select later.former_wording_id from rewording later
+            where later.condition_id = rewording.condition_id and later.id > rewording.id
+            order by later.id limit 1),
+          (select wording_id from condition where condition.id = rewording.condition_id))
+        """,
+    ).ignorable(),
   ]
 }

@@ -104,12 +104,18 @@ fn record_result(
   test: TestName,
   new: NewResult,
 ) -> Created<Recorded> {
-  // The database can't check this, since the row below always has the condition's own wording.
+  // It's judged by the sender's outcome and wording, or as stale exactly if a rewording was found.
   claim before Condition.record(_, named, given) {
     named == test
-      and given.wording == new.wording_id
       and given.outcome == new.outcome
-      and not given.is_stale
+      and if given.is_stale {
+        last rewordings.for_single(_, _, asked, _) returned found
+          and asked == test
+          and found == given.wording
+      } else {
+        given.wording == new.wording_id
+          and every rewordings.for_single(_, _, _, _) returned found { found is none }
+      }
   }
 
   ran_at = if new.ran_at is some(sent) { time_of_run(edit tx, sent) } else { none }
@@ -117,22 +123,28 @@ fn record_result(
   // A rig may not have heard of a split or a merge.
   addressed = conditions.find(edit tx, id)
   stored = lineage.live_heir(edit tx, addressed)
+  former = if ran_at is some(began) and new.wording_id == stored.wording_id {
+    rewordings.for_single(edit tx, stored.id, test, began)
+  } else {
+    none
+  }
 
   // If the run was against another wording, `record` refuses it, and this is rolled back.
   added = row.required(tx.execute_one<TestResult>("""
     insert into {access.results()}
-      (test, condition_id, wording_id, outcome, reference, reported_by, ran_at)
+      (test, condition_id, wording_id, arrived_stale, outcome, reference, reported_by, ran_at)
     values (
-      {test}, {stored.id}, {stored.wording_id}, {new.outcome}, {new.reference}, {caller.account},
-      {ran_at})
+      {test}, {stored.id}, {former else stored.wording_id}, {former is not none}, {new.outcome},
+      {new.reference}, {caller.account}, {ran_at})
     returning {shown_columns}
     """))
 
   run = Evidence {
     result_id: added.id.value,
-    wording: new.wording_id,
+    wording: former else new.wording_id,
     outcome: new.outcome,
     ran_at: added.ran_at,
+    is_stale: former is not none,
   }
 
   var overtaken_by: Int? = none
@@ -149,7 +161,7 @@ fn record_report(caller: Member, edit tx: Tx, test: TestName, new: NewReport) ->
   claim before conditions.record_all(_, covered, named, given) {
     named == test
       and given.size == covered.size
-      and last rewordings.since(_, ids, asked, began) returned found
+      and last rewordings.for_report(_, ids, asked, began) returned found
       and ids == covered.map(it => it.id)
       and asked == test
       and every at in 0..given.size {
@@ -166,7 +178,7 @@ fn record_report(caller: Member, edit tx: Tx, test: TestName, new: NewReport) ->
   }
 
   // A condition that was reworded or added after the run began gets a stale result.
-  former = rewordings.since(edit tx, rows.map(it => it.id), test, ran_at)
+  former = rewordings.for_report(edit tx, rows.map(it => it.id), test, ran_at)
   added = tx.execute_all<TestResult>("""
     insert into {access.results()}
       (test, condition_id, wording_id, arrived_stale, outcome, reference, reported_by, ran_at)

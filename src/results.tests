@@ -234,7 +234,7 @@ test "a stale pass keeps out an older pass, and never a failure" {
     expect status_of(1) == "stale"
     expect overtaken_by(report_run(1, "passed", "09:30:00")) == held and status_of(1) == "stale"
     _ = report_run(1, "failed", "09:00:00")
-    expect status_of(1) == "failing"
+    expect status_of(1) == "stale_failure"
   })
 }
 

@@ -1,12 +1,13 @@
-// What conditions said when a run began. A report names no wording, so only this keeps a late
-// upload from counting for a limit that it never ran against.
+// What conditions said when a run began, which keeps a late upload from counting for a limit that
+// it never ran against.
 import sql { Row }
 import server/db { Tx }
 import server/row
 import ./access
 
-// For a condition that was `added`, the former wording is its first.
-type Kind = recorded | added
+// An upgrade `assumed` one for each condition, since earlier ones left no record. For a condition
+// that was `added`, the former wording is its first.
+type Kind = recorded | assumed | added
 Kind is Row
 
 data Rewording is Row { condition_id: Int, former_wording_id: Int, kind: Kind }
@@ -22,7 +23,7 @@ pub fn note_added(edit tx: Tx, ids: [Int], wording_ids: [Int]) {
 
 // ## Loading
 
-// `since` has its rewordings since the run began, in order.
+// `since` has its rewordings since the run began, of the kinds that were asked for, in order.
 data Ancestor { id: Int, became: Int?, had_test: Bool, since: List<Rewording> }
 data AncestorRow is Row { id: Int, became: Int?, had_test: Bool }
 
@@ -35,6 +36,7 @@ fn ancestry(
   first_heir: Int,
   test: Text,
   ran_at: Moment,
+  kinds: [Kind],
 ) -> List<Ancestor> {
   rows = tx.all<AncestorRow>("""
     with recursive ancestry as (
@@ -51,7 +53,8 @@ fn ancestry(
   found = tx.all<Rewording>("""
     select own.* from unnest({rows.map(it => it.id)}::bigint[]) as wanted (id), lateral (
       select * from {access.rewordings()}
-      where rewording.condition_id = wanted.id and reworded_at > {ran_at} order by rewording.id) own
+      where rewording.condition_id = wanted.id and reworded_at > {ran_at} and kind = any({kinds})
+      order by rewording.id) own
     order by own.id
     """)
 
@@ -118,12 +121,18 @@ fn former_wordings(ancestors: [Ancestor]) -> Map<Int, Int> {
 
 // The wording that a report names for each of these live conditions, by id, if it has been reworded
 // or added since the run began.
-pub fn since(edit tx: Tx, ids: [Int], test: Text, ran_at: Moment) -> Map<Int, Int> {
+pub fn for_report(edit tx: Tx, ids: [Int], test: Text, ran_at: Moment) -> Map<Int, Int> {
   // No earlier split or merge can have passed such a change on, so a long history costs nothing.
   first_heir = row.required(tx.one<Int?>("""
     select min((select became from {access.conditions()} where condition.id = rewording.condition_id))
     from {access.rewordings()} where reworded_at > {ran_at}
     """))
 
-  former_wordings(ancestry(edit tx, ids, first_heir else Int.max_value(), test, ran_at))
+  former_wordings(ancestry(edit tx, ids, first_heir else Int.max_value(), test, ran_at, Kind.all))
+}
+
+// The wording that a single result is stale for, if its live condition has been reworded since the
+// run began. Only what was recorded counts, so that past results can be entered.
+pub fn for_single(edit tx: Tx, id: Int, test: Text, ran_at: Moment) -> Int? {
+  former_wordings(ancestry(edit tx, [id], first_heir: 0, test, ran_at, [:recorded])).get(id)
 }
