@@ -267,3 +267,44 @@ test "in an older database, a single result is only held to the rewordings that 
     }
   })
 }
+
+// ## Single results that name an earlier wording
+
+test "a late failure may name the wording that it saw, and holds the condition back" {
+  with_fuel(() => {
+    _ = (link(1, "HIL-9"), add_logging())
+    began = read_clock()
+    _ = (reword(1, "{fuel}.", 20), split_into(1, [[1], [2]]))
+    expect report(1, "HIL-9", 3, "passed").status() == 201 and is_verified(2)
+
+    for (wording, ran_at) in [(1, none), (1, some(read_clock())), (2, some(began))] {
+      refused = report(1, "HIL-204", wording, "failed", ran_at: ran_at)
+      expect refused.status() == 409 and refused.text_at("code") == "wording_changed"
+    }
+
+    late = report(1, "HIL-204", 1, "failed", ran_at: began)
+    expect late.status() == 201
+    expect late.int_at("condition_id") == 3 and late.int_at("wording_id") == 1
+    expect status_of(3) == "stale_failure" and not is_verified(2)
+  })
+}
+
+test "after twins fold, a single result may name what either said at its time, and nothing else" {
+  with_fuel(() => {
+    // When the run began, the three twins had wordings 1, 3 and 4. They fold at 4, and then get 6.
+    _ = (link(add_fuel(30), "HIL-204"), reword(2, fuel, 25), link(add_fuel(15), "HIL-204"))
+    began = read_clock()
+    _ = (reword(1, fuel, 18), reword(1, fuel, 15), reword(2, fuel, 15))
+    _ = (merge_pair(1, 2), merge_pair(3, 4))
+
+    // The unchanged twin doesn't make a pass at another limit count.
+    for wording in [1, 3] {
+      expect report(1, "HIL-204", wording, "passed", ran_at: began).int_at("wording_id") == wording
+      expect status_of(5) == "stale"
+    }
+
+    _ = reword(5, fuel, 10)
+    expect [1, 2, 3, 4, 5, 6].map(it => report(5, "HIL-204", it, "failed", ran_at: began).status())
+      == [201, 409, 201, 201, 409, 201]
+  })
+}
