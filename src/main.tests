@@ -41,6 +41,7 @@ type Action =
   | pass
   | flunk
   | report_unchecked
+  | report_past
   | report_run
   | review
   | reword
@@ -89,6 +90,7 @@ data Item {
   reviews: Map<Int, Bool> = Map(),
   rewordings: List<(Moment, Stated)> = [],
   sources: List<Int> = [],
+  lines: List<List<(Moment, Stated)>> = [[]],  // all the rewordings since each twin was added
 }
 
 // The live conditions when it was taken, and each as the server showed it then.
@@ -108,7 +110,8 @@ type Model {
   baselines: List<Baseline> = [],
   began: List<Moment> = [],
   reported: Set<(Mark, Bool)> = Set(),  // each kind of result in a report, and whether it was held
-  singles: Set<(Mark, Bool)> = Set(),   // the same for single results
+  singles: Set<(Mark, Bool)> = Set(),  // the same for single results
+  named_earlier: Set<(Bool, Bool)> = Set(),  // whether each such failed, and was for a retired id
 }
 
 fn now() -> Moment { Moment.from_ms(checkpoint().at) }
@@ -125,6 +128,7 @@ fn Item.status(self) -> Text {
 fn Item.reword(edit self, stated: Stated) {
   if stated == @stated { return }
   @rewordings.push((now(), @stated))
+  for edit line in @lines { line.push((now(), @stated)) }
   @stood_since = now()
   @steady_since = now()
   @stated = stated
@@ -139,6 +143,7 @@ fn Item.absorb(edit self, twin: Item) {
   @past.add_all(twin.past)
   @former_ids.extend(twin.former_ids)
   @sources.extend(twin.sources)
+  @lines.extend(twin.lines)
   @stood_since = min(@stood_since, twin.stood_since)
   @steady_since = min(@steady_since, twin.steady_since)
   for id, is_current in twin.reviews { @reviews[id] = is_current or @reviews.get(id) == true }
@@ -147,6 +152,12 @@ fn Item.absorb(edit self, twin: Item) {
     @marks[name] = mark
     if twin.results.get(name) is some(held) { @results[name] = held }
   }
+}
+
+// Whether it, or any twin that was folded into it, said this at that time and has been reworded
+// since.
+fn Item.said(self, stated: Stated, at: Moment) -> Bool {
+  @lines.any(line => line.first_where(it => it.0 > at).map(it => it.1) == stated)
 }
 
 fn Item.rank(self, name: Text) -> (Int, (Moment, Int)) {
@@ -289,8 +300,8 @@ fn Model.unlink(edit self, step: Step) -> Reply {
 fn Model.recent_time(self, step: Step) -> Text { "{@began[max(@began.size - 1 - step.other, 0)]}" }
 
 // A rig may know a condition by any id that it has had, and that makes no difference.
-fn Model.report(edit self, step: Step, against: Stated) -> Reply {
-  (name, has_failed, at) = (step.rig.name, step.action is :flunk, @place(step.pick))
+fn Model.report(edit self, step: Step, against: Stated, has_failed: Bool) -> Reply {
+  (name, at) = (step.rig.name, @place(step.pick))
   item = @items[at]
   known_as = item.former_ids.get(step.other % (item.former_ids.size + 1)) else item.id
   sent = if step.run is :recent { @recent_time(step) } else { step.run.ran_at }
@@ -307,7 +318,7 @@ fn Model.report(edit self, step: Step, against: Stated) -> Reply {
   expect outcome(reply)
     == if not item.marks.has(name) {
       "not_linked"
-    } else if against != item.stated {
+    } else if against != item.stated and not item.said(against, ran_at) {
       "wording_changed"
     } else {
       "201"
@@ -316,7 +327,13 @@ fn Model.report(edit self, step: Step, against: Stated) -> Reply {
   if known_as != item.id { @forwarded.add(outcome(reply)) }
   if reply.status() != 201 { return reply }
 
-  former = @stated_at(item, name, ran_at, counts_additions: false).map(it => it.0)
+  former = if against != item.stated {
+    @named_earlier.add((has_failed, known_as != item.id))
+    some(against)
+  } else {
+    @stated_at(item, name, ran_at, counts_additions: false).map(it => it.0)
+  }
+
   expect reply.int_at("condition_id") == item.id
   expect time.parse(reply.text_at("ran_at")) == time.parse(sent else reply.text_at("reported_at"))
   expect reply.int_at("wording_id") == @wording_ids.get(former else item.stated)
@@ -479,9 +496,19 @@ fn Model.take_step(edit self, step: Step) -> Reply {
     :unlink => @unlink(step)
     :pass | :flunk => {
       _ = @link(step)
-      @report(step, against: current)
+      @report(step, against: current, has_failed: step.action is :flunk)
     }
-    :report_unchecked => @report(step, against: Stated { ..current, limit: step.stated.limit })
+    :report_unchecked => {
+      against = Stated { ..current, limit: step.stated.limit }
+      @report(step, against, has_failed: false)
+    }
+    :report_past => {
+      // It names something that the condition or a twin said lately, though maybe not at that time.
+      past = @items[@place(step.pick)].lines.flat_map(line => line).sorted_by(it => it.0).reversed()
+      against = past.get(Int(step.stated.limit)).map(it => it.1) else past.first().map(it => it.1)
+      _ = @link(step)
+      @report(step, against else current, has_failed: step.stated.words is :a)
+    }
     :report_run => @report_run(step)
     :review => @review(step)
     :reword => @reword(step, Stated { ..current, words: step.stated.words })
@@ -707,7 +734,7 @@ fn step_after(last: Step, actions: [Action], run: Run, edit rng: random.Rng) -> 
 test "long walks agree with the model, and meet every answer as both kinds of user" {
   set_time_limit(5m)
   var met = Set<(Action, Text, Bool)>(), forwarded = Set<Text>(), changes = Set<Text>()
-  actions = Action.all.filter(it => it is not :report_run)  // Reports have a walk of their own.
+  actions = Action.all.filter(it => it is not :report_past | :report_run)  // These have their own.
   for seed in 0..4 {
     with_distinct_ids(() => {
       var model = starting_model(), rng = random.new(seed), step = Step { action: :pass, pick: 0 }
@@ -791,14 +818,17 @@ test "walks with late single results agree with the model, and meet each kind, h
     :pass,
     :flunk,
     :flunk,
-    :report_unchecked,
+    :report_past,
+    :report_past,
+    :report_past,
     :reword,
+    :change_limit,
     :change_limit,
     :add_requirement,
     :split,
     :merge,
   ]
-  var singles = Set<(Mark, Bool)>()
+  var singles = Set<(Mark, Bool)>(), named_earlier = Set<(Bool, Bool)>()
   for seed in 0..3 {
     with_distinct_ids(() => {
       var model = starting_model(), rng = random.new(seed), step = Step { action: :pass, pick: 0 }
@@ -809,8 +839,9 @@ test "walks with late single results agree with the model, and meet each kind, h
       }
 
       singles.add_all(model.singles)
+      named_earlier.add_all(model.named_earlier)
     })
   }
 
-  expect singles.size == 8
+  expect singles.size == 8 and named_earlier.size == 4
 }
