@@ -38,6 +38,8 @@ None.
   be, even if the wording was changed back. Only rewordings whose times were recorded count, so one
   from before its condition was added, or from before an upgrade, otherwise still counts. A twin
   that was added since is therefore an unchanged one.
+- Where twins were folded, a single result may name what any of them said at its `ran_at`, whichever
+  it's sent for. One that names an earlier wording is stale even if another twin is unchanged.
 - A report's result for a condition that was reworded after its run began names the wording that it
   had then, and is stale from the start. Such a pass never replaces a failure or a current pass, and
   such a failure still holds the condition back. The report's other results aren't affected.

@@ -95,7 +95,9 @@ token, which makes a new one each time.
 
 A wording is `{text, limit?: {min?, max?, unit?}}`, and its bounds are inclusive. A single result
 or a review names the wording that it saw, and gets 409 `wording_changed` if that isn't the current
-one.
+one. But a result with a `ran_at` may name the one that its condition had then, even before a split
+or a merge. If the condition has been reworded since, the result is stale whichever it names, and is
+recorded for the earlier one.
 
 A result's `ran_at` is when its run began, as an RFC 3339 time with an offset. It's kept to the
 microsecond, and shown in UTC. One that's malformed, or ahead of the database's clock, gets 400.

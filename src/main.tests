@@ -346,6 +346,18 @@ fn Model.report(edit self, step: Step, against: Stated, has_failed: Bool) -> Rep
   reply
 }
 
+// Picks the condition that was reworded last, and names something that it or a twin said lately,
+// though maybe not when the run began.
+fn Model.report_past(edit self, step: Step) -> Reply {
+  pasts =
+    @items.first_items(12).map(item => item.lines.flat_map(line => line).sorted_by(it => it.0))
+  at = pasts.find_max_by(past => past.last().map(it => it.0) else Moment.epoch()) else 0
+  against = pasts[at].last_items(Int(step.stated.limit) + 1).first().map(it => it.1)
+  aimed = Step { ..step, pick: at }
+  _ = @link(aimed)
+  @report(aimed, against else @items[at].stated, has_failed: step.pick % 2 == 0)
+}
+
 // What the condition said when this test's run began, if it has been reworded since. If it has been
 // added since, that's what it said first, and the Bool is true.
 fn Model.stated_at(
@@ -502,13 +514,7 @@ fn Model.take_step(edit self, step: Step) -> Reply {
       against = Stated { ..current, limit: step.stated.limit }
       @report(step, against, has_failed: false)
     }
-    :report_past => {
-      // It names something that the condition or a twin said lately, though maybe not at that time.
-      past = @items[@place(step.pick)].lines.flat_map(line => line).sorted_by(it => it.0).reversed()
-      against = past.get(Int(step.stated.limit)).map(it => it.1) else past.first().map(it => it.1)
-      _ = @link(step)
-      @report(step, against else current, has_failed: step.stated.words is :a)
-    }
+    :report_past => @report_past(step)
     :report_run => @report_run(step)
     :review => @review(step)
     :reword => @reword(step, Stated { ..current, words: step.stated.words })
@@ -829,7 +835,7 @@ test "walks with late single results agree with the model, and meet each kind, h
     :merge,
   ]
   var singles = Set<(Mark, Bool)>(), named_earlier = Set<(Bool, Bool)>()
-  for seed in 0..3 {
+  for seed in 0..5 {
     with_distinct_ids(() => {
       var model = starting_model(), rng = random.new(seed), step = Step { action: :pass, pick: 0 }
       for _ in 0..60 {

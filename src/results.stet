@@ -108,13 +108,14 @@ fn record_result(
   claim before Condition.record(_, named, given) {
     named == test
       and given.outcome == new.outcome
-      and if given.is_stale {
-        last rewordings.for_single(_, _, asked, _) returned found
-          and asked == test
-          and found == given.wording
+      and if new.ran_at is none {
+        given.wording == new.wording_id and not given.is_stale
       } else {
-        given.wording == new.wording_id
-          and every rewordings.for_single(_, _, _, _) returned found { found is none }
+        last rewordings.for_single(_, _, asked, seen, _) returned found
+          and asked == test
+          and seen == new.wording_id
+          and given.wording == (found else seen)
+          and given.is_stale == (found is not none)
       }
   }
 
@@ -123,13 +124,13 @@ fn record_result(
   // A rig may not have heard of a split or a merge.
   addressed = conditions.find(edit tx, id)
   stored = lineage.live_heir(edit tx, addressed)
-  former = if ran_at is some(began) and new.wording_id == stored.wording_id {
-    rewordings.for_single(edit tx, stored.id, test, began)
+  former = if ran_at is some(began) {
+    rewordings.for_single(edit tx, stored, test, new.wording_id, began)
   } else {
     none
   }
 
-  // If the run was against another wording, `record` refuses it, and this is rolled back.
+  // If it names any other wording, `record` refuses it, and this is rolled back.
   added = row.required(tx.execute_one<TestResult>("""
     insert into {access.results()}
       (test, condition_id, wording_id, arrived_stale, outcome, reference, reported_by, ran_at)

@@ -4,6 +4,7 @@ import sql { Row }
 import server/db { Tx }
 import server/row
 import ./access
+import ./conditions { ConditionRow }
 
 // An upgrade `assumed` one for each condition, since earlier ones left no record. For a condition
 // that was `added`, the former wording is its first.
@@ -119,6 +120,28 @@ fn former_wordings(ancestors: [Ancestor]) -> Map<Int, Int> {
   found
 }
 
+// What a condition and each twin that was folded into it said when the run began, if that has been
+// reworded since.
+fn earlier_wordings(ancestors: [Ancestor]) -> Set<Int> {
+  // An heir only starts with a wording of that time if one of its sources retired with one.
+  var found = Set<Int>(), starts_with_one = Map<Int, Bool>()
+  for it in ancestors {
+    var has_one = starts_with_one.swap_remove(it.id) else true
+    if has_one and it.since.first() is some(rewording) {
+      found.add(rewording.former_wording_id)
+      has_one = false
+    }
+
+    if it.became is some(heir) {
+      starts_with_one[heir] = has_one or starts_with_one.get(heir) == true
+    }
+  }
+
+  found
+}
+
+// ## For the routes
+
 // The wording that a report names for each of these live conditions, by id, if it has been reworded
 // or added since the run began.
 pub fn for_report(edit tx: Tx, ids: [Int], test: Text, ran_at: Moment) -> Map<Int, Int> {
@@ -133,6 +156,11 @@ pub fn for_report(edit tx: Tx, ids: [Int], test: Text, ran_at: Moment) -> Map<In
 
 // The wording that a single result is stale for, if its live condition has been reworded since the
 // run began. Only what was recorded counts, so that past results can be entered.
-pub fn for_single(edit tx: Tx, id: Int, test: Text, ran_at: Moment) -> Int? {
-  former_wordings(ancestry(edit tx, [id], first_heir: 0, test, ran_at, [:recorded])).get(id)
+pub fn for_single(edit tx: Tx, live: ConditionRow, test: Text, named: Int, ran_at: Moment) -> Int? {
+  // A result for an earlier wording is never put down to another.
+  claim if succeeds and named != live.wording_id and result is some(wording) { wording == named }
+
+  ancestors = ancestry(edit tx, [live.id], first_heir: 0, test, ran_at, [:recorded])
+  if named == live.wording_id { return former_wordings(ancestors).get(live.id) }
+  if earlier_wordings(ancestors).has(named) { named } else { none }
 }
