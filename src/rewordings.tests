@@ -2,7 +2,7 @@ import keys
 import sql
 import tasks
 import server/db { Schema }
-import server/scenarios { Reply, checkpoint }
+import server/scenarios { Reply, checkpoint, set_peer, wait }
 import server/test_db
 import ./database
 import ./helpers {
@@ -306,5 +306,35 @@ test "after twins fold, a single result may name what either said at its time, a
     _ = reword(5, fuel, 10)
     expect [1, 2, 3, 4, 5, 6].map(it => report(5, "HIL-204", it, "failed", ran_at: began).status())
       == [201, 409, 201, 201, 409, 201]
+  })
+}
+
+// ## Runs that begin while a change is being saved
+
+fn has_wording(condition: Int, wording: Int) -> Bool {
+  reply = lead().get("/conditions/{condition}")
+  reply.status() == 200 and reply.int_at("wording.id") == wording
+}
+
+// Sends a change that gives the condition wording 2, through a slow database. Returns the last time
+// after which the service still didn't show that.
+fn last_time_before(condition: Int, change: concurrent fn() -> Reply) -> Text {
+  set_peer("sql", :slow(10ms))
+  times = tasks.map_index(30, at => {
+    wait(10ms * at)
+    now = read_clock()
+    is_shown = if at == 0 { change().status() >= 300 } else { has_wording(condition, 2) }
+    if is_shown { none } else { some(now) }
+  })
+
+  set_peer("sql", :ok)
+  expect times.first() is some(some(_)) and times.last() is some(none)
+  times.filter_map(it => it).last() else panic("the first is there")
+}
+
+test "a run that begins while a rewording is being saved is stale" {
+  with_fuel(() => {
+    began = last_time_before(1, () => reword(1, fuel, 15))
+    expect report_all("HIL-204", "passed", began).status() == 201 and status_of(1) == "stale"
   })
 }
