@@ -338,3 +338,74 @@ test "a run that begins while a rewording is being saved is stale" {
     expect report_all("HIL-204", "passed", began).status() == 201 and status_of(1) == "stale"
   })
 }
+
+// Each way for a condition to get wording 2.
+table Change      | condition: Int {
+  rewording       | 1
+  new_condition   | 2
+  new_requirement | 2
+}
+
+fn Change.send(self) -> Reply {
+  (client, stated) = (lead().with_header("idempotency-key", "k"), wording_json(fuel, 15))
+  match self {
+    :rewording => client.put("/conditions/1/wording", stated)
+    :new_condition => client.post("/requirements/1/conditions", stated)
+    :new_requirement =>
+      client.post("/requirements", `{"title":"New","conditions":[` + stated + "]}")
+  }
+}
+
+fn status_after_pass(condition: Int, began: Text) -> Text {
+  _ = link(condition, "HIL-204")
+  expect report_all("HIL-204", "passed", began).status() == 201
+  status_of(condition)
+}
+
+test "whichever route brings a wording, a run only counts for it once the service shows it" {
+  change = each(Change.all)
+  with_fuel(() => {
+    during = last_time_before(change.condition, () => change.send())
+    after = read_clock()
+    if change is :rewording {
+      expect report(1, "HIL-204", 2, "passed", ran_at: during).int_at("wording_id") == 1
+    }
+
+    expect status_after_pass(change.condition, during) == "stale"
+    expect status_after_pass(change.condition, after) == "passing"
+  })
+}
+
+test "a run that begins while a rewording is being saved may name whichever wording it saw" {
+  with_fuel(() => {
+    set_peer("sql", :slow(10ms))
+    seen = tasks.map_index(60, at => {
+      wait(5ms * at)
+      if at == 0 { _ = reword(1, fuel, 15) }
+      before = read_clock()
+      if wording_of(1) == 1 { (1, before) } else { (2, read_clock()) }
+    })
+
+    set_peer("sql", :ok)
+    _ = reword(1, fuel, 10)
+    for (wording, began) in seen {
+      expect report(1, "HIL-204", wording, "failed", ran_at: began).int_at("wording_id") == wording
+    }
+  })
+}
+
+test "whatever fails during a change, an earlier run is stale, and one after its answer counts" {
+  set_time_limit(5m)
+  change = each(Change.rewording, Change.new_condition)
+  with_fuel(() => {
+    before = read_clock()
+
+    // If the date went back, nothing could tell a later run from an earlier one.
+    first = simulate(except: [:clock_jump], () => change.send())
+    if first.end is not :status(200) | :status(201) { expect change.send().status() < 300 }
+
+    after = read_clock()
+    expect status_after_pass(change.condition, before) == "stale"
+    expect status_after_pass(change.condition, after) == "passing"
+  })
+}
