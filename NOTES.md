@@ -7,7 +7,7 @@ None.
 1. When I split a requirement, each of its conditions ends up in exactly one successor.
 2. A requirement is verified only when every condition has a passing result against its current
    wording.
-3. A retired number is never reused, and always leads me to its successors.
+3. A retired number is never reused, and always leads me to its successors, however long its history.
 4. Splitting or merging never makes up evidence, loses a link or hides a failure.
 5. When a limit changes, the evidence from before the change stops counting.
 6. The lead's list has every live condition that isn't passing, and no other.
@@ -50,6 +50,11 @@ None.
 - A report of a run from before the upgrade that added reports is stale, though it names the wording
   at the upgrade, unless the condition then held a current result that was reported for it before
   the run began. Nothing recorded when a condition was reworded until then.
+- A rewording or a new condition takes effect for runs once the service shows it, and before its
+  request returns. A run that begins in between is stale, and a single result may name either wording.
+- If such a request is cut off just after it's saved, it gets a 5xx or no answer. Runs that begin
+  afterward are then stale for that condition for up to a minute, or until a copy starts or any
+  condition is added or reworded, as by sending it again.
 - A rewording since a run began is followed through splits and merges. Where twins were folded,
   those that had the test are followed, and the result is current if one of them wasn't reworded. If
   neither had the test, it's stale if either was reworded.

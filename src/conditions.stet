@@ -163,6 +163,8 @@ pub fn change(edit tx: Tx, stored: ConditionRow, apply: fn(edit Condition) fails
     update {access.conditions()}
     set wording_id = {condition.wording}, status = {condition.status()} where id = {stored.id}
     """)
+
+  if condition.wording != stored.wording_id { rewordings.note_reworded(edit tx, stored.id) }
 }
 
 // Gives each of these live conditions the test's result that's beside it, and returns the result

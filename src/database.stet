@@ -277,5 +277,15 @@ pub Migrations is db.Schema {
           (select wording_id from condition where condition.id = rewording.condition_id))
         """,
     ).ignorable(),
+
+    // The new wording was first shown between reworded_at and this.
+    db.step(
+      "add_rewording_shown_by",
+      """
+        alter table rewording add shown_by timestamptz not null default statement_timestamp();
+        update rewording set shown_by = reworded_at;
+        create index rewording_by_showing on rewording (shown_by)
+        """,
+    ).ignorable(),
   ]
 }

@@ -6,12 +6,13 @@ import server/verbs { Verbs }
 import ./access { Bearer, Member }
 import ./conditions { ConditionView }
 import ./requirements { RequirementView }
+import ./settling
 import ./wordings { NewWording, Sentence }
 
 pub fn add_routes(edit router: http.Router<Bearer>) {
   router.change("PUT /requirements/:number/title", retitle)
-  router.change("POST /requirements/:number/conditions", add_condition)
-  router.change("PUT /conditions/:id/wording", reword_condition)
+  settling.change(edit router, "POST /requirements/:number/conditions", add_condition)
+  settling.change(edit router, "PUT /conditions/:id/wording", reword_condition)
 }
 
 data NewTitle is Json { title: Sentence }

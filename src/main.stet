@@ -20,6 +20,7 @@ import ./coverage
 import ./editing
 import ./results
 import ./requirements
+import ./rewordings
 import ./wordings
 
 fn add_routes(edit router: http.Router<Bearer>) {
@@ -59,6 +60,9 @@ fn main() {
   // splits and merges take seconds.
   opened.max_write_pause = 10s
   opened.migrate<database.Migrations>()
+
+  // The last run may have been stopped just after it saved a new wording.
+  with Db = opened { rewordings.settle() }
 
   // Up to four cores serve requests. They share what's created above, and the database's
   // connections. Each has its own copy of anything that's created inside this call.

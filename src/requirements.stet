@@ -11,13 +11,16 @@ import ./access { Bearer, Member, Requirements }
 import ./conditions { ConditionView }
 import ./evidence
 import ./lineage
+import ./settling
 import ./wordings { NewWording, Sentence }
 
 pub fn add_routes(edit router: http.Router<Bearer>) {
   router.read("GET /requirements", list_requirements)
   router.query("GET /requirements/:number", show_requirement)
   router.query("GET /conditions/:id", show_condition)
-  router.with(wordings.many_texts, large => { large.change("POST /requirements", add_requirement) })
+  router.with(wordings.many_texts, large => {
+    settling.change(edit large, "POST /requirements", add_requirement)
+  })
 }
 
 pub type Retirement = split | merge

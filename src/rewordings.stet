@@ -11,15 +11,40 @@ import ./conditions { ConditionRow }
 type Kind = recorded | assumed | added
 Kind is Row
 
-data Rewording is Row { condition_id: Int, former_wording_id: Int, kind: Kind }
+data Rewording is Row { condition_id: Int, former_wording_id: Int, kind: Kind, is_after_run: Bool }
+
+// ## Recording
+// A new wording is only shown once its transaction has committed, and no statement in that can know
+// when. So it's saved as shown by a time that's past the request's limit, and then `settle`d.
+
+const longest_request = 1m
 
 // Notes that these conditions are new. A split's or a merge's copies aren't.
 pub fn note_added(edit tx: Tx, ids: [Int], wording_ids: [Int]) {
   tx.execute("""
-    insert into {access.rewordings()} (condition_id, former_wording_id, kind, reworded_at)
-    select id, wording_id, {Kind.added}, statement_timestamp()
+    insert into {access.rewordings()} (condition_id, former_wording_id, kind, reworded_at, shown_by)
+    select id, wording_id, {Kind.added}, statement_timestamp(),
+      statement_timestamp() + {longest_request}
     from unnest({ids}::bigint[], {wording_ids}::bigint[]) as added (id, wording_id)
     """)
+}
+
+// The database has just recorded this condition's rewording, as if it were already shown.
+pub fn note_reworded(edit tx: Tx, id: Int) {
+  tx.must_change("""
+    update {access.rewordings()} set shown_by = statement_timestamp() + {longest_request}
+    where condition_id = {id}
+      and id = (select max(own.id) from {access.rewordings()} own where own.condition_id = {id})
+    """)
+}
+
+// Whatever this can see has committed, so it's shown by now. That includes what another request
+// left when it was cut off. It isn't serializable, so that it never makes a report run again.
+pub fn settle() {
+  db.read_committed(tx => tx.execute("""
+    update {access.rewordings()} set shown_by = least(shown_by, (select clock_timestamp()))
+    where shown_by > now()
+    """))
 }
 
 // ## Loading
@@ -53,8 +78,8 @@ fn ancestry(
 
   found = tx.all<Rewording>("""
     select own.* from unnest({rows.map(it => it.id)}::bigint[]) as wanted (id), lateral (
-      select * from {access.rewordings()}
-      where rewording.condition_id = wanted.id and reworded_at > {ran_at} and kind = any({kinds})
+      select *, reworded_at > {ran_at} as is_after_run from {access.rewordings()}
+      where rewording.condition_id = wanted.id and shown_by > {ran_at} and kind = any({kinds})
       order by rewording.id) own
     order by own.id
     """)
@@ -127,9 +152,11 @@ fn earlier_wordings(ancestors: [Ancestor]) -> Set<Int> {
   var found = Set<Int>(), starts_with_one = Map<Int, Bool>()
   for it in ancestors {
     var has_one = starts_with_one.swap_remove(it.id) else true
-    if has_one and it.since.first() is some(rewording) {
-      found.add(rewording.former_wording_id)
-      has_one = false
+    for rewording in it.since {
+      if has_one { found.add(rewording.former_wording_id) }
+
+      // A run that began while one was being saved may have seen the next wording.
+      if rewording.is_after_run { has_one = false }
     }
 
     if it.became is some(heir) {
@@ -148,7 +175,7 @@ pub fn for_report(edit tx: Tx, ids: [Int], test: Text, ran_at: Moment) -> Map<In
   // No earlier split or merge can have passed such a change on, so a long history costs nothing.
   first_heir = row.required(tx.one<Int?>("""
     select min((select became from {access.conditions()} where condition.id = rewording.condition_id))
-    from {access.rewordings()} where reworded_at > {ran_at}
+    from {access.rewordings()} where shown_by > {ran_at}
     """))
 
   former_wordings(ancestry(edit tx, ids, first_heir else Int.max_value(), test, ran_at, Kind.all))

@@ -2,7 +2,7 @@ import keys
 import sql
 import tasks
 import server/db { Schema }
-import server/scenarios { Reply, checkpoint, set_peer, wait }
+import server/scenarios { Reply, checkpoint, kill, set_peer, start, wait }
 import server/test_db
 import ./database
 import ./helpers {
@@ -402,10 +402,26 @@ test "whatever fails during a change, an earlier run is stale, and one after its
 
     // If the date went back, nothing could tell a later run from an earlier one.
     first = simulate(except: [:clock_jump], () => change.send())
-    if first.end is not :status(200) | :status(201) { expect change.send().status() < 300 }
+    answer = if first.end is :status(200) | :status(201) { first } else { change.send() }
 
-    after = read_clock()
-    expect status_after_pass(change.condition, before) == "stale"
-    expect status_after_pass(change.condition, after) == "passing"
+    // A try that was rolled back may have used up an id.
+    (id, after) = (answer.int_at("id"), read_clock())
+    expect status_after_pass(id, before) == "stale" and status_after_pass(id, after) == "passing"
+  })
+}
+
+test "a rewording that was cut off only keeps runs stale until a restart, or for a minute" {
+  set_time_limit(5m)
+  restarts = each(false, true)
+  with_fuel(() => {
+    _ = simulate(only: [:lost_request, :lost_reply], () => reword(1, fuel, 15))
+    if restarts {
+      kill()
+      start([])
+    } else {
+      wait(1m)
+    }
+
+    expect status_after_pass(1, read_clock()) == "passing"
   })
 }
