@@ -55,7 +55,8 @@ data AncestorRow is Row { id: Int, became: Int?, had_test: Bool }
 
 // These live conditions and those that they came from, leaving out the sources of any whose id is
 // below `first_heir`. An heir has a higher id than its sources, so it comes after them. The
-// subqueries make each step one lookup, where a join may be planned to read a whole table.
+// subqueries make each step one lookup, where a join or `exists` may be planned to read a whole
+// table.
 fn ancestry(
   edit tx: Tx,
   ids: [Int],
@@ -70,9 +71,9 @@ fn ancestry(
       union all
       select unnest(array(select id from {access.conditions()} where became = ancestry.id)), id
       from ancestry where id >= {first_heir})
-    select id, became, became is not null and exists (
-      select 1 from {access.links()} where link.condition_id = ancestry.id and link.test = {test}
-    ) as had_test
+    select id, became, became is not null and (
+      select count(*) from {access.links()}
+      where link.condition_id = ancestry.id and link.test = {test}) > 0 as had_test
     from ancestry order by id
     """)
 
