@@ -1,7 +1,12 @@
 # Notes
 
 ## Open questions
-None.
+Each has the answer that the service gives today.
+
+1. **Should a twin that was added after a run began let that run's single pass clear a failure?** A
+   condition fails, a run begins, and the condition is reworded and merged with a new twin that has
+   the test. The run's pass is stale in a report. Sent singly it counts, since the twin would have
+   accepted it, and a merge mustn't cost a result.
 
 ## Rules that must always hold
 1. When I split a requirement, each of its conditions ends up in exactly one successor.

@@ -192,14 +192,15 @@ src/comparison.stet and src/rewordings.stet):
   was held counts, even if the wording is changed back, and a condition that had a failure still has
   one.
 - A result is accepted exactly when its test is linked, and it names the current wording or arrives
-  stale, as a report's does if its run began before a rewording. It then replaces the held one or is
+  stale, as it does if its run began before a rewording. It then replaces the held one or is
   overtaken by it, as described above, and one that's overtaken changes nothing.
 - A new result only clears the held failure if it's a current pass that ran later. After a failure
   is accepted, the test holds a failure, or else a current pass that ran later than the new one.
 - A result that arrives stale never gives a condition a current pass, or clears a failure.
-- One split or merge doesn't hide a rewording from a late report. The exception is a merge with an
-  identical condition that wasn't reworded, and that had the test by the time of the merge. Finding
-  the rewordings, and following them through several splits and merges, are only tested.
+- One split or merge doesn't hide a rewording from a late result, or an addition from a late report.
+  The exception is a merge with an identical condition that had no such change, and that had the test
+  by the time of the merge. Finding the changes, and following them through several splits and
+  merges, are only tested.
 - A lead can unlink any linked test, and an engineer any whose held result isn't a failure. So an
   engineer can unlink a test that failed, once a pass has replaced that.
 - In a baseline's changes, a condition's `was` has exactly the baseline's conditions that lead to it.
@@ -210,11 +211,13 @@ src/comparison.stet and src/rewordings.stet):
 **Proved,** of the code around them:
 - A split or a merge sends to be saved just the conditions that were decided on, each once, and
   without reordering them.
-- A single result is judged by the wording and the outcome that its sender gave, and never arrives
-  stale.
+- A single result is judged by the outcome that its sender gave. Without a `ran_at`, it's judged by
+  the sender's wording too, and never arrives stale. With one, it's stale exactly if a rewording was
+  found, and one that names an earlier wording is never judged by another. Which earlier wordings it
+  may name is only tested.
 - Each result that a report sends to be judged has its sender's outcome, and is stale exactly if a
-  rewording was found for its condition. That every condition gets its result, and holds the right
-  one afterward, isn't proved. The tests and the database check that.
+  rewording or an addition was found for its condition. That every condition gets its result, and
+  holds the right one afterward, isn't proved. The tests and the database check that.
 - When one condition is changed, the links to delete and insert add up to those that were decided
   on. That doesn't cover a report, a split or a merge, which save theirs another way.
 - A requirement is shown as verified exactly when it's live, has conditions, and shows them all as
@@ -226,8 +229,8 @@ The proofs stop at the SQL, since they can't see what a statement reads or write
 takes. They also take from the database that a requirement's conditions have different ids and
 wordings. A route can still refuse what a decision accepts, as when it's retired or over a quota.
 
-For `was` and `leads_to`, every call checks that each condition was followed to its end, so a missing
-step is a 500 and never a shorter list.
+For `was` and `leads_to`, every call checks that each condition was followed to its end, so a line
+that's cut short is a 500 and never a shorter list.
 
 **Checked by the database at every commit,** whichever route writes:
 - A requirement is never deleted, and its number is never given out again.
@@ -261,7 +264,8 @@ that writes at the same moment, at a lower level, could get past them.
 - That a report for 1,000 conditions takes under 10 s, if no other rig is reporting.
 - That the database finds the end of each condition's line, and that a retired number takes under
   2 s after 400 splits and merges of 200 conditions. The time grows in step with the history.
-- That each rewording's time is recorded, and what's assumed of an older database's.
+- That the time of each rewording and each new condition is recorded, that it's after the service
+  first showed it and before the reply, and what's assumed of an older database's.
 - Reading `ran_at`, passing it on to be judged, and showing it and `overtaken_by`.
 - That a split keeps the conditions in their old order, whichever order a part lists them in.
 - That a body full of oversized texts gets its 400 in time.
@@ -283,5 +287,5 @@ that writes at the same moment, at a lower level, could get past them.
 
 The tests compare the server with a plain model, as a lead and as an engineer, and send it generated
 requests. They race splits, merges, rewordings, reviews, results, reports and baselines, crash it
-during a split and a report, take large requirements through two real copies, and send the database
-bad writes by hand.
+during a split, a report and a rewording, take large requirements through two real copies, and send
+the database bad writes by hand.
