@@ -1,20 +1,14 @@
 # Notes
 
-## Open questions
-Each has the answer that the service gives today.
-
-1. **Should a twin that was added after a run began let that run's single pass clear a failure?** A
-   condition fails, a run begins, and the condition is reworded and merged with a new twin that has
-   the test. The run's pass is stale in a report. Sent singly it counts, since the twin would have
-   accepted it, and a merge mustn't cost a result.
-
 ## Rules that must always hold
 1. When I split a requirement, each of its conditions ends up in exactly one successor.
 2. A requirement is verified only when every condition has a passing result against its current
    wording.
 3. A retired number is never reused, and always leads me to its successors, however long its history.
 4. Splitting or merging never makes up evidence, loses a link or hides a failure.
-5. When a limit changes, the evidence from before the change stops counting.
+5. When a limit changes, the evidence from before the change stops counting. Nor does a run that
+   began before a recorded rewording ever verify the new wording, singly or in a report, unless an
+   unchanged twin would have accepted it.
 6. The lead's list has every live condition that isn't passing, and no other.
 7. A token that's been replaced is refused, even in a request that was still being sent.
 8. A split or a merge never costs me a result that its condition would otherwise have accepted,
@@ -27,8 +21,6 @@ Each has the answer that the service gives today.
 12. A report of a whole run is saved whole or not at all.
 13. A report gives no condition two results, even if a split or a merge races it, and never touches
     a condition that its test isn't linked to.
-14. A run from before a recorded rewording never verifies the new wording, singly or in a report,
-    unless an unchanged twin would have accepted it.
 
 ## Other rules
 - The team shares everything, so anyone who's signed in can read and change any requirement.
@@ -42,7 +34,8 @@ Each has the answer that the service gives today.
 - A single result whose condition was reworded since its `ran_at` is recorded as a report's would
   be, even if the wording was changed back. Only rewordings whose times were recorded count, so one
   from before its condition was added, or from before an upgrade, otherwise still counts. A twin
-  that was added since is therefore an unchanged one.
+  that was added since is therefore an unchanged one, and if it had the test, the run's single pass
+  counts and can clear a failure.
 - Where twins were folded, a single result may name what any of them said at its `ran_at`, whichever
   it's sent for. One that names an earlier wording is stale even if another twin is unchanged.
 - A report's result for a condition that was reworded after its run began names the wording that it
@@ -77,14 +70,11 @@ Each has the answer that the service gives today.
 - A retired requirement is never verified, and nothing about it can change.
 - A merge keeps two conditions that differ only in their limits. To settle on one limit, reword one
   of them before the merge.
-- If a test has results for both of two folded conditions, one is kept: a failure if there is one,
-  then a current result, then the one that ran later, and then the one that was reported later.
-- So a merge keeps a current failure over a stale one that ran later, and a pass then only has to be
-  later than the one that was kept. With a stale failure from 10:00 and a current one from 09:00, a
-  pass from 09:30 that's uploaded after the merge clears both.
-- A failure that's uploaded after a merge is compared with the folded condition's result, whichever
-  twin it was sent for. So it gets 201 but is overtaken if the other twin's pass ran later, though
-  the merge would have kept it if it had been uploaded first.
+- A merge keeps one of a test's results for two twins: a failure if there is one, then a current
+  result, then the one that ran later, and then the one that was reported later. Whatever is uploaded
+  afterward, for either twin, is only compared with the one that was kept. So a pass from 09:30 clears
+  a current failure from 09:00, though the other twin had a stale one from 10:00. And a failure is
+  overtaken by the other twin's later pass, though the merge would have kept it if it had come first.
 - Baselines are in one order, even if two leads ask at once, and a later one never shows an earlier
   state.
 - A baseline can't be named `.` or `..`, and gets 400, since no path could then read it.
