@@ -3,8 +3,8 @@ import server/access_test { Customer }
 import server/request_search
 import server/scenarios
 import ./helpers {
-  add_engineer, add_requirement, lead, merge_pair, report_all, review, reword, run_test, split_into,
-  take_baseline, test_keys, with_distinct_ids, with_server, wording_of,
+  add_engineer, add_requirement, lead, merge_pair, send_report, review, reword, run_test,
+  split_into, take_baseline, test_keys, with_distinct_ids, with_server, wording_of,
 }
 
 with scenarios
@@ -20,7 +20,7 @@ fn set_up(name: Str) -> Customer {
   _ = take_baseline(name)
   _ = lead().delete("/conditions/{ids[1]}/tests/HIL-1")
   run_test(ids[1], "HIL-1", "passed")
-  _ = report_all("HIL-1", "passed")
+  _ = send_report("HIL-1", "passed")
   _ = reword(ids[0], "{name} a", 15)
   parts = split_into(first, ids.map(id => [id]))
   _ = merge_pair(parts.int_at("successors.1.number"), second)

@@ -4,7 +4,7 @@ import tasks
 import time
 import server/scenarios { Reply, kill, set_peer, start, wait }
 import ./helpers {
-  add_engineer, fuel, link, listed, merge_pair, report, reword, wording_of, ints_in, lead,
+  add_engineer, fuel, link, listed, merge_pair, send_result, reword, wording_of, ints_in, lead,
   split_into, take_baseline, test_keys, with_baseline, with_server, with_token,
 }
 
@@ -115,7 +115,7 @@ test "nothing that's done later changes what a baseline shows" {
     as_taken = all_of("R1")
 
     // This ran before the baseline was taken, but wasn't uploaded until afterward.
-    failure = report(1, "HIL-204", wording_of(1), "failed", ran_at: "2024-01-09T10:00:00Z")
+    failure = send_result(1, "HIL-204", wording_of(1), "failed", ran_at: "2024-01-09T10:00:00Z")
     replies = [
       failure,
       lead().put("/requirements/1/title", `{"title":"Trip"}`),
@@ -149,7 +149,7 @@ type Write = failure | split | merge
 
 fn Write.send(self) -> Reply {
   match self {
-    :failure => report(1, "HIL-204", 1, "failed")
+    :failure => send_result(1, "HIL-204", 1, "failed")
     :split => split_into(1, [[1], [2]])
     :merge => merge_pair(1, 2)
   }
@@ -220,7 +220,7 @@ test "a baseline that takes seconds gets through while four rigs report, and so 
       }
 
       (id, test) = if at < 2 { (1, "HIL-204") } else { (2, "HIL-9") }
-      for _ in 0..3 { expect report(id, test, id, "passed").status() == 201 }
+      for _ in 0..3 { expect send_result(id, test, id, "passed").status() == 201 }
     })
   })
 }

@@ -2,7 +2,7 @@ import json
 import keys
 import server/scenarios
 import ./helpers {
-  add_engineer, add_requirement, fuel, ints_in, lead, link, merge_pair, numbered_texts, report,
+  add_engineer, add_requirement, fuel, ints_in, lead, link, merge_pair, numbered_texts, send_result,
   reword, run_test, split_into, take_baseline, test_keys, with_baseline, with_server, wording_of,
 }
 
@@ -30,7 +30,7 @@ test "a new baseline has no changes, and a wrong name or change is refused" {
 
 test "a failure since the baseline is a regression" {
   with_baseline(() => {
-    _ = report(1, "HIL-204", wording_of(1), "failed", ran_at: "2024-01-09T10:00:00Z")
+    _ = send_result(1, "HIL-204", wording_of(1), "failed", ran_at: "2024-01-09T10:00:00Z")
     expect changed() == ["1 was [1]: status_changed regressed"]
 
     reply = lead().get("/baselines/R1/changes")

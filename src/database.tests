@@ -6,8 +6,8 @@ import server/scenarios { wait }
 import server/test_db
 import ./evidence { Status }
 import ./helpers {
-  add_requirement, lead, link, report, review, reword, run_test, split_into, status_of, test_keys,
-  with_baseline, with_server, wording_of, take_baseline,
+  add_requirement, lead, link, send_result, review, reword, run_test, split_into, status_of,
+  test_keys, with_baseline, with_server, wording_of, take_baseline,
 }
 import ./main
 
@@ -302,7 +302,7 @@ test "the database keeps a new result out exactly when the one that's held shoul
     ] {
       id = at + 1
       _ = (add_requirement(["a"]), link(id, "HIL-1"))
-      expect report(id, "HIL-1", 1, held, ran_at: "2024-01-09T10:00:00Z").status() == 201
+      expect send_result(id, "HIL-1", 1, held, ran_at: "2024-01-09T10:00:00Z").status() == 201
       if is_stale { _ = (reword(id, "b"), reword(id, "a")) }
 
       added = run_by_hand(id, outcome, "2024-01-09T{hour}:00:00Z")
@@ -401,8 +401,8 @@ test "a result from before there was a ran_at ran when it was reported" {
     held = lead().get("/results/1")
     reported_at = held.text_at("reported_at")
     expect held.text_at("ran_at") == reported_at and status_of(1) == "failing"
-    expect report(1, "HIL-1", 1, "passed", ran_at: reported_at).int_at("overtaken_by") == 1
-    expect report(1, "HIL-1", 1, "passed").status() == 201 and status_of(1) == "passing"
+    expect send_result(1, "HIL-1", 1, "passed", ran_at: reported_at).int_at("overtaken_by") == 1
+    expect send_result(1, "HIL-1", 1, "passed").status() == 201 and status_of(1) == "passing"
   })
 }
 

@@ -2,7 +2,7 @@ import keys
 import tasks
 import server/scenarios
 import ./helpers {
-  add_requirement, is_verified, lead, link, report, reword, run_test, status_of, test_keys,
+  add_requirement, is_verified, lead, link, send_result, reword, run_test, status_of, test_keys,
   with_server, wording_of,
 }
 
@@ -20,7 +20,7 @@ test "a new limit makes that condition's evidence stale, until its test passes a
 
     expect reword(ids[0], cut_off, 15).text_at("tests.0.status") == "stale"
     expect status_of(ids[1]) == "passing" and not is_verified(number)
-    expect report(ids[0], "HIL-1", before, "passed").text_at("code") == "wording_changed"
+    expect send_result(ids[0], "HIL-1", before, "passed").text_at("code") == "wording_changed"
 
     run_test(ids[0], "HIL-1", "passed")
     expect is_verified(number)
@@ -49,7 +49,7 @@ test "a pass that races a new limit never counts for it" {
     before = link(ids[0], "HIL-1").int_at("wording.id")
     statuses = simulate(only: [], () => tasks.map_index(2, at => {
       if at == 0 {
-        report(ids[0], "HIL-1", before, "passed").status()
+        send_result(ids[0], "HIL-1", before, "passed").status()
       } else {
         reword(ids[0], cut_off, 15).status()
       }

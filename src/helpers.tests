@@ -68,7 +68,8 @@ pub fn link(condition: Int, test: Str, client: TestClient = lead()) -> Reply {
   client.put("/conditions/{condition}/tests/{test}", "")
 }
 
-pub fn report(
+// Sends a single result, for one condition.
+pub fn send_result(
   condition: Int,
   test: Str,
   wording: Int,
@@ -87,7 +88,8 @@ pub fn read_clock() -> Text {
   "{Moment.from_ms(checkpoint().at)}"
 }
 
-pub fn report_all(
+// Sends a report of a whole run, which began just now unless `ran_at` says otherwise.
+pub fn send_report(
   test: Str,
   outcome: Str,
   ran_at: Text? = none,
@@ -97,10 +99,10 @@ pub fn report_all(
   client.post("/tests/{test}/results", body)
 }
 
-// Links the test, and reports its result against the condition's current wording.
+// Links the test, and sends its result against the condition's current wording.
 pub fn run_test(condition: Int, test: Str, outcome: Str) {
   expect link(condition, test).status() == 200
-  expect report(condition, test, wording_of(condition), outcome).status() == 201
+  expect send_result(condition, test, wording_of(condition), outcome).status() == 201
 }
 
 pub fn wording_json(text: Str, most_ms: Int?) -> Text {
@@ -197,7 +199,8 @@ pub fn with_baseline(scene: fn()) {
     _ = add_requirement([logged])
     for (id, test) in [(1, "HIL-204"), (2, "HIL-9")] {
       wording = link(id, test).int_at("wording.id")
-      expect report(id, test, wording, "passed", ran_at: "2024-01-09T09:00:00Z").status() == 201
+      expect send_result(id, test, wording, "passed", ran_at: "2024-01-09T09:00:00Z").status()
+        == 201
     }
 
     expect take_baseline("R1").status() == 201

@@ -2,7 +2,8 @@ import json
 import keys
 import server/scenarios
 import ./helpers {
-  add_requirement, ints_in, link, merge_pair, report, shown, split_into, test_keys, with_server,
+  add_requirement, ints_in, link, merge_pair, send_result, shown, split_into, test_keys,
+  with_server,
 }
 
 with scenarios
@@ -44,7 +45,7 @@ test "a result reaches the live condition, however many splits and merges away t
       parts = ints_in(split_into(number, held.map(id => [id])), "successors", "number")
       merged = merge_pair(parts[0], parts[1])
       number = merged.int_at("number")
-      expect report(ids[0], "HIL-1", wording, "failed").int_at("condition_id")
+      expect send_result(ids[0], "HIL-1", wording, "failed").int_at("condition_id")
         == merged.int_at("conditions.0.id")
     }
   })

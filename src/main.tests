@@ -6,7 +6,7 @@ import time
 import server/scenarios { Reply, TestClient, checkpoint, kill, start }
 import ./helpers {
   add_engineer, add_requirement, heir_of, ints_in, lead, link, merge_pair, pages, read_clock,
-  report, report_all, review, reword, shown, split_into, take_baseline, test_keys,
+  send_result, send_report, review, reword, shown, split_into, take_baseline, test_keys,
   with_distinct_ids, wording_json, wording_of,
 }
 
@@ -40,9 +40,9 @@ type Action =
   | unlink
   | pass
   | flunk
-  | report_unchecked
-  | report_past
-  | report_run
+  | send_unchecked
+  | send_past
+  | send_report
   | review
   | reword
   | change_limit
@@ -300,12 +300,12 @@ fn Model.unlink(edit self, step: Step) -> Reply {
 fn Model.recent_time(self, step: Step) -> Text { "{@began[max(@began.size - 1 - step.other, 0)]}" }
 
 // A rig may know a condition by any id that it has had, and that makes no difference.
-fn Model.report(edit self, step: Step, against: Stated, has_failed: Bool) -> Reply {
+fn Model.send_result(edit self, step: Step, against: Stated, has_failed: Bool) -> Reply {
   (name, at) = (step.rig.name, @place(step.pick))
   item = @items[at]
   known_as = item.former_ids.get(step.other % (item.former_ids.size + 1)) else item.id
   sent = if step.run is :recent { @recent_time(step) } else { step.run.ran_at }
-  reply = report(
+  reply = send_result(
     known_as,
     name,
     @wording_ids.get(against) else 0,
@@ -348,14 +348,14 @@ fn Model.report(edit self, step: Step, against: Stated, has_failed: Bool) -> Rep
 
 // Picks the condition that was reworded last, and names something that it or a twin said lately,
 // though maybe not when the run began.
-fn Model.report_past(edit self, step: Step) -> Reply {
+fn Model.send_past(edit self, step: Step) -> Reply {
   pasts =
     @items.first_items(12).map(item => item.lines.flat_map(line => line).sorted_by(it => it.0))
   at = pasts.find_max_by(past => past.last().map(it => it.0) else Moment.epoch()) else 0
   against = pasts[at].last_items(Int(step.stated.limit) + 1).first().map(it => it.1)
   aimed = Step { ..step, pick: at }
   _ = @link(aimed)
-  @report(aimed, against else @items[at].stated, has_failed: step.pick % 2 == 0)
+  @send_result(aimed, against else @items[at].stated, has_failed: step.pick % 2 == 0)
 }
 
 // What the condition said when this test's run began, if it has been reworded since. If it has been
@@ -380,11 +380,11 @@ fn Model.stated_at(
 }
 
 // The run began at one of the fixed times, or else before this step or an earlier one.
-fn Model.report_run(edit self, step: Step) -> Reply {
+fn Model.send_report(edit self, step: Step) -> Reply {
   (name, has_failed) = (step.rig.name, step.stated.words is :a)
   fixed = if step.other % 4 == 0 { step.run.ran_at } else { none }
   sent = fixed else @recent_time(step)
-  reply = report_all(name, if has_failed { "failed" } else { "passed" }, sent, @client(step))
+  reply = send_report(name, if has_failed { "failed" } else { "passed" }, sent, @client(step))
   covered = @items.filter(item => item.marks.has(name)).sorted_by(item => item.id)
   expect outcome(reply) == if covered.is_empty() { "not_linked" } else { "201" }
   if covered.is_empty() { return reply }
@@ -508,14 +508,14 @@ fn Model.take_step(edit self, step: Step) -> Reply {
     :unlink => @unlink(step)
     :pass | :flunk => {
       _ = @link(step)
-      @report(step, against: current, has_failed: step.action is :flunk)
+      @send_result(step, against: current, has_failed: step.action is :flunk)
     }
-    :report_unchecked => {
+    :send_unchecked => {
       against = Stated { ..current, limit: step.stated.limit }
-      @report(step, against, has_failed: false)
+      @send_result(step, against, has_failed: false)
     }
-    :report_past => @report_past(step)
-    :report_run => @report_run(step)
+    :send_past => @send_past(step)
+    :send_report => @send_report(step)
     :review => @review(step)
     :reword => @reword(step, Stated { ..current, words: step.stated.words })
     :change_limit => @reword(step, Stated { ..current, limit: step.stated.limit })
@@ -740,7 +740,7 @@ fn step_after(last: Step, actions: [Action], run: Run, edit rng: random.Rng) -> 
 test "long walks agree with the model, and meet every answer as both kinds of user" {
   set_time_limit(5m)
   var met = Set<(Action, Text, Bool)>(), forwarded = Set<Text>(), changes = Set<Text>()
-  actions = Action.all.filter(it => it is not :report_past | :report_run)  // These have their own.
+  actions = Action.all.filter(it => it is not :send_past | :send_report)  // These have their own.
   for seed in 0..4 {
     with_distinct_ids(() => {
       var model = starting_model(), rng = random.new(seed), step = Step { action: :pass, pick: 0 }
@@ -771,8 +771,8 @@ test "long walks agree with the model, and meet every answer as both kinds of us
       (Action.unlink, "not_linked"),
       (:pass, "overtaken"),
       (:flunk, "overtaken"),
-      (:report_unchecked, "not_linked"),
-      (:report_unchecked, "wording_changed"),
+      (:send_unchecked, "not_linked"),
+      (:send_unchecked, "wording_changed"),
       (:reword, "duplicate_condition"),
       (:add_condition, "duplicate_condition"),
       (:split, "empty_part"),
@@ -787,9 +787,9 @@ test "long walks agree with the model, and meet every answer as both kinds of us
 test "walks with late reports agree with the model, and meet each kind of result, held and overtaken" {
   set_time_limit(5m)
   actions = [
-    Action.report_run,
-    :report_run,
-    :report_run,
+    Action.send_report,
+    :send_report,
+    :send_report,
     :pass,
     :link,
     :unlink,
@@ -824,9 +824,9 @@ test "walks with late single results agree with the model, and meet each kind, h
     :pass,
     :flunk,
     :flunk,
-    :report_past,
-    :report_past,
-    :report_past,
+    :send_past,
+    :send_past,
+    :send_past,
     :reword,
     :change_limit,
     :change_limit,

@@ -3,7 +3,7 @@ import tasks
 import server/scenarios { Reply, now, set_peer, wait }
 import ./helpers {
   add_requirement, heir_of, ints_in, is_verified, lead, link, listed, merge_pair, numbered_texts,
-  post_requirement, review, report, reword, run_test, shown, split_into, status_of, test_keys,
+  post_requirement, review, send_result, reword, run_test, shown, split_into, status_of, test_keys,
   with_server, wording_json, wording_of,
 }
 
@@ -107,7 +107,10 @@ test "a failure that races a split or a merge always reaches the successor" {
     run_test(ids[0], "HIL-1", "passed")
     wording = wording_of(ids[0])
     statuses = simulate(only: [], () => tasks.map_index(2, at => {
-      if at == 1 { return report(ids[0], "HIL-1", wording, "failed").status() }
+      if at == 1 {
+        return send_result(ids[0], "HIL-1", wording, "failed").status()
+      }
+
       if is_split { return split_into(number, [[ids[0]], [ids[1]]]).status() }
       merge_pair(number, other).status()
     }))
@@ -225,13 +228,13 @@ test "a new limit that races a merge either reaches the successor or is refused"
   })
 }
 
-// Sends a request while a rig reports on this condition twice a second, for longer than a request
-// may take. Every report has to be accepted.
-fn while_reporting_on(condition: Int, send: fn() -> Reply) -> Reply {
+// Sends a request while a rig sends a result for this condition twice a second, for longer than a
+// request may take. Every result has to be accepted.
+fn while_sending_results(condition: Int, send: fn() -> Reply) -> Reply {
   wording = link(condition, "RIG").int_at("wording.id")
   (reply, _) = tasks.all(send, () => {
     for _ in 0..64 {
-      expect report(condition, "RIG", wording, "passed").status() == 201
+      expect send_result(condition, "RIG", wording, "passed").status() == 201
       wait(500ms)
     }
   })
@@ -244,7 +247,7 @@ test "a large split gets through while results arrive for another requirement" {
     (number, ids) = add_requirement(numbered_texts(200))
     (_, others) = add_requirement(["other"])
     set_peer("sql", :slow(5ms))
-    reply = while_reporting_on(others[0], () => split_into(number, ids.map(id => [id])))
+    reply = while_sending_results(others[0], () => split_into(number, ids.map(id => [id])))
     expect reply.status() == 201
   })
 }
@@ -253,7 +256,7 @@ test "a rig loses no result while its own requirement is split" {
   with_server(() => {
     (number, ids) = add_requirement(numbered_texts(200))
     set_peer("sql", :slow(5ms))
-    reply = while_reporting_on(ids[0], () => split_into(number, ids.map(id => [id])))
+    reply = while_sending_results(ids[0], () => split_into(number, ids.map(id => [id])))
     expect reply.status() == 201 and status_of(heir_of(ids[0])) == "passing"
   })
 }
@@ -299,6 +302,6 @@ test "a write that takes seconds still gets through while results arrive" {
   with_server(() => {
     (twins, (_, others)) = (add_twins(3), add_requirement(["other"]))
     set_peer("sql", :slow(150ms))
-    expect while_reporting_on(others[0], () => twins.send(bulk)).status() == 201
+    expect while_sending_results(others[0], () => twins.send(bulk)).status() == 201
   })
 }

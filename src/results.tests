@@ -3,8 +3,8 @@ import keys
 import tasks
 import server/scenarios { Reply, checkpoint, set_peer, wait }
 import ./helpers {
-  add_engineer, add_requirement, heir_of, is_verified, lead, link, listed, merge_pair, report,
-  ints_in, numbered_texts, read_clock, report_all, statuses_of, take_baseline, with_rigs, reword,
+  add_engineer, add_requirement, heir_of, is_verified, lead, link, listed, merge_pair, send_result,
+  ints_in, numbered_texts, read_clock, send_report, statuses_of, take_baseline, with_rigs, reword,
   run_test, shown, split_into, status_of, test_keys, with_server, wording_json, wording_of,
 }
 
@@ -34,13 +34,14 @@ test "a requirement is verified while every condition passes" {
 test "a result has to be from a linked test, and against the condition's wording" {
   with_server(() => {
     (_, ids) = add_requirement(["Fuel is cut off", "A fault is logged"])
-    expect report(ids[0], "HIL-1", wording_of(ids[0]), "passed").text_at("code") == "not_linked"
+    expect send_result(ids[0], "HIL-1", wording_of(ids[0]), "passed").text_at("code")
+      == "not_linked"
     _ = link(ids[0], "HIL-1")
     for wording in [wording_of(ids[1]), 999] {
-      expect report(ids[0], "HIL-1", wording, "passed").text_at("code") == "wording_changed"
+      expect send_result(ids[0], "HIL-1", wording, "passed").text_at("code") == "wording_changed"
     }
 
-    expect report(999, "HIL-1", 1, "passed").status() == 404
+    expect send_result(999, "HIL-1", 1, "passed").status() == 404
     expect link(ids[0], "HIL%201").status() == 404
     expect lead().get("/tests/HIL-1/results").int_at("items.size") == 0
   })
@@ -68,7 +69,7 @@ test "an engineer's unlink that races a failure never drops it" {
         return ann.delete("/conditions/{ids[0]}/tests/HIL-1").status()
       }
 
-      report(ids[0], "HIL-1", wording, "failed").status()
+      send_result(ids[0], "HIL-1", wording, "failed").status()
     }))
 
     expect (statuses, status_of(ids[0])) is ([403, 201], "failing") | ([200, 409], "unlinked")
@@ -113,11 +114,11 @@ fn history() -> List<Int> { listed("/tests/HIL-204/results") }
 
 test "a failure that arrives after a split reaches the successor" {
   with_overspeed(() => {
-    expect report(1, "HIL-204", 1, "passed").status() == 201
+    expect send_result(1, "HIL-204", 1, "passed").status() == 201
     split_overspeed()
     before = (lead().get("/conditions/1").body, shown(1).body)
 
-    failure = report(1, "HIL-204", 1, "failed")
+    failure = send_result(1, "HIL-204", 1, "failed")
     expect failure.status() == 201 and failure.int_at("condition_id") == 3
     expect not is_verified(2) and listed("/gaps?status=failing") == [3]
     expect (lead().get("/conditions/1").body, shown(1).body) == before
@@ -131,14 +132,14 @@ test "a result for a retired condition is taken or refused as it would be by the
   with_overspeed(() => {
     split_overspeed()
     fuel = merge_pair(2, 3).int_at("conditions.0.id")
-    expect report(1, "HIL-204", 1, "passed").status() == 201
+    expect send_result(1, "HIL-204", 1, "passed").status() == 201
     expect shown(4).text_at("conditions.0.status") == "passing"
 
-    unlinked = report(2, "HIL-204", 1, "passed")
+    unlinked = send_result(2, "HIL-204", 1, "passed")
     expect unlinked.status() == 409 and unlinked.text_at("code") == "not_linked"
 
     _ = reword(fuel, cut_off, 15)
-    outdated = report(1, "HIL-204", 1, "failed")
+    outdated = send_result(1, "HIL-204", 1, "failed")
     expect outdated.status() == 409 and outdated.text_at("code") == "wording_changed"
     expect history().size == 1
   })
@@ -152,13 +153,13 @@ test "a result is shown with the time that it ran, in UTC" {
       ("2024-01-09t10:00:00.123456789z", "2024-01-09T10:00:00.123456Z"),
       ("0000-01-01T00:00:00Z", "0000-01-01T00:00:00.000Z"),
     ] {
-      added = report(1, "HIL-204", 1, "passed", ran_at: sent)
+      added = send_result(1, "HIL-204", 1, "passed", ran_at: sent)
       expect added.text_at("ran_at") == in_utc
       expect lead().get("/results/{added.int_at("id")}").text_at("ran_at") == in_utc
       expect lead().get("/tests/HIL-204/results").text_at("items.0.ran_at") == in_utc
     }
 
-    undated = report(1, "HIL-204", 1, "passed")
+    undated = send_result(1, "HIL-204", 1, "passed")
     expect undated.text_at("ran_at") == undated.text_at("reported_at")
   })
 }
@@ -179,17 +180,18 @@ test "a time that's malformed or in the future is refused" {
       "{now + 1h}",
       "{now + 1s}",
     ] {
-      refused = report(1, "HIL-204", 1, "passed", ran_at: sent)
+      refused = send_result(1, "HIL-204", 1, "passed", ran_at: sent)
       expect refused.status() == 400 and refused.text_at("field") == "ran_at"
     }
 
     expect history().is_empty() and status_of(1) == "not_run"
-    expect report(1, "HIL-204", 1, "passed", ran_at: "{now}").status() == 201
+    expect send_result(1, "HIL-204", 1, "passed", ran_at: "{now}").status() == 201
   })
 }
 
-fn report_run(condition: Int, outcome: Str, time_of_day: Str, offset: Str = "Z") -> Reply {
-  reply = report(condition, "HIL-204", 1, outcome, ran_at: "2024-01-09T{time_of_day}{offset}")
+// Sends HIL-204's single result for wording 1, which ran at this time on a day in the past.
+fn send_dated(condition: Int, outcome: Str, time_of_day: Str, offset: Str = "Z") -> Reply {
+  reply = send_result(condition, "HIL-204", 1, outcome, ran_at: "2024-01-09T{time_of_day}{offset}")
   expect reply.status() == 201
   reply
 }
@@ -198,8 +200,8 @@ fn overtaken_by(reply: Reply) -> Int? { json.parse(reply.body).at("overtaken_by"
 
 test "an old pass that's uploaded late doesn't clear a newer failure" {
   with_overspeed(() => {
-    failure = report_run(1, "failed", "10:00:00").int_at("id")
-    pass = report_run(1, "passed", "09:00:00")
+    failure = send_dated(1, "failed", "10:00:00").int_at("id")
+    pass = send_dated(1, "passed", "09:00:00")
     expect status_of(1) == "failing" and overtaken_by(pass) == failure
     expect add_engineer("ann").delete("/conditions/1/tests/HIL-204").status() == 403
     expect history() == [pass.int_at("id"), failure]
@@ -209,42 +211,42 @@ test "an old pass that's uploaded late doesn't clear a newer failure" {
 
     split_overspeed()
     expect status_of(3) == "failing"
-    undated = report(1, "HIL-204", 1, "passed")
+    undated = send_result(1, "HIL-204", 1, "passed")
     expect status_of(3) == "passing" and not undated.contains("overtaken_by")
   })
 }
 
 test "the later run counts, and at the same instant a failure beats a pass" {
   with_overspeed(() => {
-    _ = (report_run(1, "passed", "10:00:00"), report_run(1, "failed", "09:00:00"))
+    _ = (send_dated(1, "passed", "10:00:00"), send_dated(1, "failed", "09:00:00"))
     expect status_of(1) == "passing"
 
-    failure = report_run(1, "failed", "11:00:00", offset: "+01:00")
+    failure = send_dated(1, "failed", "11:00:00", offset: "+01:00")
     expect failure.text_at("ran_at") == "2024-01-09T10:00:00.000Z" and status_of(1) == "failing"
-    expect overtaken_by(report_run(1, "passed", "10:00:00")) == failure.int_at("id")
-    _ = report_run(1, "passed", "10:00:01")
+    expect overtaken_by(send_dated(1, "passed", "10:00:00")) == failure.int_at("id")
+    _ = send_dated(1, "passed", "10:00:01")
     expect status_of(1) == "passing"
   })
 }
 
 test "a stale pass keeps out an older pass, and never a failure" {
   with_overspeed(() => {
-    held = report_run(1, "passed", "10:00:00").int_at("id")
+    held = send_dated(1, "passed", "10:00:00").int_at("id")
     _ = (reword(1, cut_off, 15), reword(1, cut_off, 20))
     expect status_of(1) == "stale"
-    expect overtaken_by(report_run(1, "passed", "09:30:00")) == held and status_of(1) == "stale"
-    _ = report_run(1, "failed", "09:00:00")
+    expect overtaken_by(send_dated(1, "passed", "09:30:00")) == held and status_of(1) == "stale"
+    _ = send_dated(1, "failed", "09:00:00")
     expect status_of(1) == "stale_failure"
   })
 }
 
 test "a merge keeps the pass that ran later, and not the one that was reported later" {
   with_overspeed(() => {
-    later = report_run(1, "passed", "11:00:00").int_at("id")
+    later = send_dated(1, "passed", "11:00:00").int_at("id")
     add_stated([wording_json(cut_off, 20)])
-    _ = (link(3, "HIL-204"), report_run(3, "passed", "09:00:00"))
+    _ = (link(3, "HIL-204"), send_dated(3, "passed", "09:00:00"))
     expect merge_pair(1, 2).int_at("conditions.0.tests.0.result_id") == later
-    expect overtaken_by(report_run(1, "failed", "10:00:00")) == later
+    expect overtaken_by(send_dated(1, "failed", "10:00:00")) == later
   })
 }
 
@@ -253,8 +255,8 @@ test "a pass that races a failure never clears it, unless it ran later" {
     each(("09:00:00", "failing"), ("10:00:00", "failing"), ("11:00:00", "passing"))
   with_overspeed(() => {
     _ = simulate(only: [], () => tasks.map_index(3, at => match at {
-      0 => report_run(1, "failed", "10:00:00")
-      1 => report_run(1, "passed", passed_at)
+      0 => send_dated(1, "failed", "10:00:00")
+      1 => send_dated(1, "passed", passed_at)
       else => split_into(1, [[1], [2]])
     }))
 
@@ -264,7 +266,7 @@ test "a pass that races a failure never clears it, unless it ran later" {
 
 test "a result that was kept out never counts, even once the held one has gone" {
   with_overspeed(() => {
-    _ = (report_run(1, "passed", "10:00:00"), report_run(1, "failed", "09:00:00"))
+    _ = (send_dated(1, "passed", "10:00:00"), send_dated(1, "failed", "09:00:00"))
     expect reword(1, cut_off, 15).text_at("status") == "stale"
     _ = (reword(1, cut_off, 20), lead().delete("/conditions/1/tests/HIL-204"))
     expect link(1, "HIL-204").text_at("status") == "not_run"
@@ -273,37 +275,35 @@ test "a result that was kept out never counts, even once the held one has gone" 
 
 test "an overtaken result that's sent again with its key gets the first reply" {
   with_overspeed(() => {
-    failure = report_run(1, "failed", "10:00:00").int_at("id")
+    failure = send_dated(1, "failed", "10:00:00").int_at("id")
     rig = lead().with_header("idempotency-key", "k")
-    first = report(1, "HIL-204", 1, "passed", rig, "2024-01-09T09:00:00Z")
+    first = send_result(1, "HIL-204", 1, "passed", rig, "2024-01-09T09:00:00Z")
     split_overspeed()
-    again = report(1, "HIL-204", 1, "passed", rig, "2024-01-09T09:00:00Z")
+    again = send_result(1, "HIL-204", 1, "passed", rig, "2024-01-09T09:00:00Z")
     expect again.body == first.body and overtaken_by(again) == failure and history().size == 2
   })
 }
 
-// NOTES.md's first question.
 test "a failure that's late for a merge loses to its twin's later pass, though an early one wins" {
   (is_late, expected) = each((false, "failing"), (true, "passing"))
   with_overspeed(() => {
     add_stated([wording_json(cut_off, 20)])
-    _ = (link(3, "HIL-204"), report_run(3, "passed", "11:00:00"))
-    if not is_late { _ = report_run(1, "failed", "10:00:00") }
+    _ = (link(3, "HIL-204"), send_dated(3, "passed", "11:00:00"))
+    if not is_late { _ = send_dated(1, "failed", "10:00:00") }
     _ = merge_pair(1, 2)
-    if is_late { _ = report_run(1, "failed", "10:00:00") }
+    if is_late { _ = send_dated(1, "failed", "10:00:00") }
     expect status_of(heir_of(1)) == expected
   })
 }
 
-// NOTES.md's second question.
 test "after a merge, a pass only has to be later than the failure that was kept" {
   with_overspeed(() => {
-    _ = (report_run(1, "failed", "10:00:00"), reword(1, cut_off, 15), reword(1, cut_off, 20))
+    _ = (send_dated(1, "failed", "10:00:00"), reword(1, cut_off, 15), reword(1, cut_off, 20))
     add_stated([wording_json(cut_off, 20)])
     _ = link(3, "HIL-204")
-    current = report_run(3, "failed", "09:00:00").int_at("id")
+    current = send_dated(3, "failed", "09:00:00").int_at("id")
     expect merge_pair(1, 2).int_at("conditions.0.tests.0.result_id") == current
-    _ = report_run(1, "passed", "09:30:00")
+    _ = send_dated(1, "passed", "09:30:00")
     expect status_of(heir_of(1)) == "passing"
   })
 }
@@ -336,7 +336,7 @@ test "a report gives a result to each condition that its test covers" {
 
 test "a failure that's reported after a baseline is a regression of each condition" {
   with_rigs(() => {
-    _ = (report_all("HIL-204", "passed"), take_baseline("R1"), report_all("HIL-204", "failed"))
+    _ = (send_report("HIL-204", "passed"), take_baseline("R1"), send_report("HIL-204", "failed"))
     expect listed("/gaps?status=failing") == [1, 2, 4] and history().size == 6
     expect listed("/baselines/R1/conditions?status=passing") == [1, 2, 4]
 
@@ -352,12 +352,12 @@ test "each of a report's results is held or overtaken on its own" {
   with_rigs(() => {
     earlier = read_clock()
     wait(1s)
-    failure = report(2, "HIL-204", 2, "failed", ran_at: read_clock()).int_at("id")
-    expect overtakers(report_all("HIL-204", "passed", earlier)) == [none, failure, none]
+    failure = send_result(2, "HIL-204", 2, "failed", ran_at: read_clock()).int_at("id")
+    expect overtakers(send_report("HIL-204", "passed", earlier)) == [none, failure, none]
     expect statuses_of([1, 2, 4]) == ["passing", "failing", "passing"]
 
     // This one changes no condition at all.
-    expect overtakers(report_all("HIL-204", "failed", "2024-01-09T09:00:00Z")) == [2, failure, 4]
+    expect overtakers(send_report("HIL-204", "failed", "2024-01-09T09:00:00Z")) == [2, failure, 4]
     expect statuses_of([1, 2, 4]) == ["passing", "failing", "passing"] and history().size == 7
   })
 }
@@ -365,22 +365,22 @@ test "each of a report's results is held or overtaken on its own" {
 test "a report after a merge reaches only the live conditions" {
   with_rigs(() => {
     expect ints_in(merge_pair(1, 2), "conditions") == [5, 6, 7]
-    expect ints_in(report_all("HIL-204", "passed"), "items", "condition_id") == [5, 6]
+    expect ints_in(send_report("HIL-204", "passed"), "items", "condition_id") == [5, 6]
     expect statuses_of([1, 2, 4, 7]).all(status => status == "not_run")
 
     // Only retired conditions are left with this test.
     _ = lead().delete("/conditions/7/tests/HIL-9")
-    expect report_all("HIL-9", "passed").text_at("code") == "not_linked"
+    expect send_report("HIL-9", "passed").text_at("code") == "not_linked"
   })
 }
 
 test "a new run follows a rewording and an unlinking" {
   with_rigs(() => {
-    _ = report_all("HIL-204", "passed")
+    _ = send_report("HIL-204", "passed")
     expect reword(1, cut_off, 15).text_at("status") == "stale"
     _ = lead().delete("/conditions/4/tests/HIL-204")
 
-    reply = report_all("HIL-204", "passed")
+    reply = send_report("HIL-204", "passed")
     expect ints_in(reply, "items", "condition_id") == [1, 2]
     expect ints_in(reply, "items", "wording_id") == [4, 2]
     expect statuses_of([1, 4]) == ["passing", "unlinked"]
@@ -399,17 +399,17 @@ test "a bad report is refused, and one that's sent again with its key is saved o
     }
 
     for ran_at in ["{Moment.from_ms(checkpoint().at) + 24h}", "2024-01-09T10:00:00+01"] {
-      expect report_all("HIL-204", "passed", ran_at).status() == 400
+      expect send_report("HIL-204", "passed", ran_at).status() == 400
     }
 
-    expect report_all("HIL-204", "skipped").status() == 400
-    unlinked = report_all("HIL-1", "passed")
+    expect send_report("HIL-204", "skipped").status() == 400
+    unlinked = send_report("HIL-1", "passed")
     expect unlinked.status() == 409 and unlinked.text_at("code") == "not_linked"
     expect history().is_empty() and listed("/tests/HIL-1/results").is_empty()
 
     (rig, ran_at) = (lead().with_header("idempotency-key", "k"), read_clock())
-    first = report_all("HIL-204", "passed", ran_at, rig)
-    again = report_all("HIL-204", "passed", ran_at, rig)
+    first = send_report("HIL-204", "passed", ran_at, rig)
+    again = send_report("HIL-204", "passed", ran_at, rig)
     expect first.status() == 201 and again.status() == 201
     expect again.body == first.body and history().size == 3
   })
@@ -419,10 +419,10 @@ test "whatever fails, a report is saved whole or not at all, and once if it's se
   set_time_limit(5m)
   with_rigs(() => {
     (rig, ran_at) = (lead().with_header("idempotency-key", "k"), read_clock())
-    _ = simulate(() => report_all("HIL-204", "passed", ran_at, rig))
+    _ = simulate(() => send_report("HIL-204", "passed", ran_at, rig))
     expect (history().size, listed("/gaps")) is (0, [1, 2, 3, 4]) | (3, [3])
 
-    again = report_all("HIL-204", "passed", ran_at, rig)
+    again = send_report("HIL-204", "passed", ran_at, rig)
     expect ints_in(again, "items").reversed() == history() and history().size == 3
     expect listed("/gaps") == [3]
   })
@@ -433,7 +433,7 @@ test "a report that races a split or a merge gives each condition one result" {
   with_rigs(() => {
     ran_at = read_clock()
     replies = simulate(only: [], () => tasks.map_index(2, at => {
-      if at == 0 { return report_all("HIL-204", "failed", ran_at) }
+      if at == 0 { return send_report("HIL-204", "failed", ran_at) }
       if is_merge { merge_pair(1, 2) } else { split_into(1, [[1], [2, 3]]) }
     }))
 
@@ -449,7 +449,7 @@ test "a report that races an unlinking either holds the condition back or leaves
   with_rigs(() => {
     (ann, ran_at) = (add_engineer("ann"), read_clock())
     replies = simulate(only: [], () => tasks.map_index(2, at => {
-      if at == 0 { return report_all("HIL-204", "failed", ran_at) }
+      if at == 0 { return send_report("HIL-204", "failed", ran_at) }
       ann.delete("/conditions/2/tests/HIL-204")
     }))
 
@@ -463,8 +463,8 @@ test "reports that race each other and a baseline are each seen whole, and the f
   with_rigs(() => {
     ran_at = read_clock()
     statuses = simulate(only: [], () => tasks.map_index(3, at => match at {
-      0 => report_all("HIL-204", "failed", ran_at).status()
-      1 => report_all("HIL-204", "passed", ran_at).status()
+      0 => send_report("HIL-204", "failed", ran_at).status()
+      1 => send_report("HIL-204", "passed", ran_at).status()
       else => take_baseline("R1").status()
     }))
 
@@ -481,7 +481,7 @@ test "a report doesn't go to the database once for each condition" {
     for id in ids { _ = link(id, "HIL-204") }
     set_peer("sql", :slow(10ms))
     began_ms = checkpoint().at
-    expect report_all("HIL-204", "passed").int_at("items.size") == 100
+    expect send_report("HIL-204", "passed").int_at("items.size") == 100
     round_trips = (checkpoint().at - began_ms) / 10
     expect round_trips < 40
   })

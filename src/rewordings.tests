@@ -6,8 +6,8 @@ import server/scenarios { Reply, checkpoint, kill, set_peer, start, wait }
 import server/test_db
 import ./database
 import ./helpers {
-  wording_of, add_fuel, listed, report, with_fuel, wording_json, add_requirement, fuel, heir_of,
-  ints_in, is_verified, lead, link, merge_pair, read_clock, report_all, reword, run_test,
+  wording_of, add_fuel, listed, send_result, with_fuel, wording_json, add_requirement, fuel,
+  heir_of, ints_in, is_verified, lead, link, merge_pair, read_clock, send_report, reword, run_test,
   split_into, status_of, statuses_of, test_keys, with_rigs, with_server,
 }
 import ./main
@@ -24,12 +24,12 @@ test "a run from before a limit changed is stale for that condition, and counts 
     began = read_clock()
     _ = (reword(1, fuel, 15), reword(2, "An overspeed  is logged"))
 
-    reply = report_all("HIL-204", outcome, began)
+    reply = send_report("HIL-204", outcome, began)
     expect reply.status() == 201 and not reply.contains("overtaken_by")
     expect ints_in(reply, "items", "wording_id") == [1, 2, 2]
     expect statuses_of([1, 2, 4]).join(" ") == expected and not is_verified(1)
 
-    _ = report_all("HIL-204", "passed")
+    _ = send_report("HIL-204", "passed")
     expect is_verified(1)
   })
 }
@@ -43,7 +43,7 @@ test "a late result names the wording of its time, and stays stale though that's
     })
 
     for at, wording in [1, 4, 5] {
-      expect report_all("HIL-204", "passed", runs[at]).int_at("items.0.wording_id") == wording
+      expect send_report("HIL-204", "passed", runs[at]).int_at("items.0.wording_id") == wording
       expect status_of(1) == "stale"
     }
   })
@@ -51,11 +51,11 @@ test "a late result names the wording of its time, and stays stale though that's
 
 test "a pass from before a rewording doesn't clear a failure" {
   with_rigs(() => {
-    failure = report_all("HIL-204", "failed").int_at("items.0.id")
+    failure = send_report("HIL-204", "failed").int_at("items.0.id")
     began = read_clock()
     _ = reword(1, fuel, 15)
     run_test(1, "HIL-9", "passed")
-    expect report_all("HIL-204", "passed", began).int_at("items.0.overtaken_by") == failure
+    expect send_report("HIL-204", "passed", began).int_at("items.0.overtaken_by") == failure
     expect statuses_of([1, 2]) == ["stale_failure", "passing"]
   })
 }
@@ -68,7 +68,7 @@ test "a rewording is found through splits and merges, and for a test that's link
     live = heir_of(cut_off)
     _ = (reword(live, fuel, 10), link(live, "HIL-1"))
 
-    for test in ["HIL-204", "HIL-1"] { _ = report_all(test, "passed", began) }
+    for test in ["HIL-204", "HIL-1"] { _ = send_report(test, "passed", began) }
     expect lead().get("/tests/HIL-1/results").int_at("items.0.wording_id") == 1
     expect statuses_of([live, heir_of(2), heir_of(4)]) == ["stale", "passing", "passing"]
   })
@@ -85,7 +85,7 @@ test "after twins fold, a run counts only if its test covered the one that wasn'
     began = read_clock()
     _ = (reword(reworded, "new"), merge_pair(1, 2), link(3, "NEITHER"))
 
-    for test in ["BOTH", "NEITHER", "REWORDED", "STEADY"] { _ = report_all(test, "passed", began) }
+    for test in ["BOTH", "NEITHER", "REWORDED", "STEADY"] { _ = send_report(test, "passed", began) }
     shown = lead().get("/conditions/3")
     expect [0, 1, 2, 3].map(at => shown.text_at("tests.{at}.status"))
       == ["passing", "stale", "stale", "passing"]
@@ -97,7 +97,7 @@ test "a report that races a rewording never verifies the new limit" {
     began = read_clock()
     statuses = simulate(only: [], () => tasks.map_index(2, at => {
       if at == 0 { return reword(1, fuel, 15).status() }
-      report_all("HIL-204", "passed", began).status()
+      send_report("HIL-204", "passed", began).status()
     }))
 
     expect statuses == [200, 201] and statuses_of([1, 2]) == ["stale", "passing"]
@@ -135,7 +135,7 @@ test "in an older database, a run only counts from when the wording is known to 
       ("{now - 30m}", "passing stale stale"),
       (read_clock(), "passing passing passing"),
     ] {
-      _ = report_all("HIL-2", "passed", began)
+      _ = send_report("HIL-2", "passed", began)
       held = [1, 2, 3].map(id => lead().get("/conditions/{id}").text_at("tests.1.status"))
       expect held.join(" ") == expected
     }
@@ -152,23 +152,23 @@ test "a report is stale for a condition that was added after its run began, and 
   with_fuel(() => {
     began = read_clock()
     _ = link(add_fuel(15), "HIL-204")
-    expect ints_in(report_all("HIL-204", "passed", began), "items", "wording_id") == [1, 2]
+    expect ints_in(send_report("HIL-204", "passed", began), "items", "wording_id") == [1, 2]
     expect statuses_of([1, 2]) == ["passing", "stale"] and listed("/gaps") == [2]
 
-    expect report(2, "HIL-204", 2, "passed", ran_at: began).status() == 201
+    expect send_result(2, "HIL-204", 2, "passed", ran_at: began).status() == 201
     expect status_of(2) == "passing"
   })
 }
 
 test "a twin that was added after a run began doesn't let its pass clear a failure" {
   with_fuel(() => {
-    failure = report_all("HIL-204", "failed").int_at("items.0.id")
+    failure = send_report("HIL-204", "failed").int_at("items.0.id")
     began = read_clock()
     _ = (reword(1, fuel, 15), link(add_fuel(15), "HIL-204"), merge_pair(1, 2))
 
-    late = report_all("HIL-204", "passed", began)
+    late = send_report("HIL-204", "passed", began)
     expect ints_in(late, "items", "overtaken_by") == [failure] and status_of(3) == "stale_failure"
-    _ = report_all("HIL-204", "passed")
+    _ = send_report("HIL-204", "passed")
     expect status_of(3) == "passing"
   })
 }
@@ -179,7 +179,7 @@ test "a split, a merge or a link doesn't add a condition" {
     began = read_clock()
     _ = (link(2, "HIL-204"), split_into(1, [[1], [2]]))
     _ = (link(add_fuel(20), "HIL-204"), merge_pair(2, 4))
-    expect ints_in(report_all("HIL-204", "passed", began), "items", "condition_id") == [4, 6]
+    expect ints_in(send_report("HIL-204", "passed", began), "items", "condition_id") == [4, 6]
     expect statuses_of([4, 6]) == ["passing", "passing"]
   })
 }
@@ -189,11 +189,11 @@ test "a report names an added condition's first wording, unless a twin had an ea
     _ = add_logging()
     began = read_clock()
     _ = (link(add_fuel(10), "HIL-204"), reword(3, fuel, 15), reword(1, fuel, 15))
-    expect ints_in(report_all("HIL-204", "passed", began), "items", "wording_id") == [1, 3]
+    expect ints_in(send_report("HIL-204", "passed", began), "items", "wording_id") == [1, 3]
 
     // After the split, the twin that was added has the lower id.
     _ = (split_into(1, [[1], [2]]), merge_pair(2, 3))
-    expect ints_in(report_all("HIL-204", "passed", began), "items", "wording_id") == [1]
+    expect ints_in(send_report("HIL-204", "passed", began), "items", "wording_id") == [1]
   })
 }
 
@@ -203,21 +203,22 @@ test "a single pass from before a rewording is stale, though it names the new wo
   with_fuel(() => {
     began = read_clock()
     _ = reword(1, fuel, 15)
-    late = report(1, "HIL-204", 2, "passed", ran_at: began)
+    late = send_result(1, "HIL-204", 2, "passed", ran_at: began)
     expect late.status() == 201 and late.int_at("wording_id") == 1 and status_of(1) == "stale"
-    expect report(1, "HIL-204", 2, "passed").int_at("wording_id") == 2 and status_of(1) == "passing"
+    expect send_result(1, "HIL-204", 2, "passed").int_at("wording_id") == 2
+      and status_of(1) == "passing"
   })
 }
 
 test "single results from before a wording was changed and changed back are stale" {
   with_fuel(() => {
     (first, second, third) = (read_clock(), read_clock(), read_clock())
-    _ = (report(1, "HIL-204", 1, "failed", ran_at: third), reword(1, fuel, 25))
-    _ = (report(1, "HIL-204", 2, "passed"), reword(1, fuel, 20))
+    _ = (send_result(1, "HIL-204", 1, "failed", ran_at: third), reword(1, fuel, 25))
+    _ = (send_result(1, "HIL-204", 2, "passed"), reword(1, fuel, 20))
 
-    failure = report(1, "HIL-204", 1, "failed", ran_at: first).int_at("id")
+    failure = send_result(1, "HIL-204", 1, "failed", ran_at: first).int_at("id")
     expect status_of(1) == "stale_failure"
-    expect report(1, "HIL-204", 1, "passed", ran_at: second).int_at("overtaken_by") == failure
+    expect send_result(1, "HIL-204", 1, "passed", ran_at: second).int_at("overtaken_by") == failure
     expect status_of(1) == "stale_failure"
   })
 }
@@ -227,7 +228,7 @@ test "after a merge, a single pass counts just if an unchanged twin would have t
   with_fuel(() => {
     began = read_clock()
     _ = (reword(1, fuel, 15), link(add_fuel(15), twins_test), merge_pair(1, 2))
-    expect report(1, "HIL-204", 2, "passed", ran_at: began).status() == 201
+    expect send_result(1, "HIL-204", 2, "passed", ran_at: began).status() == 201
     expect status_of(3) == expected
   })
 }
@@ -261,7 +262,7 @@ test "in an older database, a single result is only held to the rewordings that 
       ("{now - 3h}", [1, 2, 3], "passing stale stale"),
       ("{now - 30m}", [1, 2, 4], "passing passing passing"),
     ] {
-      added = [1, 2, 3].map(id => report(id, "HIL-1", wording_of(id), "passed", ran_at: began))
+      added = [1, 2, 3].map(id => send_result(id, "HIL-1", wording_of(id), "passed", ran_at: began))
       expect added.map(it => it.int_at("wording_id")) == named
       expect statuses_of([1, 2, 3]).join(" ") == expected
     }
@@ -275,14 +276,14 @@ test "a late failure may name the wording that it saw, and holds the condition b
     _ = (link(1, "HIL-9"), add_logging())
     began = read_clock()
     _ = (reword(1, "{fuel}.", 20), split_into(1, [[1], [2]]))
-    expect report(1, "HIL-9", 3, "passed").status() == 201 and is_verified(2)
+    expect send_result(1, "HIL-9", 3, "passed").status() == 201 and is_verified(2)
 
     for (wording, ran_at) in [(1, none), (1, some(read_clock())), (2, some(began))] {
-      refused = report(1, "HIL-204", wording, "failed", ran_at: ran_at)
+      refused = send_result(1, "HIL-204", wording, "failed", ran_at: ran_at)
       expect refused.status() == 409 and refused.text_at("code") == "wording_changed"
     }
 
-    late = report(1, "HIL-204", 1, "failed", ran_at: began)
+    late = send_result(1, "HIL-204", 1, "failed", ran_at: began)
     expect late.status() == 201
     expect late.int_at("condition_id") == 3 and late.int_at("wording_id") == 1
     expect status_of(3) == "stale_failure" and not is_verified(2)
@@ -299,13 +300,15 @@ test "after twins fold, a single result may name what either said at its time, a
 
     // The unchanged twin doesn't make a pass at another limit count.
     for wording in [1, 3] {
-      expect report(1, "HIL-204", wording, "passed", ran_at: began).int_at("wording_id") == wording
+      expect send_result(1, "HIL-204", wording, "passed", ran_at: began).int_at("wording_id")
+        == wording
       expect status_of(5) == "stale"
     }
 
     _ = reword(5, fuel, 10)
-    expect [1, 2, 3, 4, 5, 6].map(it => report(5, "HIL-204", it, "failed", ran_at: began).status())
-      == [201, 409, 201, 201, 409, 201]
+    expect [1, 2, 3, 4, 5, 6].map(
+      it => send_result(5, "HIL-204", it, "failed", ran_at: began).status()
+    ) == [201, 409, 201, 201, 409, 201]
   })
 }
 
@@ -335,7 +338,7 @@ fn last_time_before(condition: Int, change: concurrent fn() -> Reply) -> Text {
 test "a run that begins while a rewording is being saved is stale" {
   with_fuel(() => {
     began = last_time_before(1, () => reword(1, fuel, 15))
-    expect report_all("HIL-204", "passed", began).status() == 201 and status_of(1) == "stale"
+    expect send_report("HIL-204", "passed", began).status() == 201 and status_of(1) == "stale"
   })
 }
 
@@ -358,7 +361,7 @@ fn Change.send(self) -> Reply {
 
 fn status_after_pass(condition: Int, began: Text) -> Text {
   _ = link(condition, "HIL-204")
-  expect report_all("HIL-204", "passed", began).status() == 201
+  expect send_report("HIL-204", "passed", began).status() == 201
   status_of(condition)
 }
 
@@ -368,7 +371,7 @@ test "whichever route brings a wording, a run only counts for it once the servic
     during = last_time_before(change.condition, () => change.send())
     after = read_clock()
     if change is :rewording {
-      expect report(1, "HIL-204", 2, "passed", ran_at: during).int_at("wording_id") == 1
+      expect send_result(1, "HIL-204", 2, "passed", ran_at: during).int_at("wording_id") == 1
     }
 
     expect status_after_pass(change.condition, during) == "stale"
@@ -389,7 +392,8 @@ test "a run that begins while a rewording is being saved may name whichever word
     set_peer("sql", :ok)
     _ = reword(1, fuel, 10)
     for (wording, began) in seen {
-      expect report(1, "HIL-204", wording, "failed", ran_at: began).int_at("wording_id") == wording
+      expect send_result(1, "HIL-204", wording, "failed", ran_at: began).int_at("wording_id")
+        == wording
     }
   })
 }
