@@ -3,7 +3,7 @@ import server/access_test { Customer }
 import server/request_search
 import server/scenarios
 import ./helpers {
-  add_engineer, add_requirement, lead, merge_pair, send_report, review, reword, run_test,
+  add_engineer, add_requirement, lead, merge_pair, review, reword, run_test, send_report,
   split_into, take_baseline, test_keys, with_distinct_ids, with_server, wording_of,
 }
 

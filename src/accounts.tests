@@ -2,9 +2,10 @@ import keys
 import tasks
 import server/scenarios { anonymous, start, wait }
 import server/test_db
-import ./database { Migrations }
 import ./main
-import ./helpers { add_engineer, admin_token, lead, test_keys, with_server, with_token }
+import ./helpers {
+  add_engineer, admin_token, lead, migrations_before, test_keys, with_server, with_token,
+}
 
 with scenarios
 with Keys, keys.KeyChecks = test_keys()
@@ -30,7 +31,7 @@ test "the first lead is never told that ADMIN_TOKEN has ended while it still wor
 }
 
 test "an upgrade ends a token that was stored for the first lead, and no other" {
-  earlier_steps = Migrations.steps[..27]  // Those before admin_has_no_stored_token.
+  earlier_steps = migrations_before("add constraint admin_has_no_stored_token")
   stored: List<Sql> = [
     "update account set token_hash = sha256('first')",
     "insert into account (name, role, token_hash) values ('bo', 'lead', sha256('second'))",

@@ -4,8 +4,8 @@ import tasks
 import time
 import server/scenarios { Reply, kill, set_peer, start, wait }
 import ./helpers {
-  add_engineer, fuel, link, listed, merge_pair, send_result, reword, wording_of, ints_in, lead,
-  split_into, take_baseline, test_keys, with_baseline, with_server, with_token,
+  add_engineer, fuel, ints_in, lead, link, listed, merge_pair, reword, send_result, split_into,
+  take_baseline, test_keys, with_baseline, with_server, with_token, wording_of,
 }
 
 with scenarios

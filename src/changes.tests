@@ -2,8 +2,9 @@ import json
 import keys
 import server/scenarios
 import ./helpers {
-  add_engineer, add_requirement, fuel, ints_in, lead, link, merge_pair, numbered_texts, send_result,
-  reword, run_test, split_into, take_baseline, test_keys, with_baseline, with_server, wording_of,
+  add_engineer, add_requirement, fuel, ints_in, lead, link, merge_pair, numbered_texts, reword,
+  run_test, send_result, split_into, take_baseline, test_keys, with_baseline, with_server,
+  wording_of,
 }
 
 with scenarios

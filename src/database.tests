@@ -1,13 +1,13 @@
 // No route sends these statements. They check that the database would refuse a future one that did.
 import keys
 import sql
-import server/db { Schema }
+import server/db
 import server/scenarios { wait }
 import server/test_db
 import ./evidence { Status }
 import ./helpers {
-  add_requirement, lead, link, send_result, review, reword, run_test, split_into, status_of,
-  test_keys, with_baseline, with_server, wording_of, take_baseline,
+  add_requirement, lead, link, migrations_before, review, reword, run_test, send_result, split_into,
+  status_of, take_baseline, test_keys, with_baseline, with_server, wording_of,
 }
 import ./main
 
@@ -396,7 +396,7 @@ test "a result from before there was a ran_at ran when it was reported" {
     insert into link values (1, 'HIL-1', 1, false)
     """
 
-  before_ran_at = Migrations.steps[..28]
+  before_ran_at = migrations_before("alter table result add ran_at")
   test_db.run(main.main, before_ran_at, inserts: [stored], () => {
     held = lead().get("/results/1")
     reported_at = held.text_at("reported_at")
@@ -452,7 +452,7 @@ test "a database from before there were baselines can have one taken" {
     insert into link values (1, 'HIL-1', null, false)
     """
 
-  before_baselines = Migrations.steps[..30]
+  before_baselines = migrations_before("create table baseline (")
   test_db.run(main.main, before_baselines, inserts: [stored], () => {
     expect take_baseline("R1").int_at("gaps") == 1
     expect lead().get("/baselines/R1/gaps").body == lead().get("/gaps").body

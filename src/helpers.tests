@@ -30,6 +30,15 @@ pub fn add_engineer(name: Str) -> TestClient {
 
 pub fn with_server(scene: fn()) { test_db.run(main.main, database.Migrations.steps, scene) }
 
+// The migrations that a database had run before an upgrade. A step's name is private to the
+// library, so the upgrade's first step is known by a piece of its SQL.
+pub fn migrations_before(piece: Str) -> List<db.Step> {
+  steps = database.Migrations.steps
+  at = steps.find_where(step => step.statement().with_placeholders().contains(piece))
+    else panic("a migration has that SQL")
+  copy steps[..at]
+}
+
 // Each kind of id has a range of its own here, so that one can't pass for another.
 pub fn with_distinct_ids(scene: fn()) {
   restarts: List<Sql> = [
@@ -43,15 +52,32 @@ pub fn with_distinct_ids(scene: fn()) {
   test_db.run(main.main, database.Migrations.steps, inserts: restarts, scene)
 }
 
-pub fn post_requirement(texts: [Str]) -> Reply {
-  stated = texts.map(text => json.object().put("text", text).finish()).join(",")
-  lead().post("/requirements", `{"title":"Overspeed","conditions":[` + stated + "]}")
+pub const fuel: Str = "Fuel is cut off"
+pub const logged: Str = "An overspeed is logged"
+
+pub fn wording_json(text: Str, most_ms: Int? = none) -> Text {
+  var body = json.object().put("text", text)
+  if most_ms is some(most) {
+    body = body.object("limit", json.object().put("max", most).put("unit", "ms"))
+  }
+
+  body.finish()
+}
+
+// Each wording is JSON, as from `wording_json`.
+pub fn post_requirement(wordings: [Text], client: TestClient = lead()) -> Reply {
+  client.post("/requirements", `{"title":"Overspeed","conditions":[` + wordings.join(",") + "]}")
 }
 
 // Adds a requirement with a condition for each text, and returns its number and their ids.
 pub fn add_requirement(texts: [Str]) -> (Int, List<Int>) {
-  added = post_requirement(texts)
-  (added.int_at("number"), List.filled_by(texts.size, at => added.int_at("conditions.{at}.id")))
+  added = post_requirement(texts.map(text => wording_json(text)))
+  (added.int_at("number"), ints_in(added, "conditions"))
+}
+
+// Adds a requirement with just the fuel condition, and returns that condition's id.
+pub fn add_fuel(most_ms: Int) -> Int {
+  post_requirement([wording_json(fuel, most_ms)]).int_at("conditions.0.id")
 }
 
 pub fn wording_of(condition: Int) -> Int {
@@ -103,15 +129,6 @@ pub fn send_report(
 pub fn run_test(condition: Int, test: Str, outcome: Str) {
   expect link(condition, test).status() == 200
   expect send_result(condition, test, wording_of(condition), outcome).status() == 201
-}
-
-pub fn wording_json(text: Str, most_ms: Int?) -> Text {
-  var body = json.object().put("text", text)
-  if most_ms is some(most) {
-    body = body.object("limit", json.object().put("max", most).put("unit", "ms"))
-  }
-
-  body.finish()
 }
 
 pub fn reword(
@@ -173,14 +190,6 @@ pub fn take_baseline(name: Str, client: TestClient = lead()) -> Reply {
   client.post("/baselines", json.object().put("name", name).finish())
 }
 
-pub const fuel: Str = "Fuel is cut off"
-
-// Adds a requirement with just the fuel condition, and returns that condition's id.
-pub fn add_fuel(most_ms: Int) -> Int {
-  body = `{"title":"Overspeed","conditions":[` + wording_json(fuel, most_ms) + "]}"
-  lead().post("/requirements", body).int_at("conditions.0.id")
-}
-
 // Requirement 1 has condition 1, which has wording 1 and is covered by HIL-204.
 pub fn with_fuel(scene: fn()) {
   with_server(() => {
@@ -193,9 +202,7 @@ pub fn with_fuel(scene: fn()) {
 // 3, which is 2's twin and has no test. Baseline R1 records that.
 pub fn with_baseline(scene: fn()) {
   with_server(() => {
-    logged = "An overspeed is logged"
-    stated = [wording_json(fuel, 20), wording_json(logged, none)].join(",")
-    _ = lead().post("/requirements", `{"title":"Overspeed","conditions":[` + stated + "]}")
+    _ = post_requirement([wording_json(fuel, 20), wording_json(logged)])
     _ = add_requirement([logged])
     for (id, test) in [(1, "HIL-204"), (2, "HIL-9")] {
       wording = link(id, test).int_at("wording.id")
@@ -212,14 +219,11 @@ pub fn with_baseline(scene: fn()) {
 // and HIL-204 the others.
 pub fn with_rigs(scene: fn()) {
   with_server(() => {
-    logged = "An overspeed is logged"
-    stated = [
+    _ = post_requirement([
       wording_json(fuel, 20),
-      wording_json(logged, none),
-      wording_json("A lamp is lit", none),
-    ]
-    _ = lead()
-      .post("/requirements", `{"title":"Overspeed","conditions":[` + stated.join(",") + "]}")
+      wording_json(logged),
+      wording_json("A lamp is lit"),
+    ])
     _ = add_requirement([logged])
     for id in 1..=4 {
       expect link(id, if id == 3 { "HIL-9" } else { "HIL-204" }).status() == 200

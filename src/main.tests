@@ -5,8 +5,8 @@ import random
 import time
 import server/scenarios { Reply, TestClient, checkpoint, kill, start }
 import ./helpers {
-  add_engineer, add_requirement, heir_of, ints_in, lead, link, merge_pair, pages, read_clock,
-  send_result, send_report, review, reword, shown, split_into, take_baseline, test_keys,
+  add_engineer, add_requirement, heir_of, ints_in, lead, link, merge_pair, pages, post_requirement,
+  read_clock, review, reword, send_report, send_result, shown, split_into, take_baseline, test_keys,
   with_distinct_ids, wording_json, wording_of,
 }
 
@@ -445,8 +445,7 @@ fn Model.add_condition(edit self, step: Step) -> Reply {
 }
 
 fn Model.add_requirement(edit self, step: Step) -> Reply {
-  body = `{"title":"New","conditions":[` + step.stated.json() + "]}"
-  reply = @client(step).post("/requirements", body)
+  reply = post_requirement([step.stated.json()], @client(step))
   expect outcome(reply) == "201"
   @add_number(reply.int_at("number"))
   @add_item(reply.int_at("conditions.0.id"), reply.int_at("number"), step.stated)

@@ -1,6 +1,6 @@
 import keys
-import server/scenarios { Reply, anonymous, kill, start }
-import ./helpers { add_engineer, lead, test_keys, with_server }
+import server/scenarios { anonymous, kill, start }
+import ./helpers { add_engineer, lead, post_requirement, test_keys, with_server }
 
 with scenarios
 with Keys, keys.KeyChecks = test_keys()
@@ -30,10 +30,6 @@ test "a new requirement is numbered, unverified, and outlasts a restart" {
   })
 }
 
-fn add_with(conditions_json: Str) -> Reply {
-  lead().post("/requirements", `{"title":"Overspeed","conditions":[` + conditions_json + "]}")
-}
-
 test "wordings share an id only if they're identical" {
   with_server(() => {
     id_for = [
@@ -44,14 +40,14 @@ test "wordings share an id only if they're identical" {
       `{"text":"Fuel is off","limit":{"min":0,"max":20,"unit":"ms"}}`,
       `{"text":"Fuel is off","limit":{"max":20,"unit":"Ms"}}`,
       `{"text":"Fuel is off"}`,
-    ].map(wording => add_with(wording).int_at("conditions.0.wording.id"))
+    ].map(wording => post_requirement([wording]).int_at("conditions.0.wording.id"))
     expect id_for[0] == id_for[1] and Set.of(id_for).size == 6
   })
 }
 
 test "each condition is shown with the wording that was sent for it, old or new" {
   with_server(() => {
-    sent = [
+    sent: List<Text> = [
       `{"text":"a","limit":{"min":-1.500000,"unit":"V"}}`,
       `{"text":"NULL"}`,
       `{"text":"a","limit":{"max":-1.500000,"unit":"V"}}`,
@@ -59,8 +55,8 @@ test "each condition is shown with the wording that was sent for it, old or new"
       `{"text":"a"}`,
     ]
 
-    _ = add_with([sent[4], sent[2]].join(","))
-    added = add_with(sent.join(","))
+    _ = post_requirement([sent[4], sent[2]])
+    added = post_requirement(sent)
     for at, wording in sent {
       id = added.int_at("conditions.{at}.wording.id")
       expect added.json_at("conditions.{at}.wording") == "\{\"id\":{id}," + wording[1..]
@@ -70,11 +66,12 @@ test "each condition is shown with the wording that was sent for it, old or new"
 
 test "a requirement needs conditions that say something, and that differ" {
   with_server(() => {
-    expect add_with("").status() == 400
-    expect add_with(`{"text":" "}`).status() == 400
-    expect add_with(`{"text":"a\u0000"}`).status() == 400
-    expect add_with(`{"text":"a","limit":{"min":2,"max":1}}`).status() == 400
-    expect add_with(`{"text":"a"},{"text":"a "}`).text_at("code") == "duplicate_condition"
+    expect post_requirement([]).status() == 400
+    expect post_requirement([`{"text":" "}`]).status() == 400
+    expect post_requirement([`{"text":"a\u0000"}`]).status() == 400
+    expect post_requirement([`{"text":"a","limit":{"min":2,"max":1}}`]).status() == 400
+    expect post_requirement([`{"text":"a"}`, `{"text":"a "}`]).text_at("code")
+      == "duplicate_condition"
     expect lead().get("/requirements").int_at("items.size") == 0
   })
 }
@@ -83,8 +80,9 @@ test "a text, a title or a unit can have 20,000 bytes as it's sent, and no more"
   with_server(() => {
     for (size, status) in [(20_000, 201), (20_001, 400)] {
       padded = json.quote("a".pad_end(size))
-      expect add_with(`{"text":` + padded + "}").status() == status
-      expect add_with(`{"text":"a","limit":{"max":1,"unit":` + padded + "}}").status() == status
+      expect post_requirement([`{"text":` + padded + "}"]).status() == status
+      expect post_requirement([`{"text":"a","limit":{"max":1,"unit":` + padded + "}}"]).status()
+        == status
       titled = `{"conditions":[{"text":"a"}],"title":` + padded + "}"
       expect lead().post("/requirements", titled).status() == status
     }

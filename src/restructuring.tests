@@ -3,7 +3,7 @@ import tasks
 import server/scenarios { Reply, now, set_peer, wait }
 import ./helpers {
   add_requirement, heir_of, ints_in, is_verified, lead, link, listed, merge_pair, numbered_texts,
-  post_requirement, review, send_result, reword, run_test, shown, split_into, status_of, test_keys,
+  post_requirement, review, reword, run_test, send_result, shown, split_into, status_of, test_keys,
   with_server, wording_json, wording_of,
 }
 
@@ -46,7 +46,7 @@ test "a successor lists its conditions in their old order, whatever order its pa
   with_server(() => {
     texts: List<Str> = ["Fuel is cut off", "An overspeed is logged", "The crew is alerted"]
     _ = (add_requirement(texts[..2]), link(1, "HIL-204"), reword(1, texts[0], 20))
-    _ = lead().post("/requirements/1/conditions", wording_json(texts[2], none))
+    _ = lead().post("/requirements/1/conditions", wording_json(texts[2]))
     expect split_into(1, [[3, 1], [2]]).status() == 201
     expect [0, 1].map(at => shown(2).text_at("conditions.{at}.wording.text"))
       == [texts[0], texts[2]]
@@ -276,7 +276,7 @@ fn add_twins(size: Int) -> Twins {
 fn Twins.send(self, bulk: Bulk) -> Reply {
   ids = @seen.map(((id, _)) => id)
   match bulk {
-    :add => post_requirement(numbered_texts(ids.size))
+    :add => post_requirement(numbered_texts(ids.size).map(text => wording_json(text)))
     :review => review(@number, @seen)
     :split_in_two => split_into(@number, [ids[..1], ids[1..]])
     :split_apart => split_into(@number, ids.map(id => [id]))

@@ -3,9 +3,10 @@ import keys
 import tasks
 import server/scenarios { Reply, checkpoint, set_peer, wait }
 import ./helpers {
-  add_engineer, add_requirement, heir_of, is_verified, lead, link, listed, merge_pair, send_result,
-  ints_in, numbered_texts, read_clock, send_report, statuses_of, take_baseline, with_rigs, reword,
-  run_test, shown, split_into, status_of, test_keys, with_server, wording_json, wording_of,
+  add_engineer, add_fuel, add_requirement, fuel, heir_of, ints_in, is_verified, lead, link, listed,
+  logged, merge_pair, numbered_texts, post_requirement, read_clock, reword, run_test, send_report,
+  send_result, shown, split_into, status_of, statuses_of, take_baseline, test_keys, with_rigs,
+  with_server, wording_json, wording_of,
 }
 
 with scenarios
@@ -13,7 +14,7 @@ with Keys, keys.KeyChecks = test_keys()
 
 test "a requirement is verified while every condition passes" {
   with_server(() => {
-    (number, ids) = add_requirement(["Fuel is cut off", "A fault is logged"])
+    (number, ids) = add_requirement([fuel, "A fault is logged"])
     run_test(ids[0], "HIL-1", "passed")
 
     // A pass only counts for the condition that it was reported for.
@@ -33,7 +34,7 @@ test "a requirement is verified while every condition passes" {
 
 test "a result has to be from a linked test, and against the condition's wording" {
   with_server(() => {
-    (_, ids) = add_requirement(["Fuel is cut off", "A fault is logged"])
+    (_, ids) = add_requirement([fuel, "A fault is logged"])
     expect send_result(ids[0], "HIL-1", wording_of(ids[0]), "passed").text_at("code")
       == "not_linked"
     _ = link(ids[0], "HIL-1")
@@ -49,7 +50,7 @@ test "a result has to be from a linked test, and against the condition's wording
 
 test "only a lead can unlink a test that failed" {
   with_server(() => {
-    (ann, (number, ids)) = (add_engineer("ann"), add_requirement(["Fuel is cut off"]))
+    (ann, (number, ids)) = (add_engineer("ann"), add_requirement([fuel]))
     run_test(ids[0], "HIL-1", "failed")
     run_test(ids[0], "HIL-2", "passed")
     expect ann.delete("/conditions/{ids[0]}/tests/HIL-1").status() == 403
@@ -62,7 +63,7 @@ test "only a lead can unlink a test that failed" {
 
 test "an engineer's unlink that races a failure never drops it" {
   with_server(() => {
-    (ann, (_, ids)) = (add_engineer("ann"), add_requirement(["Fuel is cut off"]))
+    (ann, (_, ids)) = (add_engineer("ann"), add_requirement([fuel]))
     wording = link(ids[0], "HIL-1").int_at("wording.id")
     statuses = simulate(only: [], () => tasks.map_index(2, at => {
       if at == 0 {
@@ -78,7 +79,7 @@ test "an engineer's unlink that races a failure never drops it" {
 
 test "results that arrive together are all kept" {
   with_server(() => {
-    (_, ids) = add_requirement(["Fuel is cut off"])
+    (_, ids) = add_requirement([fuel])
     _ = tasks.map_index(
       3,
       at => run_test(ids[0], "T{at}", if at == 1 { "failed" } else { "passed" }),
@@ -91,17 +92,10 @@ test "results that arrive together are all kept" {
 
 // ## Results that arrive late
 
-const cut_off: Str = "Fuel is cut off"
-
-fn add_stated(stated: [Text]) {
-  body = `{"title":"Overspeed","conditions":[` + stated.join(",") + "]}"
-  expect lead().post("/requirements", body).status() == 201
-}
-
 // Requirement 1 has condition 1, which has wording 1 and is covered by HIL-204, and condition 2.
 fn with_overspeed(scene: fn()) {
   with_server(() => {
-    add_stated([wording_json(cut_off, 20), wording_json("An overspeed is logged", none)])
+    expect post_requirement([wording_json(fuel, 20), wording_json(logged)]).status() == 201
     expect link(1, "HIL-204").status() == 200
     scene()
   })
@@ -131,14 +125,14 @@ test "a failure that arrives after a split reaches the successor" {
 test "a result for a retired condition is taken or refused as it would be by the live one" {
   with_overspeed(() => {
     split_overspeed()
-    fuel = merge_pair(2, 3).int_at("conditions.0.id")
+    live = merge_pair(2, 3).int_at("conditions.0.id")
     expect send_result(1, "HIL-204", 1, "passed").status() == 201
     expect shown(4).text_at("conditions.0.status") == "passing"
 
     unlinked = send_result(2, "HIL-204", 1, "passed")
     expect unlinked.status() == 409 and unlinked.text_at("code") == "not_linked"
 
-    _ = reword(fuel, cut_off, 15)
+    _ = reword(live, fuel, 15)
     outdated = send_result(1, "HIL-204", 1, "failed")
     expect outdated.status() == 409 and outdated.text_at("code") == "wording_changed"
     expect history().size == 1
@@ -232,7 +226,7 @@ test "the later run counts, and at the same instant a failure beats a pass" {
 test "a stale pass keeps out an older pass, and never a failure" {
   with_overspeed(() => {
     held = send_dated(1, "passed", "10:00:00").int_at("id")
-    _ = (reword(1, cut_off, 15), reword(1, cut_off, 20))
+    _ = (reword(1, fuel, 15), reword(1, fuel, 20))
     expect status_of(1) == "stale"
     expect overtaken_by(send_dated(1, "passed", "09:30:00")) == held and status_of(1) == "stale"
     _ = send_dated(1, "failed", "09:00:00")
@@ -243,7 +237,7 @@ test "a stale pass keeps out an older pass, and never a failure" {
 test "a merge keeps the pass that ran later, and not the one that was reported later" {
   with_overspeed(() => {
     later = send_dated(1, "passed", "11:00:00").int_at("id")
-    add_stated([wording_json(cut_off, 20)])
+    expect add_fuel(20) == 3
     _ = (link(3, "HIL-204"), send_dated(3, "passed", "09:00:00"))
     expect merge_pair(1, 2).int_at("conditions.0.tests.0.result_id") == later
     expect overtaken_by(send_dated(1, "failed", "10:00:00")) == later
@@ -267,8 +261,8 @@ test "a pass that races a failure never clears it, unless it ran later" {
 test "a result that was kept out never counts, even once the held one has gone" {
   with_overspeed(() => {
     _ = (send_dated(1, "passed", "10:00:00"), send_dated(1, "failed", "09:00:00"))
-    expect reword(1, cut_off, 15).text_at("status") == "stale"
-    _ = (reword(1, cut_off, 20), lead().delete("/conditions/1/tests/HIL-204"))
+    expect reword(1, fuel, 15).text_at("status") == "stale"
+    _ = (reword(1, fuel, 20), lead().delete("/conditions/1/tests/HIL-204"))
     expect link(1, "HIL-204").text_at("status") == "not_run"
   })
 }
@@ -287,7 +281,7 @@ test "an overtaken result that's sent again with its key gets the first reply" {
 test "a failure that's late for a merge loses to its twin's later pass, though an early one wins" {
   (is_late, expected) = each((false, "failing"), (true, "passing"))
   with_overspeed(() => {
-    add_stated([wording_json(cut_off, 20)])
+    expect add_fuel(20) == 3
     _ = (link(3, "HIL-204"), send_dated(3, "passed", "11:00:00"))
     if not is_late { _ = send_dated(1, "failed", "10:00:00") }
     _ = merge_pair(1, 2)
@@ -298,8 +292,8 @@ test "a failure that's late for a merge loses to its twin's later pass, though a
 
 test "after a merge, a pass only has to be later than the failure that was kept" {
   with_overspeed(() => {
-    _ = (send_dated(1, "failed", "10:00:00"), reword(1, cut_off, 15), reword(1, cut_off, 20))
-    add_stated([wording_json(cut_off, 20)])
+    _ = (send_dated(1, "failed", "10:00:00"), reword(1, fuel, 15), reword(1, fuel, 20))
+    expect add_fuel(20) == 3
     _ = link(3, "HIL-204")
     current = send_dated(3, "failed", "09:00:00").int_at("id")
     expect merge_pair(1, 2).int_at("conditions.0.tests.0.result_id") == current
@@ -377,7 +371,7 @@ test "a report after a merge reaches only the live conditions" {
 test "a new run follows a rewording and an unlinking" {
   with_rigs(() => {
     _ = send_report("HIL-204", "passed")
-    expect reword(1, cut_off, 15).text_at("status") == "stale"
+    expect reword(1, fuel, 15).text_at("status") == "stale"
     _ = lead().delete("/conditions/4/tests/HIL-204")
 
     reply = send_report("HIL-204", "passed")

@@ -1,14 +1,13 @@
 import keys
 import sql
 import tasks
-import server/db { Schema }
 import server/scenarios { Reply, checkpoint, kill, set_peer, start, wait }
 import server/test_db
-import ./database
 import ./helpers {
-  wording_of, add_fuel, listed, send_result, with_fuel, wording_json, add_requirement, fuel,
-  heir_of, ints_in, is_verified, lead, link, merge_pair, read_clock, send_report, reword, run_test,
-  split_into, status_of, statuses_of, test_keys, with_rigs, with_server,
+  add_fuel, add_requirement, fuel, heir_of, ints_in, is_verified, lead, link, listed, logged,
+  merge_pair, migrations_before, post_requirement, read_clock, reword, run_test, send_report,
+  send_result, split_into, status_of, statuses_of, test_keys, with_fuel, with_rigs, with_server,
+  wording_json, wording_of,
 }
 import ./main
 
@@ -64,8 +63,8 @@ test "a rewording is found through splits and merges, and for a test that's link
   with_rigs(() => {
     began = read_clock()
     _ = (reword(1, fuel, 15), split_into(1, [[1], [2, 3]]))
-    (cut_off, _) = (heir_of(1), merge_pair(3, 2))
-    live = heir_of(cut_off)
+    _ = merge_pair(3, 2)
+    live = heir_of(heir_of(1))
     _ = (reword(live, fuel, 10), link(live, "HIL-1"))
 
     for test in ["HIL-204", "HIL-1"] { _ = send_report(test, "passed", began) }
@@ -126,7 +125,7 @@ test "in an older database, a run only counts from when the wording is known to 
     update condition set wording_id = 4, status = 'stale' where id = 2
     """
 
-  before_reports = database.Migrations.steps[..33]
+  before_reports = migrations_before("alter table result add arrived_stale")
   test_db.run(main.main, before_reports, inserts: [stored, reworded], () => {
     now = Moment.from_ms(checkpoint().at)
     for id in 1..=3 { _ = link(id, "HIL-2") }
@@ -145,7 +144,7 @@ test "in an older database, a run only counts from when the wording is known to 
 // ## Conditions that were added after a run began
 
 fn add_logging() -> Reply {
-  lead().post("/requirements/1/conditions", wording_json("An overspeed is logged", none))
+  lead().post("/requirements/1/conditions", wording_json(logged))
 }
 
 test "a report is stale for a condition that was added after its run began, and a single result isn't" {
@@ -255,7 +254,7 @@ test "in an older database, a single result is only held to the rewordings that 
     "update condition set wording_id = 4 where id = 3",
   ]
 
-  before_additions = database.Migrations.steps[..35]
+  before_additions = migrations_before("alter table rewording add kind")
   test_db.run(main.main, before_additions, inserts: [stored] + history, () => {
     now = Moment.from_ms(checkpoint().at)
     for (began, named, expected) in [
@@ -354,8 +353,7 @@ fn Change.send(self) -> Reply {
   match self {
     :rewording => client.put("/conditions/1/wording", stated)
     :new_condition => client.post("/requirements/1/conditions", stated)
-    :new_requirement =>
-      client.post("/requirements", `{"title":"New","conditions":[` + stated + "]}")
+    :new_requirement => post_requirement([stated], client)
   }
 }
 
