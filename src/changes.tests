@@ -3,8 +3,8 @@ import keys
 import server/scenarios
 import ./helpers {
   add_engineer, add_requirement, fuel, ints_in, lead, link, merge_pair, numbered_texts, reword,
-  run_test, send_result, split_into, take_baseline, test_keys, with_baseline, with_server,
-  wording_of,
+  run_test, send_result, split_into, take_baseline, test_keys, with_baseline, with_fuel,
+  with_server, wording_of,
 }
 
 with scenarios
@@ -103,6 +103,17 @@ test "two baselines are compared as they were, from the earlier to the later" {
 
     all = lead().get("/baselines")
     expect [0, 1].map(at => all.text_at("items.{at}.name")) == ["R2", "R1"]
+  })
+}
+
+test "an empty or misspelled `to` compares with the present" {
+  with_fuel(() => {
+    _ = (take_baseline("R1"), reword(1, fuel, 15), take_baseline("R2"), reword(1, fuel, 20))
+    expect changed("to=R2") == ["1 was [1]: reworded"]
+    for query in ["to=", "To=R2"] {
+      reply = lead().get("/baselines/R1/changes?{query}")
+      expect reply.status() == 200 and reply.body == `{"items":[]}`
+    }
   })
 }
 

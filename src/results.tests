@@ -5,8 +5,8 @@ import server/scenarios { Reply, checkpoint, set_peer, wait }
 import ./helpers {
   add_engineer, add_fuel, add_requirement, fuel, heir_of, ints_in, is_verified, lead, link, listed,
   logged, merge_pair, numbered_texts, post_requirement, read_clock, reword, run_test, send_report,
-  send_result, shown, split_into, status_of, statuses_of, take_baseline, test_keys, with_rigs,
-  with_server, wording_json, wording_of,
+  send_result, shown, split_into, status_of, statuses_of, take_baseline, test_keys, with_fuel,
+  with_rigs, with_server, wording_json, wording_of,
 }
 
 with scenarios
@@ -378,6 +378,32 @@ test "a new run follows a rewording and an unlinking" {
     expect ints_in(reply, "items", "condition_id") == [1, 2]
     expect ints_in(reply, "items", "wording_id") == [4, 2]
     expect statuses_of([1, 4]) == ["passing", "unlinked"]
+  })
+}
+
+test "a failing run is lost if its test is unlinked before the upload" {
+  with_fuel(() => {
+    run_test(1, "HIL-9", "passed")
+    began = read_clock()
+    expect add_engineer("ann").delete("/conditions/1/tests/HIL-204").status() == 200
+    refused = send_report("HIL-204", "failed", began)
+    expect refused.status() == 409 and refused.text_at("code") == "not_linked"
+
+    linked = link(1, "HIL-204")
+    expect [0, 1].map(at => linked.text_at("tests.{at}.test")) == ["HIL-204", "HIL-9"]
+    expect [0, 1].map(at => linked.text_at("tests.{at}.status")) == ["not_run", "passing"]
+    expect is_verified(1)
+  })
+}
+
+test "once a test is linked again, a pass from before its failure counts" {
+  with_fuel(() => {
+    began = read_clock()
+    expect send_result(1, "HIL-204", 1, "failed").status() == 201
+    expect lead().delete("/conditions/1/tests/HIL-204").status() == 200
+    _ = link(1, "HIL-204")
+    expect overtakers(send_report("HIL-204", "passed", began)) == [none]
+    expect status_of(1) == "passing"
   })
 }
 

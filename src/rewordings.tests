@@ -104,6 +104,33 @@ test "a report that races a rewording never verifies the new limit" {
   })
 }
 
+test "a rewording that was refused, or a new title, doesn't make a run stale" {
+  with_fuel(() => {
+    expect lead().post("/requirements/1/conditions", wording_json(fuel, 15)).status() == 201
+    began = read_clock()
+    refused = reword(1, fuel, 15)
+    expect refused.status() == 409 and refused.text_at("code") == "duplicate_condition"
+    expect lead().put("/requirements/1/title", `{"title":"Trip"}`).status() == 200
+
+    expect ints_in(send_report("HIL-204", "passed", began), "items", "wording_id") == [1]
+    expect status_of(1) == "passing"
+  })
+}
+
+test "a rewording that's sent again with its key doesn't make a run stale" {
+  with_fuel(() => {
+    keyed = lead().with_header("idempotency-key", "k")
+    first = reword(1, fuel, 15, keyed)
+    _ = reword(1, fuel, 10)
+    began = read_clock()
+    again = reword(1, fuel, 15, keyed)
+    expect again.status() == 200 and again.body == first.body and wording_of(1) == 3
+
+    expect ints_in(send_report("HIL-204", "passed", began), "items", "wording_id") == [3]
+    expect status_of(1) == "passing"
+  })
+}
+
 test "in an older database, a run only counts from when the wording is known to have stood" {
   // An hour ago, condition 1 got a pass that's still current. Condition 2's is stale, and 3 has
   // none.
@@ -229,6 +256,20 @@ test "after a merge, a single pass counts just if an unchanged twin would have t
     _ = (reword(1, fuel, 15), link(add_fuel(15), twins_test), merge_pair(1, 2))
     expect send_result(1, "HIL-204", 2, "passed", ran_at: began).status() == 201
     expect status_of(3) == expected
+  })
+}
+
+test "a twin that was added after a run began lets its single pass clear a failure" {
+  with_fuel(() => {
+    _ = send_result(1, "HIL-204", 1, "failed")
+    began = read_clock()
+    _ = (reword(1, fuel, 15), link(add_fuel(15), "HIL-204"), merge_pair(1, 2))
+    expect status_of(3) == "stale_failure"
+
+    late = send_result(1, "HIL-204", 2, "passed", ran_at: began)
+    expect late.status() == 201 and not late.contains("overtaken_by")
+    expect late.int_at("condition_id") == 3 and late.int_at("wording_id") == 2
+    expect status_of(3) == "passing"
   })
 }
 
