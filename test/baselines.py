@@ -4,21 +4,12 @@ report results and an engineer keeps splitting requirements and merging the part
 
 The routes would take minutes to store that much, so psql does it.
 """
-import http.client
-import json
-import os
 import random
-import secrets
-import subprocess
-import threading
 import time
-from collections import Counter
-from concurrent.futures import ThreadPoolExecutor
+
+from harness import call, engineer, listed, meanwhile, psql, serving, slowest
 
 REQUIREMENTS, CONDITIONS, TESTS = 2_000, 10_000, ["HIL-1", "HIL-2", "HIL-3"]
-TOKEN = secrets.token_hex(16)
-slowest = Counter()
-finished = threading.Event()
 
 # Condition n has wording n. Each test has passed.
 SEED = f"""
@@ -33,59 +24,11 @@ SEED = f"""
 """
 
 
-def call(expected, method, path, body=None):
-    connection = http.client.HTTPConnection("127.0.0.1", int(os.environ["PORT"]), timeout=60)
-    headers = {"Authorization": f"Bearer {TOKEN}", "Content-Type": "application/json"}
-    began = time.monotonic()
-    connection.request(method, path, None if body is None else json.dumps(body), headers)
-    reply = connection.getresponse()
-    status, text = reply.status, reply.read()
-    connection.close()
-    parts = path[1:].partition("?")[0].split("/")
-    route = f"{method} " + "/".join(part if part.isalpha() else "_" for part in parts)
-    slowest[route] = max(slowest[route], time.monotonic() - began)
-    assert status == expected, (method, path, status, text[:300])
-    return json.loads(text) if path != "/healthz" else None
-
-
-def listed(path, query=""):
-    items, after = [], ""
-    while after is not None:
-        page = call(200, "GET", f"{path}?{query}&after={after}")
-        items += page["items"]
-        after = page.get("next")
-    return items
-
-
-def wait_for_server():
-    for _ in range(600):
-        try:
-            return call(200, "GET", "/healthz")
-        except OSError:
-            time.sleep(0.1)
-    raise TimeoutError("the server didn't start")
-
-
 def rig():
     """Knows conditions by their first ids. Half of its results are for those that keep moving."""
-    while not finished.is_set():
-        condition = random.randint(1, random.choice([50, CONDITIONS]))
-        result = {"wording_id": condition, "outcome": random.choice(["passed"] * 9 + ["failed"])}
-        call(201, "POST", f"/conditions/{condition}/tests/{random.choice(TESTS)}/results", result)
-
-
-def split_and_merge(requirement):
-    ids = [it["id"] for it in requirement["conditions"]]
-    into = [{"title": "Part", "conditions": part} for part in (ids[:2], ids[2:])]
-    parts = call(201, "POST", f"/requirements/{requirement['number']}/split", {"into": into})
-    numbers = [part["number"] for part in parts["successors"]]
-    return call(201, "POST", "/requirements/merge", {"requirements": numbers, "title": "Whole"})
-
-
-def engineer():
-    held = [call(200, "GET", f"/requirements/{number}") for number in range(1, 11)]
-    while not finished.is_set():
-        held = held[1:] + [split_and_merge(held[0])]
+    condition = random.randint(1, random.choice([50, CONDITIONS]))
+    result = {"wording_id": condition, "outcome": random.choice(["passed"] * 9 + ["failed"])}
+    call(201, "POST", f"/conditions/{condition}/tests/{random.choice(TESTS)}/results", result)
 
 
 def check(baseline):
@@ -125,19 +68,13 @@ def check_changes(before, after, items):
 
 
 def exercise():
-    subprocess.run(["psql", "-q", os.environ["DATABASE_URL"], "-c", SEED], check=True)
-    with ThreadPoolExecutor(5) as pool:
-        workers = [pool.submit(work) for work in [rig] * 4 + [engineer]]
-        try:
-            taken = []
-            for number in range(1, 6):
-                time.sleep(0.5)
-                taken.append(call(201, "POST", "/baselines", {"name": f"R{number}"}))
-                call(200, "GET", "/baselines/R1/changes")
-        finally:
-            finished.set()
-        for worker in workers:
-            worker.result()
+    psql(SEED)
+    taken = []
+    with meanwhile(rig, rig, rig, rig, engineer(range(1, 11))):
+        for number in range(1, 6):
+            time.sleep(0.5)
+            taken.append(call(201, "POST", "/baselines", {"name": f"R{number}"}))
+            call(200, "GET", "/baselines/R1/changes")
 
     held = [check(baseline) for baseline in taken]
     check_changes(held[0], held[-1], listed("/baselines/R1/changes", "to=R5"))
@@ -148,12 +85,5 @@ def exercise():
     assert all(seconds < 2 for route, seconds in slowest.items() if route.startswith("GET"))
 
 
-server = subprocess.Popen([os.environ["PROGRAM"]], env={**os.environ, "ADMIN_TOKEN": TOKEN})
-try:
-    wait_for_server()
+with serving():
     exercise()
-finally:
-    for route, seconds in slowest.items():
-        print(f"{seconds:6.2f} s  {route}")
-    server.terminate()
-    server.wait()

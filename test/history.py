@@ -5,18 +5,13 @@ analyzed its tables, since that changes how it plans a statement.
 
 The routes take minutes to do that much, so psql does it. slow/history.sh uses the routes.
 """
-import http.client
-import json
 import os
 import random
-import secrets
-import subprocess
-import time
-from datetime import datetime, timezone
+
+from harness import call, clock, psql, serving, split_and_merge
 
 CONDITIONS, ROUNDS = 200, 400
 LIVE = 3 * ROUNDS + 1
-TOKEN = secrets.token_hex(16)
 
 # Condition n became n + CONDITIONS. The even generations are whole, and the odd ones are in halves.
 # The rules are turned off, since they check one split or merge in each transaction.
@@ -39,51 +34,9 @@ RESTRUCTURE = f"""
 RESTORE_RULES = "alter table requirement enable trigger user; alter table condition enable trigger user"
 
 
-def psql(statements):
-    subprocess.run(["psql", "-q", os.environ["DATABASE_URL"], "-c", statements], check=True)
-
-
-def call(expected, method, path, body=None):
-    connection = http.client.HTTPConnection("127.0.0.1", int(os.environ["PORT"]), timeout=60)
-    headers = {"Authorization": f"Bearer {TOKEN}", "Content-Type": "application/json"}
-    connection.request(method, path, None if body is None else json.dumps(body), headers)
-    reply = connection.getresponse()
-    status, text = reply.status, reply.read()
-    connection.close()
-    assert status == expected, (method, path, status, text[:300])
-    return json.loads(text) if path != "/healthz" else None
-
-
-def within(limit, expected, method, path, body=None):
-    began = time.monotonic()
-    reply = call(expected, method, path, body)
-    seconds = time.monotonic() - began
-    print(f"{seconds:6.2f} s  {method} {path}")
-    assert seconds < limit
-    return reply
-
-
-def wait_for_server():
-    for _ in range(600):
-        try:
-            return call(200, "GET", "/healthz")
-        except OSError:
-            time.sleep(0.1)
-    raise TimeoutError("the server didn't start")
-
-
-def split_and_merge(whole):
-    ids = [it["id"] for it in whole["conditions"]]
-    halves = ids[: len(ids) // 2], ids[len(ids) // 2 :]
-    into = [{"title": "Part", "conditions": half} for half in halves]
-    parts = call(201, "POST", f"/requirements/{whole['number']}/split", {"into": into})
-    numbers = [part["number"] for part in parts["successors"]]
-    return call(201, "POST", "/requirements/merge", {"requirements": numbers, "title": "Whole"})
-
-
 def follow_numbers():
     for number in [1, 1126] + random.sample(range(1, LIVE), 6):
-        shown = within(2, 200, "GET", f"/requirements/{number}")
+        shown = call(200, "GET", f"/requirements/{number}", within=2)
         successors = {1: [number + 1, number + 2], 2: [number + 2], 0: [number + 1]}[number % 3]
         assert shown["successors"] == successors and shown["leads_to"] == [LIVE]
 
@@ -93,14 +46,14 @@ def follow_conditions(live, began):
     for id in [1] + random.sample(range(1, live[0]["id"]), 3):
         heir = live[(id - 1) % CONDITIONS]
         result = {"wording_id": heir["wording"]["id"], "outcome": "passed", "ran_at": began}
-        added = within(2, 201, "POST", f"/conditions/{id}/tests/HIL-204/results", result)
+        added = call(201, "POST", f"/conditions/{id}/tests/HIL-204/results", result, within=2)
         assert added["condition_id"] == heir["id"]
 
     report = {"outcome": "passed", "ran_at": began}
-    items = within(10, 201, "POST", "/tests/HIL-204/results", report)["items"]
+    items = call(201, "POST", "/tests/HIL-204/results", report, within=10)["items"]
     assert [it["wording_id"] for it in items] == list(range(1, CONDITIONS + 1))
 
-    changes = within(10, 200, "GET", "/baselines/R1/changes")["items"]
+    changes = call(200, "GET", "/baselines/R1/changes", within=10)["items"]
     assert [it["was"][0]["id"] for it in changes] == list(range(1, 101))
 
 
@@ -108,7 +61,7 @@ def exercise():
     stated = [{"text": f"Condition {n}"} for n in range(CONDITIONS)]
     whole = call(201, "POST", "/requirements", {"title": "Whole", "conditions": stated})
     call(201, "POST", "/baselines", {"name": "R1"})
-    began = datetime.now(timezone.utc).isoformat()
+    began = clock()
     for n in range(CONDITIONS):
         call(200, "PUT", f"/conditions/{n + 1}/wording", {"text": f"Condition {n}."})
 
@@ -130,10 +83,5 @@ def exercise():
     follow_conditions(live, began)
 
 
-server = subprocess.Popen([os.environ["PROGRAM"]], env={**os.environ, "ADMIN_TOKEN": TOKEN})
-try:
-    wait_for_server()
+with serving():
     exercise()
-finally:
-    server.terminate()
-    server.wait()

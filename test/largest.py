@@ -5,63 +5,18 @@ share a database, and races the two for one split.
 Linking every test to every condition takes minutes, so by default only a few conditions get them
 all. slow/largest.sh fills the rest.
 """
-import http.client
 import json
 import os
 import random
-import secrets
 import string
-import subprocess
-import time
 from concurrent.futures import ThreadPoolExecutor
+
+from harness import PORT, call, ids_of, listed, merge, send, serving
 
 MAX_CONDITIONS, MAX_TESTS, MAX_TEXT = 200, 50, 2000
 FULL_CONDITIONS = int(os.environ.get("FULL_CONDITIONS", 4))
-PORTS = [int(os.environ["PORT"]), int(os.environ["PORT"]) + 1]
-TOKEN = secrets.token_hex(16)
+PORTS = [PORT, PORT + 1]
 TESTS = [f"HIL-{n:096}" for n in range(MAX_TESTS)]
-slowest = {}
-
-
-def send(method, path, body=None, port=PORTS[0]):
-    connection = http.client.HTTPConnection("127.0.0.1", port, timeout=60)
-    headers = {"Authorization": f"Bearer {TOKEN}", "Content-Type": "application/json"}
-    began = time.monotonic()
-    encoded = None if body is None else json.dumps(body, ensure_ascii=False).encode()
-    connection.request(method, path, encoded, headers)
-    reply = connection.getresponse()
-    status, text = reply.status, reply.read()
-    connection.close()
-    parts = path[1:].partition("?")[0].split("/")
-    route = f"{method} " + "/".join(part if part.isalpha() else "_" for part in parts)
-    slowest[route] = max(slowest.get(route, 0), time.monotonic() - began)
-    return status, text
-
-
-def call(expected, method, path, body=None, port=PORTS[0]):
-    status, text = send(method, path, body, port)
-    assert status == expected, (method, path, status, text[:300])
-    return json.loads(text)
-
-
-def listed(path):
-    page = call(200, "GET", path)
-    ids = [it["id"] for it in page["items"]]
-    while page.get("next"):
-        page = call(200, "GET", f"{path}?after={page['next']}")
-        ids += [it["id"] for it in page["items"]]
-    return ids
-
-
-def wait_for(port):
-    for _ in range(600):
-        try:
-            if send("GET", "/healthz", port=port)[0] == 200:
-                return
-        except OSError:
-            pass
-        time.sleep(0.1)
-    raise TimeoutError("the server didn't start")
 
 
 def long_text():
@@ -79,11 +34,6 @@ def pass_tests(at, condition):
         result = {"wording_id": condition["wording"]["id"], "outcome": "passed"}
         call(200, "PUT", path, port=PORTS[at % 2])
         call(201, "POST", f"{path}/results", result, PORTS[at % 2])
-
-
-def merge(expected, *requirements):
-    numbers = [requirement["number"] for requirement in requirements]
-    return call(expected, "POST", "/requirements/merge", {"requirements": numbers, "title": "Both"})
 
 
 def marks(size):
@@ -125,7 +75,7 @@ def exercise():
     extra = call(201, "POST", "/requirements", {"title": "Extra", "conditions": [long_wording()]})
     conditions, path = first["conditions"], f"/requirements/{first['number']}"
     assert len(call(200, "GET", "/gaps")["items"]) == 100
-    assert listed("/gaps") == [it["id"] for one in (first, twin, extra) for it in one["conditions"]]
+    assert ids_of(listed("/gaps")) == ids_of(conditions + twin["conditions"] + extra["conditions"])
 
     with ThreadPoolExecutor(4) as pool:
         list(pool.map(pass_tests, range(MAX_CONDITIONS), conditions))
@@ -169,7 +119,7 @@ def exercise():
     reworded = call(200, "PUT", f"/conditions/{heir}/wording", long_wording())
     assert [it["status"] for it in reworded["tests"]] == ["stale"] * MAX_TESTS
     gaps = call(200, "GET", "/gaps")["items"]
-    assert [it["id"] for it in gaps] == [extra["conditions"][0]["id"], heir]
+    assert ids_of(gaps) == [extra["conditions"][0]["id"], heir]
 
     baseline = f"/baselines/{TESTS[0]}"
     assert len(listed(f"{baseline}/conditions")) == MAX_CONDITIONS * 2 + 1
@@ -179,18 +129,6 @@ def exercise():
     assert changes[0]["changes"] == ["moved", "folded", "reworded", "status_changed", "regressed"]
 
 
-servers = [
-    subprocess.Popen([os.environ["PROGRAM"]], env={**os.environ, "PORT": str(port), "ADMIN_TOKEN": TOKEN})
-    for port in PORTS
-]
-try:
-    for port in PORTS:
-        wait_for(port)
+with serving(PORTS):
     refuse_oversized()
     exercise()
-finally:
-    for route, seconds in slowest.items():
-        print(f"{seconds:6.2f} s  {route}")
-    for server in servers:
-        server.terminate()
-        server.wait()
