@@ -70,48 +70,93 @@ type Steps = List<Step> where it.size <= 14
 // From the weakest to the strongest.
 type Mark = not_run | stale | passing | stale_failure | failing
 
-// A live condition. `past` has every requirement that it has been in, and `former_ids` every id
-// that it has had. `results` has the one that counts for each test, and `reviews` says whether each
-// review is current. `rewordings` has when it was reworded, and what it said until then. `sources`
-// has the conditions that retired into it, and one that has none was `added`, with its first
-// wording. It, or a twin that was folded into it, has said what it says now since `stood_since`,
-// and hasn't been reworded after `steady_since`.
+// Until `at`, the condition said `former`.
+data Rewording { at: Moment, former: Stated }
+
+// How a condition got its id: by being added, or by a split or a merge that retired its sources.
+type Origin = added(at: Moment, first: Stated) | inherited(sources: List<Int>)
+
+// A condition that was once added, and all of its rewordings since, under any id.
+data Line { added_at: Moment, rewordings: List<Rewording> = [] }
+
+// The result that counts for a test.
+data Held { id: Int, ran_at: Moment }
+
+// A condition.
 data Item {
   id: Int,
   number: Int,
   stated: Stated,
-  past: Set<Int>,
-  added: (Moment, Stated)?,
-  stood_since: Moment,
-  steady_since: Moment = Moment.epoch(),
+  marks: Map<Text, Mark> = Map(),    // for each test that's linked
+  results: Map<Text, Held> = Map(),  // for each that has run
+  reviews: Map<Int, Bool> = Map(),   // whether each is current
+
+  // What has happened under this id.
+  origin: Origin,
+  rewordings: List<Rewording> = [],
+
+  // What has happened under any id.
+  lines: List<Line>,  // one for each twin that it's made of
+  numbers: Set<Int>,  // every requirement that it has been in
   former_ids: List<Int> = [],
-  marks: Map<Text, Mark> = Map(),
-  results: Map<Text, (Moment, Int)> = Map(),  // when it ran, and its id
-  reviews: Map<Int, Bool> = Map(),
-  rewordings: List<(Moment, Stated)> = [],
-  sources: List<Int> = [],
-  lines: List<List<(Moment, Stated)>> = [[]],  // all the rewordings since each twin was added
+}
+
+fn Item.new(id: Int, number: Int, stated: Stated) -> Item {
+  Item {
+    id,
+    number,
+    stated,
+    origin: :added(now(), stated),
+    lines: [Line { added_at: now() }],
+    numbers: Set.of([number]),
+  }
+}
+
+// The copy that a split or a merge makes of it.
+fn Item.heir(self, id: Int, number: Int) -> Item {
+  Item {
+    ..self,
+    id,
+    number,
+    origin: :inherited([@id]),
+    rewordings: [],
+    numbers: @numbers.union(Set.of([number])),
+    former_ids: @former_ids + [@id],
+  }
+}
+
+fn Item.sources(self) -> List<Int> {
+  match @origin {
+    :added(_, _) => []
+    :inherited(sources) => sources
+  }
 }
 
 // The live conditions when it was taken, and each as the server showed it then.
 data Baseline { name: Text, items: List<Item>, shown: Map<Int, Text> }
 
-// `retired` has each condition as it was when it retired, and `moves` has each requirement that a
-// condition left, with the one that it went to. `forwarded` has the answers that results for
-// retired conditions have had. `began` has the time before each step.
+// A condition left one requirement for another.
+data Move { from: Int, to: Int }
+
+// Something that a walk came across. Each walk says which of these it has to.
+type Sighting =
+  | answer(action: Action, outcome: Text, is_lead: Bool)
+  | answer_for_retired_id(outcome: Text)
+  | single_result(mark: Mark, is_held: Bool)
+  | result_in_report(mark: Mark, is_held: Bool)
+  | earlier_wording(has_failed: Bool, is_for_retired_id: Bool)
+  | change(name: Text)
+
 type Model {
   engineer: TestClient,
-  items: List<Item> = [],
+  items: List<Item> = [],    // the live conditions
+  retired: List<Item> = [],  // the others, as they were when they retired
   numbers: List<Int> = [],
   wording_ids: Map<Stated, Int> = Map(),
-  retired: List<Item> = [],
-  moves: Set<(Int, Int)> = Set(),
-  forwarded: Set<Text> = Set(),
+  moves: Set<Move> = Set(),
   baselines: List<Baseline> = [],
-  began: List<Moment> = [],
-  reported: Set<(Mark, Bool)> = Set(),  // each kind of result in a report, and whether it was held
-  singles: Set<(Mark, Bool)> = Set(),  // the same for single results
-  named_earlier: Set<(Bool, Bool)> = Set(),  // whether each such failed, and was for a retired id
+  began: List<Moment> = [],  // the time before each step
+  met: Set<Sighting> = Set(),
 }
 
 fn now() -> Moment { Moment.from_ms(checkpoint().at) }
@@ -127,10 +172,9 @@ fn Item.status(self) -> Text {
 
 fn Item.reword(edit self, stated: Stated) {
   if stated == @stated { return }
-  @rewordings.push((now(), @stated))
-  for edit line in @lines { line.push((now(), @stated)) }
-  @stood_since = now()
-  @steady_since = now()
+  rewording = Rewording { at: now(), former: @stated }
+  @rewordings.push(rewording)
+  for edit line in @lines { line.rewordings.push(rewording) }
   @stated = stated
   for _, edit is_current in @reviews { is_current = false }
   for _, edit mark in @marks {
@@ -140,12 +184,10 @@ fn Item.reword(edit self, stated: Stated) {
 }
 
 fn Item.absorb(edit self, twin: Item) {
-  @past.add_all(twin.past)
-  @former_ids.extend(twin.former_ids)
-  @sources.extend(twin.sources)
+  @origin = :inherited(@sources() + twin.sources())
   @lines.extend(twin.lines)
-  @stood_since = min(@stood_since, twin.stood_since)
-  @steady_since = min(@steady_since, twin.steady_since)
+  @numbers.add_all(twin.numbers)
+  @former_ids.extend(twin.former_ids)
   for id, is_current in twin.reviews { @reviews[id] = is_current or @reviews.get(id) == true }
   for name, mark in twin.marks {
     if @rank(name) > twin.rank(name) { continue }
@@ -157,33 +199,47 @@ fn Item.absorb(edit self, twin: Item) {
 // Whether it, or any twin that was folded into it, said this at that time and has been reworded
 // since.
 fn Item.said(self, stated: Stated, at: Moment) -> Bool {
-  @lines.any(line => line.first_where(it => it.0 > at).map(it => it.1) == stated)
+  @lines.any(line => line.rewordings.first_where(it => it.at > at)?.former == stated)
 }
 
-fn Item.rank(self, name: Text) -> (Int, (Moment, Int)) {
-  (Int(@marks.get(name) else :not_run), @results.get(name) else (Moment.epoch(), 0))
+// Whether it, or a twin that was folded into it, hasn't been reworded since that time.
+fn Item.is_steady_since(self, at: Moment) -> Bool {
+  @lines.any(line => line.rewordings.all(it => it.at <= at))
+}
+
+// The same, for one that had also been added by then.
+fn Item.has_stood_since(self, at: Moment) -> Bool {
+  @lines.any(line => line.added_at <= at and line.rewordings.all(it => it.at <= at))
+}
+
+// Of two twins' results for a test, a merge keeps the one that's greater by this.
+fn Item.rank(self, name: Text) -> (Int, Moment, Int) {
+  held = @results.get(name) else Held { id: 0, ran_at: Moment.epoch() }
+  (Int(@marks.get(name) else :not_run), held.ran_at, held.id)
 }
 
 // The id of the result that stays in place of a new one, if any does.
 fn Item.keeps_out(self, name: Text, ran_at: Moment, has_failed: Bool) -> Int? {
-  (held_at, id) = try @results.get(name)
+  held = try @results.get(name)
   stays = match try @marks.get(name) {
     :stale if has_failed => false
-    :failing | :stale_failure if not has_failed => held_at >= ran_at
-    else => held_at > ran_at
+    :failing | :stale_failure if not has_failed => held.ran_at >= ran_at
+    else => held.ran_at > ran_at
   }
 
-  if stays { id } else { none }
+  if stays { held.id } else { none }
 }
 
-// Takes a result that the server saved, and returns its mark and whether it's held.
+data Recorded { mark: Mark, is_held: Bool }
+
+// Takes a result that the server saved.
 fn Item.record(
   edit self,
   name: Text,
   added: json.Node,
   has_failed: Bool,
   is_stale: Bool,
-) -> (Mark, Bool) {
+) -> Recorded {
   ran_at = time.parse(added.at("ran_at").text()) else panic("it's a time")
   mark: Mark = match (is_stale, has_failed) {
     (false, true) => :failing
@@ -193,7 +249,7 @@ fn Item.record(
   }
 
   overtaken_by = if mark is :stale and @marks.get(name) != some(:stale) {
-    @results.get(name).map(held => held.1)
+    @results.get(name)?.id
   } else {
     @keeps_out(name, ran_at, has_failed)
   }
@@ -201,10 +257,10 @@ fn Item.record(
   expect added.at("overtaken_by").opt_int() == overtaken_by
   if overtaken_by is none {
     @marks[name] = mark
-    @results[name] = (ran_at, added.at("id").int())
+    @results[name] = Held { id: added.at("id").int(), ran_at }
   }
 
-  (mark, overtaken_by is none)
+  Recorded { mark, is_held: overtaken_by is none }
 }
 
 fn Model.place(self, pick: Pick) -> Int { pick % @items.size }
@@ -223,18 +279,8 @@ fn Model.move(edit self, ids: [Int], number: Int) {
   var moved = List<Item>()
   for item in @items.filter(it => ids.has(it.id)) {
     @retired.push(item)
-    @moves.add((item.number, number))
-    heir = Item {
-      ..item,
-      id: heir_of(item.id),
-      number,
-      past: item.past.union(Set.of([number])),
-      former_ids: item.former_ids + [item.id],
-      added: none,
-      rewordings: [],
-      sources: [item.id],
-    }
-
+    @moves.add(Move { from: item.number, to: number })
+    heir = item.heir(heir_of(item.id), number)
     if edit moved.first_where(it => it.stated == heir.stated) is some(twin) {
       expect twin.id == heir.id
       twin.absorb(heir)
@@ -254,8 +300,7 @@ fn Model.add_wording(edit self, stated: Stated, id: Int) {
 }
 
 fn Model.add_item(edit self, id: Int, number: Int, stated: Stated) {
-  past = Set.of([number])
-  @items.push(Item { id, number, stated, past, added: (now(), stated), stood_since: now() })
+  @items.push(Item.new(id, number, stated))
   @add_wording(stated, wording_of(id))
 }
 
@@ -324,14 +369,14 @@ fn Model.send_result(edit self, step: Step, against: Stated, has_failed: Bool) -
       "201"
     }
 
-  if known_as != item.id { @forwarded.add(outcome(reply)) }
+  if known_as != item.id { @met.add(:answer_for_retired_id(outcome(reply))) }
   if reply.status() != 201 { return reply }
 
   former = if against != item.stated {
-    @named_earlier.add((has_failed, known_as != item.id))
+    @met.add(:earlier_wording(has_failed, is_for_retired_id: known_as != item.id))
     some(against)
   } else {
-    @stated_at(item, name, ran_at, counts_additions: false).map(it => it.0)
+    @outdated(item, name, ran_at, counts_additions: false)?.stated
   }
 
   expect reply.int_at("condition_id") == item.id
@@ -339,44 +384,48 @@ fn Model.send_result(edit self, step: Step, against: Stated, has_failed: Bool) -
   expect reply.int_at("wording_id") == @wording_ids.get(former else item.stated)
 
   // Whatever the rule is, a run from before a rewording only counts for a twin that had none.
-  expect former is not none or item.steady_since <= ran_at
-  @singles.add(
-    @items[at].record(name, json.parse(reply.body).root(), has_failed, former is not none)
-  )
+  expect former is not none or item.is_steady_since(ran_at)
+  recorded = @items[at].record(name, json.parse(reply.body).root(), has_failed, former is not none)
+  @met.add(:single_result(recorded.mark, recorded.is_held))
   reply
 }
 
 // Picks the condition that was reworded last, and names something that it or a twin said lately,
 // though maybe not when the run began.
 fn Model.send_past(edit self, step: Step) -> Reply {
-  pasts =
-    @items.first_items(12).map(item => item.lines.flat_map(line => line).sorted_by(it => it.0))
-  at = pasts.find_max_by(past => past.last().map(it => it.0) else Moment.epoch()) else 0
-  against = pasts[at].last_items(Int(step.stated.limit) + 1).first().map(it => it.1)
+  pasts = @items.first_items(12).map(item => {
+    item.lines.flat_map(line => line.rewordings).sorted_by(it => it.at)
+  })
+
+  at = pasts.find_max_by(past => past.last()?.at else Moment.epoch()) else 0
+  against = pasts[at].last_items(Int(step.stated.limit) + 1).first()?.former
   aimed = Step { ..step, pick: at }
   _ = @link(aimed)
   @send_result(aimed, against else @items[at].stated, has_failed: step.pick % 2 == 0)
 }
 
-// What the condition said when this test's run began, if it has been reworded since. If it has been
-// added since, that's what it said first, and the Bool is true.
-fn Model.stated_at(
+// What a condition said when a run began, or if it `was_added` since, what it said first.
+data Outdated { stated: Stated, was_added: Bool = false }
+
+// Returns none unless the condition has been reworded or added since this test's run began.
+fn Model.outdated(
   self,
   item: Item,
   name: Text,
   ran_at: Moment,
   counts_additions: Bool,
-) -> (Stated, Bool)? {
-  if counts_additions and item.added is some((added_at, first)) and added_at > ran_at {
-    return (first, true)
+) -> Outdated? {
+  if counts_additions and item.origin is :added(at, first) and at > ran_at {
+    return Outdated { stated: first, was_added: true }
   }
 
-  own = item.rewordings.first_where(it => it.0 > ran_at).map(it => (it.1, false))
-  sources = @retired.filter(it => item.sources.has(it.id)).sorted_by(it => it.id)
+  own = item.rewordings.first_where(it => it.at > ran_at).map(it => Outdated { stated: it.former })
+  sources = @retired.filter(it => item.sources().has(it.id)).sorted_by(it => it.id)
   tested = sources.filter(it => it.marks.has(name))
   followed = if tested.is_empty() { sources } else { tested }
-  formers = followed.filter_map(it => @stated_at(it, name, ran_at, counts_additions))
-  if formers.size < tested.size { own } else { formers.sorted_by(it => it.1).first() else own }
+  formers = followed.filter_map(it => @outdated(it, name, ran_at, counts_additions))
+  if formers.size < tested.size { return own }
+  formers.sorted_by(it => it.was_added).first() else own
 }
 
 // The run began at one of the fixed times, or else before this step or an earlier one.
@@ -393,14 +442,15 @@ fn Model.send_report(edit self, step: Step) -> Reply {
   ran_at = time.parse(sent) else panic("it's a time")
   for at, item in covered {
     added = json.parse(reply.json_at("items.{at}"))
-    former = @stated_at(item, name, ran_at, counts_additions: true).map(it => it.0)
+    former = @outdated(item, name, ran_at, counts_additions: true)?.stated
     expect time.parse(added.at("ran_at").text()) == ran_at
     expect added.at("wording_id").int() == @wording_ids.get(former else item.stated)
 
     // Whatever the rule is, a run never counts for a wording that came after it began.
-    expect former is not none or item.stood_since <= ran_at
+    expect former is not none or item.has_stood_since(ran_at)
     edit live = @items.first_where(it => it.id == item.id) else panic("it's covered")
-    @reported.add(live.record(name, added.root(), has_failed, former is not none))
+    recorded = live.record(name, added.root(), has_failed, former is not none)
+    @met.add(:result_in_report(recorded.mark, recorded.is_held))
   }
 
   reply
@@ -552,13 +602,12 @@ fn Model.compare_lists(self, step: Step) {
 }
 
 fn Model.compare_lineage(self, number: Int, reply: Reply) {
-  holders = Set.of(@items.filter(item => item.past.has(number)).map(item => item.number))
-  moves = @moves.keys().sorted()
+  holders = Set.of(@items.filter(item => item.numbers.has(number)).map(item => item.number))
   expect reply.json_at("leads_to") == json.encode(holders.keys().sorted())
   expect reply.json_at("successors")
-    == json.encode(moves.filter(move => move.0 == number).map(move => move.1))
+    == json.encode(@moves.filter(move => move.from == number).map(move => move.to).sorted())
   expect reply.json_at("predecessors")
-    == json.encode(moves.filter(move => move.1 == number).map(move => move.0))
+    == json.encode(@moves.filter(move => move.to == number).map(move => move.from).sorted())
 }
 
 fn Model.compare_conditions(self, held: [Item], reply: Reply) {
@@ -576,7 +625,7 @@ fn Model.compare_conditions(self, held: [Item], reply: Reply) {
       linked = condition.at("tests").item(nth)
       expect linked.at("test").text() == name
       expect Mark.from_name(linked.at("status").text()) == item.marks.get(name)
-      expect linked.at("result_id").opt_int() == item.results.get(name).map(it => it.1)
+      expect linked.at("result_id").opt_int() == item.results.get(name)?.id
     }
   }
 }
@@ -657,7 +706,7 @@ fn Item.changes_since(self, was: [Item]) -> List<Text> {
     ("regressed", not @passes() and was.any(it => it.passes())),
   ]
 
-  rows.filter(row => row.1).map(row => row.0)
+  rows.filter_map(((change, fits)) => if fits { change } else { none })
 }
 
 // Returns the changes that were met. The present has no name.
@@ -735,35 +784,64 @@ fn step_after(last: Step, actions: [Action], run: Run, edit rng: random.Rng) -> 
   }
 }
 
+fn fixed_run(edit rng: random.Rng) -> Run { [Run.undated, :nine, :ten, :eleven][rng.below(4)] }
+
+// Takes each step that `next` gives, on a new server, and compares everything after each.
+fn walk(length: Int, takes_baselines: Bool, next: fn(Step) -> Step) -> Set<Sighting> {
+  var met = Set<Sighting>()
+  with_distinct_ids(() => {
+    var model = starting_model(), step = Step { action: :pass, pick: 0 }
+    for at in 0..length {
+      if takes_baselines and at % 20 == 0 { model.add_baseline() }
+      step = next(step)
+      reply = model.take_step(step)
+      met.add(:answer(step.action, outcome(reply), step.is_lead))
+      if reply.contains("overtaken_by") { met.add(:answer(step.action, "overtaken", step.is_lead)) }
+      model.compare(step)
+      if takes_baselines and at % 10 == 9 {
+        for name in model.compare_baselines() { met.add(:change(name)) }
+      }
+    }
+
+    met.add_all(model.met)
+  })
+
+  met
+}
+
 // The generated lists are short, and may never reach a state that takes a dozen steps.
 test "long walks agree with the model, and meet every answer as both kinds of user" {
   set_time_limit(5m)
-  var met = Set<(Action, Text, Bool)>(), forwarded = Set<Text>(), changes = Set<Text>()
   actions = Action.all.filter(it => it is not :send_past | :send_report)  // These have their own.
+  var met = Set<Sighting>()
   for seed in 0..4 {
-    with_distinct_ids(() => {
-      var model = starting_model(), rng = random.new(seed), step = Step { action: :pass, pick: 0 }
-      var timing = random.new(seed + 100)
-      for at in 0..100 {
-        if at % 20 == 0 { model.add_baseline() }
-        step = step_after(step, actions, Run.all[timing.below(4)], edit rng)
-        reply = model.take_step(step)
-        met.add((step.action, outcome(reply), step.is_lead))
-        if reply.contains("overtaken_by") { met.add((step.action, "overtaken", step.is_lead)) }
-        model.compare(step)
-        if at % 10 == 9 { changes.extend(model.compare_baselines()) }
-      }
-
-      forwarded.add_all(model.forwarded)
-    })
+    var rng = random.new(seed), timing = random.new(seed + 100)
+    met.add_all(walk(100, takes_baselines: true, last => {
+      step_after(last, actions, fixed_run(edit timing), edit rng)
+    }))
   }
 
-  expect forwarded == Set.of(["201", "not_linked", "wording_changed"])
-  expect changes.size == 8
-  expect met.has((:unlink, "has_failed", false))
+  for answer in ["201", "not_linked", "wording_changed"] {
+    expect met.has(:answer_for_retired_id(answer))
+  }
+
+  for name in [
+    "added",
+    "moved",
+    "folded",
+    "reworded",
+    "test_added",
+    "test_dropped",
+    "status_changed",
+    "regressed",
+  ] {
+    expect met.has(:change(name))
+  }
+
+  expect met.has(:answer(:unlink, "has_failed", is_lead: false))
   for is_lead in [false, true] {
     for action in actions.filter(it => it is not :write_to_retired) {
-      expect met.has((action, "200", is_lead)) or met.has((action, "201", is_lead))
+      expect met.has(:answer(action, "200", is_lead)) or met.has(:answer(action, "201", is_lead))
     }
 
     for (action, refusal) in [
@@ -778,10 +856,12 @@ test "long walks agree with the model, and meet every answer as both kinds of us
       (:merge, "400"),
       (:write_to_retired, "retired"),
     ] {
-      expect met.has((action, refusal, is_lead))
+      expect met.has(:answer(action, refusal, is_lead))
     }
   }
 }
+
+const marks_of_results = [Mark.stale, :passing, :stale_failure, :failing]
 
 test "walks with late reports agree with the model, and meet each kind of result, held and overtaken" {
   set_time_limit(5m)
@@ -799,21 +879,18 @@ test "walks with late reports agree with the model, and meet each kind of result
     :split,
     :merge,
   ]
-  var reported = Set<(Mark, Bool)>()
-  for seed in 0..3 {
-    with_distinct_ids(() => {
-      var model = starting_model(), rng = random.new(seed), step = Step { action: :pass, pick: 0 }
-      for _ in 0..60 {
-        step = step_after(step, actions, Run.all[rng.below(4)], edit rng)
-        _ = model.take_step(step)
-        model.compare(step)
-      }
 
-      reported.add_all(model.reported)
-    })
+  var met = Set<Sighting>()
+  for seed in 0..3 {
+    var rng = random.new(seed)
+    met.add_all(walk(60, takes_baselines: false, last => {
+      step_after(last, actions, fixed_run(edit rng), edit rng)
+    }))
   }
 
-  expect reported.size == 8
+  for mark in marks_of_results {
+    for is_held in [false, true] { expect met.has(:result_in_report(mark, is_held)) }
+  }
 }
 
 test "walks with late single results agree with the model, and meet each kind, held and overtaken" {
@@ -833,20 +910,22 @@ test "walks with late single results agree with the model, and meet each kind, h
     :split,
     :merge,
   ]
-  var singles = Set<(Mark, Bool)>(), named_earlier = Set<(Bool, Bool)>()
-  for seed in 0..5 {
-    with_distinct_ids(() => {
-      var model = starting_model(), rng = random.new(seed), step = Step { action: :pass, pick: 0 }
-      for _ in 0..60 {
-        step = step_after(step, actions, :recent, edit rng)
-        _ = model.take_step(step)
-        model.compare(step)
-      }
 
-      singles.add_all(model.singles)
-      named_earlier.add_all(model.named_earlier)
-    })
+  var met = Set<Sighting>()
+  for seed in 0..5 {
+    var rng = random.new(seed)
+    met.add_all(
+      walk(60, takes_baselines: false, last => step_after(last, actions, :recent, edit rng))
+    )
   }
 
-  expect singles.size == 8 and named_earlier.size == 4
+  for mark in marks_of_results {
+    for is_held in [false, true] { expect met.has(:single_result(mark, is_held)) }
+  }
+
+  for has_failed in [false, true] {
+    for is_for_retired_id in [false, true] {
+      expect met.has(:earlier_wording(has_failed, is_for_retired_id))
+    }
+  }
 }
