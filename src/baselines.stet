@@ -11,10 +11,9 @@ import server/verbs { Verbs }
 import ./access { Bearer, Lead, Member }
 import ./comparison { State }
 import ./conditions { ConditionView }
-import ./coverage
 import ./evidence { Status }
+import ./names { BaselineName }
 import ./points { Point }
-import ./results
 
 pub fn add_routes(edit router: http.Router<Bearer>) {
   router.change("POST /baselines", add_baseline)
@@ -51,9 +50,7 @@ pub fn id_of(edit tx: Tx, name: Str) -> Int { find(edit tx, name).id }
 
 // ## Taking one
 
-// A path can't have either of these as a segment, so the baseline could never be read.
-type Name = Text where results.is_test_name(it) and it != "." and it != ".."
-data NewBaseline is Json { name: Name }
+data NewBaseline is Json { name: BaselineName }
 
 data Summary is Json, Row { number: Int, title: Text, is_verified: Bool }
 
@@ -82,8 +79,8 @@ fn add_baseline(lead: Lead, edit tx: Tx, new: NewBaseline) -> Created<Baseline> 
       {new.name}, statement_timestamp(), {lead.account},
       (select count(*) from {live_requirements()}),
       (select count(*) from {live_requirements()} where is_verified),
-      (select count(*) from {coverage.live()}),
-      (select count(*) from {coverage.live()} where status <> 'passing'))
+      (select count(*) from {conditions.live()}),
+      (select count(*) from {conditions.live()} where status <> 'passing'))
     on conflict do nothing returning *
     """)
     else fail error.conflict("A baseline already has that name.", code: "name_taken")
@@ -94,12 +91,12 @@ fn add_baseline(lead: Lead, edit tx: Tx, new: NewBaseline) -> Created<Baseline> 
     """)
   tx.execute("""
     insert into {access.baseline_conditions()} (baseline_id, id, requirement, wording_id, status)
-    select {added.id}, id, requirement, wording_id, status from {coverage.live()}
+    select {added.id}, id, requirement, wording_id, status from {conditions.live()}
     """)
   tx.execute("""
     insert into {access.baseline_links()} (baseline_id, condition_id, test, result_id, is_stale)
     select {added.id}, condition_id, test, result_id, is_stale
-    from {coverage.live()} join {access.links()} on link.condition_id = condition.id
+    from {conditions.live()} join {access.links()} on link.condition_id = condition.id
     """)
 
   Created(added)

@@ -4,17 +4,22 @@ import json { Json }
 import sql { Row }
 import server/db { Tx }
 import server/row_ids
-import ./access
+import ./access { Conditions }
 import ./evidence { Condition, Evidence, Link, Outcome, Refusal, Status }
+import ./names { TestName }
+import ./quotas
 import ./wordings { Wording }
 import ./reviews
 import ./rewordings
 
-pub const max_per_requirement = 200
-pub const max_links = 50
-
 pub data ConditionRow { id: Int, requirement: Int, wording_id: Int, became: Int? }
 pub ConditionRow is Row
+
+pub fn live() -> sql.Rows<Conditions> { access.conditions().read_only().where("became is null") }
+
+pub fn covered_by(test: TestName) -> sql.Rows<Conditions> {
+  live().where("id in (select link.condition_id from {access.links()} where link.test = {test})")
+}
 
 pub fn rows_of(edit tx: Tx, requirements: [Int]) -> List<ConditionRow> {
   tx.all<ConditionRow>(
@@ -116,14 +121,8 @@ fn difference(before: Map<Text, Link>, after: Map<Text, Link>) -> (List<Text>, M
   )
 }
 
-fn check_link_count(count: Int) {
-  if count > max_links {
-    fail error.conflict("A condition can have at most {max_links} tests.", code: "too_many_tests")
-  }
-}
-
 fn save_links(edit tx: Tx, condition_id: Int, before: Map<Text, Link>, after: Map<Text, Link>) {
-  check_link_count(after.size)
+  quotas.check_links(after.size)
   (outdated, added) = difference(before, after)
   if not outdated.is_empty() {
     tx.execute(
@@ -229,21 +228,12 @@ pub fn add_copies(edit tx: Tx, copies: [(Int, Condition)]) -> List<Int> {
 
   var links = List<StoredLink>()
   for at, (_, condition) in copies {
-    check_link_count(condition.links.size)
+    quotas.check_links(condition.links.size)
     links.append(condition.links.map((test, link) => StoredLink.of(ids[at], test, link)))
   }
 
   _ = tx.insert_all(access.links(), links)
   ids
-}
-
-pub fn check_count(count: Int) {
-  if count > max_per_requirement {
-    fail error.conflict(
-      "A requirement can have at most {max_per_requirement} conditions.",
-      code: "too_many_conditions",
-    )
-  }
 }
 
 fn duplicate() -> error.Error {

@@ -7,7 +7,7 @@ import server/verbs { Verbs }
 import ./access { Bearer, Conditions, Member }
 import ./conditions { ConditionRow, ConditionView }
 import ./evidence { Status }
-import ./results { TestName }
+import ./names { TestName }
 import ./requirements
 
 pub fn add_routes(edit router: http.Router<Bearer>) {
@@ -16,8 +16,6 @@ pub fn add_routes(edit router: http.Router<Bearer>) {
 }
 
 type Paging = owned.Wanted<100>
-
-pub fn live() -> sql.Rows<Conditions> { access.conditions().read_only().where("became is null") }
 
 fn page_of(edit tx: Tx, rows: sql.Rows<Conditions>, paging: Paging) -> Page<ConditionView> {
   page = tx.page<ConditionRow>(rows, "id", paging.page())
@@ -28,7 +26,7 @@ fn page_of(edit tx: Tx, rows: sql.Rows<Conditions>, paging: Paging) -> Page<Cond
 data GapFilter is http.Query { requirement: Int? = none, status: Status? = none }
 
 fn list_gaps(_: Member, edit tx: Tx, filter: GapFilter, paging: Paging) -> Page<ConditionView> {
-  var rows = live().where("status <> 'passing'")
+  var rows = conditions.live().where("status <> 'passing'")
   if filter.status is some(status) { rows = rows.where("status = {status}") }
   if filter.requirement is some(number) {
     // An empty list would tell the lead that all is well, so a wrong or retired number is refused.
@@ -39,10 +37,6 @@ fn list_gaps(_: Member, edit tx: Tx, filter: GapFilter, paging: Paging) -> Page<
   page_of(edit tx, rows, paging)
 }
 
-pub fn covered_by(test: TestName) -> sql.Rows<Conditions> {
-  live().where("id in (select link.condition_id from {access.links()} where link.test = {test})")
-}
-
 fn list_covered(_: Member, edit tx: Tx, test: TestName, paging: Paging) -> Page<ConditionView> {
-  page_of(edit tx, covered_by(test), paging)
+  page_of(edit tx, conditions.covered_by(test), paging)
 }

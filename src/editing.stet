@@ -5,6 +5,7 @@ import server/http { Created }
 import server/verbs { Verbs }
 import ./access { Bearer, Member }
 import ./conditions { ConditionView }
+import ./quotas
 import ./requirements { RequirementView }
 import ./settling
 import ./wordings { NewWording, Sentence }
@@ -27,7 +28,7 @@ fn retitle(_: Member, edit tx: Tx, number: Int, new: NewTitle) -> RequirementVie
 
 fn add_condition(_: Member, edit tx: Tx, number: Int, new: NewWording) -> Created<ConditionView> {
   requirements.check_live(edit tx, number)
-  conditions.check_count(conditions.rows_of(edit tx, [number]).size + 1)
+  quotas.check_conditions(conditions.rows_of(edit tx, [number]).size + 1)
   wording_ids = wordings.ids_of(edit tx, [new])
   id = conditions.add(edit tx, number, wording_ids)[0]
   Created(conditions.view(edit tx, id))

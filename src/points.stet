@@ -4,7 +4,6 @@ import server/db { Tx }
 import ./access
 import ./comparison { State }
 import ./conditions { ConditionRow, ConditionView, StoredLink }
-import ./coverage
 import ./evidence { Status }
 
 pub type Point = baseline(Int) | present
@@ -13,7 +12,7 @@ data Stored is Row { id: Int, requirement: Int, wording_id: Int, status: Status 
 
 fn Point.stored(self) -> sql.Rows<Stored> {
   match self {
-    :present => "select id, requirement, wording_id, status from {coverage.live()}"
+    :present => "select id, requirement, wording_id, status from {conditions.live()}"
     :baseline(id) => """
       select id, requirement, wording_id, status from {access.baseline_conditions()}
       where baseline_id = {id}

@@ -11,6 +11,7 @@ import ./access { Bearer, Member, Requirements }
 import ./conditions { ConditionView }
 import ./evidence
 import ./lineage
+import ./quotas
 import ./settling
 import ./wordings { NewWording, Sentence }
 
@@ -127,7 +128,7 @@ fn show_requirement(_: Member, edit tx: Tx, number: Int) -> RequirementView {
 
 fn show_condition(_: Member, edit tx: Tx, id: Int) -> ConditionView { conditions.view(edit tx, id) }
 
-type NewConditions = List<NewWording> where 1 <= it.size <= conditions.max_per_requirement
+type NewConditions = List<NewWording> where 1 <= it.size <= quotas.max_conditions
 data NewRequirement is Json { title: Sentence, conditions: NewConditions }
 
 fn add_requirement(_: Member, edit tx: Tx, new: NewRequirement) -> Created<RequirementView> {

@@ -9,6 +9,7 @@ import ./access { Bearer, Member }
 import ./conditions
 import ./dealing { BadSplit }
 import ./evidence { Condition }
+import ./quotas
 import ./requirements { Heading, RequirementView, Retirement }
 import ./wordings { Sentence }
 import ./reviews
@@ -104,7 +105,7 @@ fn add_successors(
 
   claim if succeeds { add_heirs.calls.size == 1 and add_heirs never failed }
 
-  for share in shares { conditions.check_count(share.size) }
+  for share in shares { quotas.check_conditions(share.size) }
   added = requirements.add(edit tx, titles)
   add_heirs(edit tx, heirs_of(held, added.map(heading => heading.number.value), shares))
   added
@@ -117,9 +118,9 @@ fn retire(edit tx: Tx, numbers: [Int], retirement: Retirement) {
     """)
 }
 
-type Ids = List<Int> where it.size <= conditions.max_per_requirement
+type Ids = List<Int> where it.size <= quotas.max_conditions
 data Part is Json { title: Sentence, conditions: Ids }
-type Parts = List<Part> where it.size <= conditions.max_per_requirement
+type Parts = List<Part> where it.size <= quotas.max_conditions
 data Split is Json { into: Parts }
 data Successors is Json { successors: List<RequirementView> }
 

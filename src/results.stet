@@ -12,9 +12,9 @@ import server/row_ids { Id }
 import server/verbs { Verbs }
 import ./access { Bearer, Member, Results }
 import ./conditions { ConditionRow, ConditionView }
-import ./coverage
 import ./evidence { Condition, Evidence, Outcome }
 import ./lineage
+import ./names { TestName }
 import ./rewordings
 import ./wordings { Remark }
 
@@ -25,14 +25,6 @@ pub fn add_routes(edit router: http.Router<Bearer>) {
   router.change("POST /tests/:test/results", record_report)
   router.query("GET /results/:id", show_result)
   router.read("GET /tests/:test/results", list_results)
-}
-
-// Tests live in other tools, and are known here by their names there, such as HIL-204.
-pub type TestName = Text where is_test_name(it)
-
-pub fn is_test_name(name: Str) -> Bool {
-  1 <= name.size <= 100
-    and name.bytes.all(byte => byte.is_letter() or byte.is_digit() or byte is '-' | '_' | '.' | ':')
 }
 
 fn link_test(_: Member, edit tx: Tx, id: Int, test: TestName) -> ConditionView {
@@ -173,7 +165,7 @@ fn record_report(caller: Member, edit tx: Tx, test: TestName, new: NewReport) ->
   }
 
   ran_at = time_of_run(edit tx, new.ran_at)
-  rows = tx.all<ConditionRow>("select * from {coverage.covered_by(test)} order by id")
+  rows = tx.all<ConditionRow>("select * from {conditions.covered_by(test)} order by id")
   if rows.is_empty() {
     fail error.conflict("That test doesn't cover any live condition.", code: "not_linked")
   }

@@ -11,6 +11,7 @@ import server/row_ids { Id }
 import server/verbs { Verbs }
 import ./access { Bearer, Member, Reviews }
 import ./conditions
+import ./quotas
 import ./requirements
 import ./wordings { Remark }
 
@@ -77,7 +78,7 @@ fn list_reviews(_: Member, edit tx: Tx, number: Int, paging: owned.Wanted<100>) 
 }
 
 data Reviewed is Json { id: Int, wording_id: Int }
-type Scope = List<Reviewed> where 1 <= it.size <= conditions.max_per_requirement
+type Scope = List<Reviewed> where 1 <= it.size <= quotas.max_conditions
 data NewReview is Json { verdict: Verdict, note: Remark? = none, conditions: Scope }
 
 fn add_review(caller: Member, edit tx: Tx, number: Int, new: NewReview) -> Created<Review> {
