@@ -10,7 +10,8 @@ import server/row_ids
 import server/verbs { Verbs }
 import ./access { Bearer, Lead, Member }
 import ./comparison { State }
-import ./conditions { ConditionView }
+import ./condition_views { ConditionView }
+import ./conditions
 import ./evidence { Status }
 import ./names { BaselineName }
 import ./points { Point }

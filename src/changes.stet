@@ -8,7 +8,7 @@ import server/verbs { Verbs }
 import ./access { Bearer, Member }
 import ./baselines
 import ./comparison { Change, Difference, Sources, State }
-import ./conditions { ConditionView }
+import ./condition_views { ConditionView }
 import ./lineage
 import ./points { Point }
 

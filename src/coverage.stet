@@ -5,7 +5,8 @@ import server/http
 import server/owned
 import server/verbs { Verbs }
 import ./access { Bearer, Conditions, Member }
-import ./conditions { ConditionRow, ConditionView }
+import ./condition_views { ConditionView }
+import ./conditions { ConditionRow }
 import ./evidence { Status }
 import ./names { TestName }
 import ./requirements
@@ -20,7 +21,7 @@ type Paging = owned.Wanted<100>
 fn page_of(edit tx: Tx, rows: sql.Rows<Conditions>, paging: Paging) -> Page<ConditionView> {
   page = tx.page<ConditionRow>(rows, "id", paging.page())
   loaded = conditions.load(edit tx, page.items)
-  Page { items: conditions.views(edit tx, page.items, loaded), next: page.next }
+  Page { items: condition_views.views(edit tx, page.items, loaded), next: page.next }
 }
 
 data GapFilter is http.Query { requirement: Int? = none, status: Status? = none }

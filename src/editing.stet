@@ -4,7 +4,8 @@ import server/db { Tx }
 import server/http { Created }
 import server/verbs { Verbs }
 import ./access { Bearer, Member }
-import ./conditions { ConditionView }
+import ./condition_views { ConditionView }
+import ./conditions
 import ./quotas
 import ./requirements { RequirementView }
 import ./settling
@@ -31,12 +32,12 @@ fn add_condition(_: Member, edit tx: Tx, number: Int, new: NewWording) -> Create
   quotas.check_conditions(conditions.rows_of(edit tx, [number]).size + 1)
   wording_ids = wordings.ids_of(edit tx, [new])
   id = conditions.add(edit tx, number, wording_ids)[0]
-  Created(conditions.view(edit tx, id))
+  Created(condition_views.view(edit tx, id))
 }
 
 fn reword_condition(_: Member, edit tx: Tx, id: Int, new: NewWording) -> ConditionView {
   stored = conditions.find(edit tx, id)
   wording = wordings.ids_of(edit tx, [new])[0]
   conditions.change(edit tx, stored, condition => condition.reword(wording))
-  conditions.view(edit tx, id)
+  condition_views.view(edit tx, id)
 }

@@ -3,7 +3,8 @@ import sql { Row }
 import server/db { Tx }
 import ./access
 import ./comparison { State }
-import ./conditions { ConditionRow, ConditionView, StoredLink }
+import ./condition_views { ConditionView }
+import ./conditions { ConditionRow, StoredLink }
 import ./evidence { Status }
 
 pub type Point = baseline(Int) | present
@@ -44,5 +45,5 @@ pub fn Point.views(self, edit tx: Tx, held: [State]) -> List<ConditionView> {
   })
 
   loaded = conditions.load_from(edit tx, rows, @links())
-  conditions.views(edit tx, rows, loaded)
+  condition_views.views(edit tx, rows, loaded)
 }

@@ -8,7 +8,8 @@ import server/owned
 import server/row_ids { Id }
 import server/verbs { Verbs }
 import ./access { Bearer, Member, Requirements }
-import ./conditions { ConditionView }
+import ./condition_views { ConditionView }
+import ./conditions
 import ./evidence
 import ./lineage
 import ./quotas
@@ -80,7 +81,7 @@ pub fn views(edit tx: Tx, headings: [Heading]) -> List<RequirementView> {
 
   rows = conditions.rows_of(edit tx, headings.map(heading => heading.number.value))
   loaded = conditions.load(edit tx, rows)
-  shown = conditions.views(edit tx, rows, loaded)
+  shown = condition_views.views(edit tx, rows, loaded)
   family = lineage.load(edit tx, rows)
   headings.map(heading => {
     places =
@@ -126,7 +127,9 @@ fn show_requirement(_: Member, edit tx: Tx, number: Int) -> RequirementView {
   view(edit tx, number)
 }
 
-fn show_condition(_: Member, edit tx: Tx, id: Int) -> ConditionView { conditions.view(edit tx, id) }
+fn show_condition(_: Member, edit tx: Tx, id: Int) -> ConditionView {
+  condition_views.view(edit tx, id)
+}
 
 type NewConditions = List<NewWording> where 1 <= it.size <= quotas.max_conditions
 data NewRequirement is Json { title: Sentence, conditions: NewConditions }

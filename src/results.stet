@@ -11,7 +11,8 @@ import server/row
 import server/row_ids { Id }
 import server/verbs { Verbs }
 import ./access { Bearer, Member, Results }
-import ./conditions { ConditionRow, ConditionView }
+import ./condition_views { ConditionView }
+import ./conditions { ConditionRow }
 import ./evidence { Condition, Evidence, Outcome }
 import ./lineage
 import ./names { TestName }
@@ -30,7 +31,7 @@ pub fn add_routes(edit router: http.Router<Bearer>) {
 fn link_test(_: Member, edit tx: Tx, id: Int, test: TestName) -> ConditionView {
   stored = conditions.find(edit tx, id)
   conditions.change(edit tx, stored, condition => condition.link(test))
-  conditions.view(edit tx, id)
+  condition_views.view(edit tx, id)
 }
 
 fn unlink_test(caller: Member, edit tx: Tx, id: Int, test: TestName) -> ConditionView {
@@ -40,7 +41,7 @@ fn unlink_test(caller: Member, edit tx: Tx, id: Int, test: TestName) -> Conditio
 
   stored = conditions.find(edit tx, id)
   conditions.change(edit tx, stored, condition => condition.unlink(test, caller.is_lead))
-  conditions.view(edit tx, id)
+  condition_views.view(edit tx, id)
 }
 
 // `reference` says where to find the run, as by a build number or the address of its log.
