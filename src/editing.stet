@@ -5,9 +5,13 @@ import server/http { Created }
 import server/verbs { Verbs }
 import ./access { Bearer, Member }
 import ./condition_views { ConditionView }
-import ./conditions
+import ./conditions { ConditionRow }
 import ./quotas
+import ./refusals
 import ./requirements { RequirementView }
+import ./reviews
+import ./rewordings
+import ./saving
 import ./settling
 import ./wordings { NewWording, Sentence }
 
@@ -31,13 +35,24 @@ fn add_condition(_: Member, edit tx: Tx, number: Int, new: NewWording) -> Create
   requirements.check_live(edit tx, number)
   quotas.check_conditions(conditions.rows_of(edit tx, [number]).size + 1)
   wording_ids = wordings.ids_of(edit tx, [new])
-  id = conditions.add(edit tx, number, wording_ids)[0]
+  id = saving.add(edit tx, number, wording_ids)[0]
   Created(condition_views.view(edit tx, id))
 }
 
 fn reword_condition(_: Member, edit tx: Tx, id: Int, new: NewWording) -> ConditionView {
   stored = conditions.find(edit tx, id)
   wording = wordings.ids_of(edit tx, [new])[0]
-  conditions.change(edit tx, stored, condition => condition.reword(wording))
+  stored.check_live()
+  if wording != stored.wording_id { save_rewording(edit tx, stored, wording) }
   condition_views.view(edit tx, id)
+}
+
+// Gives a live condition another wording, which makes its results and its reviews stale.
+fn save_rewording(edit tx: Tx, stored: ConditionRow, wording: Int) {
+  siblings = conditions.rows_of(edit tx, [stored.requirement])
+  if siblings.any(sibling => sibling.wording_id == wording) { fail refusals.duplicate() }
+
+  reviews.mark_stale(edit tx, stored.id)
+  saving.change(edit tx, stored, condition => condition.reword(wording))
+  rewordings.note_reworded(edit tx, stored.id)
 }

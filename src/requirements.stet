@@ -13,6 +13,7 @@ import ./conditions
 import ./evidence
 import ./lineage
 import ./quotas
+import ./saving
 import ./settling
 import ./wordings { NewWording, Sentence }
 
@@ -137,6 +138,6 @@ data NewRequirement is Json { title: Sentence, conditions: NewConditions }
 fn add_requirement(_: Member, edit tx: Tx, new: NewRequirement) -> Created<RequirementView> {
   number = add(edit tx, [new.title])[0].number.value
   wording_ids = wordings.ids_of(edit tx, new.conditions)
-  _ = conditions.add(edit tx, number, wording_ids)
+  _ = saving.add(edit tx, number, wording_ids)
   Created(view(edit tx, number))
 }

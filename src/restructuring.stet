@@ -11,8 +11,9 @@ import ./dealing { BadSplit }
 import ./evidence { Condition }
 import ./quotas
 import ./requirements { Heading, RequirementView, Retirement }
-import ./wordings { Sentence }
 import ./reviews
+import ./saving
+import ./wordings { Sentence }
 
 pub fn add_routes(edit router: http.Router<Bearer>) {
   router.change("POST /requirements/merge", merge)
@@ -65,11 +66,11 @@ fn heirs_of(held: [Condition], successors: [Int], shares: [List<Condition>]) -> 
 
 // Copies each condition into its successor, and marks its sources as having become the copy.
 fn add_heirs(edit tx: Tx, heirs: [Heir]) {
-  claim before conditions.add_copies(_, copies) {
+  claim before saving.add_copies(_, copies) {
     copies == heirs.map(heir => (heir.successor, heir.condition))
   }
 
-  ids = conditions.add_copies(edit tx, heirs.map(heir => (heir.successor, heir.condition)))
+  ids = saving.add_copies(edit tx, heirs.map(heir => (heir.successor, heir.condition)))
   var became = Map<Int, Int>()
   for at, heir in heirs {
     for source in heir.sources { became[source] = ids[at] }

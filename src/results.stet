@@ -17,6 +17,7 @@ import ./evidence { Condition, Evidence, Outcome }
 import ./lineage
 import ./names { TestName }
 import ./rewordings
+import ./saving
 import ./wordings { Remark }
 
 pub fn add_routes(edit router: http.Router<Bearer>) {
@@ -30,7 +31,7 @@ pub fn add_routes(edit router: http.Router<Bearer>) {
 
 fn link_test(_: Member, edit tx: Tx, id: Int, test: TestName) -> ConditionView {
   stored = conditions.find(edit tx, id)
-  conditions.change(edit tx, stored, condition => condition.link(test))
+  saving.change(edit tx, stored, condition => condition.link(test))
   condition_views.view(edit tx, id)
 }
 
@@ -40,7 +41,7 @@ fn unlink_test(caller: Member, edit tx: Tx, id: Int, test: TestName) -> Conditio
   }
 
   stored = conditions.find(edit tx, id)
-  conditions.change(edit tx, stored, condition => condition.unlink(test, caller.is_lead))
+  saving.change(edit tx, stored, condition => condition.unlink(test, caller.is_lead))
   condition_views.view(edit tx, id)
 }
 
@@ -142,7 +143,7 @@ fn record_result(
   }
 
   var overtaken_by: Int? = none
-  conditions.change(edit tx, stored, condition => { overtaken_by = condition.record(test, run) })
+  saving.change(edit tx, stored, condition => { overtaken_by = condition.record(test, run) })
   Created(Recorded { added: Flat(added), overtaken_by })
 }
 
@@ -152,7 +153,7 @@ data Report is Json { items: List<Recorded> }
 
 fn record_report(caller: Member, edit tx: Tx, test: TestName, new: NewReport) -> Created<Report> {
   // Each condition is judged by the sender's outcome, as stale exactly if a rewording was found.
-  claim before conditions.record_all(_, covered, named, given) {
+  claim before saving.record_all(_, covered, named, given) {
     named == test
       and given.size == covered.size
       and last rewordings.for_report(_, ids, asked, began) returned found
@@ -195,7 +196,7 @@ fn record_report(caller: Member, edit tx: Tx, test: TestName, new: NewReport) ->
     is_stale: former.has(rows[at].id),
   })
 
-  overtaken_by = conditions.record_all(edit tx, rows, test, runs)
+  overtaken_by = saving.record_all(edit tx, rows, test, runs)
   Created(Report {
     items: List.filled_by(added.size, at => {
       Recorded { added: Flat(added[at]), overtaken_by: overtaken_by[at] }
