@@ -6,7 +6,8 @@ import server/idempotency_sql
 
 // These rules are plain triggers, and rely on their writers being serializable. A step from
 // server/db_rules also watches each table that it reads, and for links that doubled the time of the
-// largest merge. Each file is a migration, so never edit one.
+// largest merge. Each file is a migration, so never edit one. Some replace functions from
+// earlier ones, and rules/README.md says which are in force.
 const retirement_rules: Sql = embed "rules/retirement.sql"
 const staleness_rules: Sql = embed "rules/staleness.sql"
 const run_order_rules: Sql = embed "rules/run_order.sql"

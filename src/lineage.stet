@@ -5,14 +5,20 @@ import server/db { Tx }
 import ./access
 import ./conditions { ConditionRow }
 
-// `sources` has the conditions that became those that it was loaded for, and `descent` has their
-// heirs, and the live conditions that those lead to.
-pub type Lineage { sources: List<ConditionRow>, descent: Map<Int, ConditionRow> }
+// Where some conditions lead. A line may have more steps than would fit in memory, so the steps
+// between each one's heir and the live end of its line are left out.
+data Descent {
+  rows: Map<Int, ConditionRow> = Map(),  // those heirs and ends, by id
+  end_of: Map<Int, Int> = Map(),         // the id of the end, for each heir that has retired
+}
+
+// `sources` has the conditions that became those that it was loaded for.
+pub type Lineage { sources: List<ConditionRow>, descent: Descent }
 
 pub fn load(edit tx: Tx, rows: [ConditionRow]) -> Lineage {
   ids = rows.map(row => row.id)
   sources = tx.all<ConditionRow>("select * from {access.conditions()} where became = any({ids})")
-  Lineage { sources, descent: descendants(edit tx, rows) }
+  Lineage { sources, descent: descent_of(edit tx, rows) }
 }
 
 // Each of these takes one requirement's conditions, from among those that were loaded.
@@ -24,7 +30,7 @@ pub fn Lineage.predecessors(self, rows: [ConditionRow]) -> List<Int> {
 
 pub fn Lineage.successors(self, rows: [ConditionRow]) -> List<Int> {
   heirs = rows.filter_map(row => row.became)
-  Set.of(heirs.map(id => @descent.get(id)?.requirement else panic("each heir was loaded")))
+  Set.of(heirs.map(id => @descent.rows.get(id)?.requirement else panic("each heir was loaded")))
     .keys()
     .sorted()
 }
@@ -39,7 +45,7 @@ pub fn live_heir(edit tx: Tx, row: ConditionRow) -> ConditionRow {
     result.became is none and (row.became is not none or result == row)
   }
 
-  last_heir(row, descendants(edit tx, [row])) else panic("each heir is later, and was loaded")
+  live_end(row, descent_of(edit tx, [row])) else panic("each heir is later, and was loaded")
 }
 
 data Succession is Row { id: Int, became: Int }
@@ -60,46 +66,46 @@ pub fn heirs_up_to(edit tx: Tx, ids: [Int], last: Int) -> Map<Int, Int> {
   Map.of(found, step => (step.id, step.became))
 }
 
-// The heir of each of these conditions, and the live one that it leads to, by id. An heir that has
-// retired leads straight there, since a line may have more steps than would fit in memory. Each
-// step is one lookup, as above.
-fn descendants(edit tx: Tx, rows: [ConditionRow]) -> Map<Int, ConditionRow> {
-  heirs = rows.filter_map(row => row.became)
-  if heirs.is_empty() { return Map() }
+data LineEnd is Row { heir: Int, live: Int }
 
-  ends = tx.all<Succession>("""
+// Each step is one lookup, as above.
+fn descent_of(edit tx: Tx, rows: [ConditionRow]) -> Descent {
+  heirs = rows.filter_map(row => row.became)
+  if heirs.is_empty() { return Descent {} }
+
+  ends = tx.all<LineEnd>("""
     with recursive line as (
       select id as heir, id, became from {access.conditions()} where id = any({heirs})
       union all
       select heir, became, (select became from {access.conditions()} where id = line.became)
       from line where became is not null)
-    select heir as id, id as became from line where became is null and id <> heir
+    select heir, id as live from line where became is null and id <> heir
     """)
 
-  end_of = Map.of(ends, end => (end.id, end.became))
+  end_of = Map.of(ends, end => (end.heir, end.live))
   ids = heirs + end_of.values()
   found = tx.all<ConditionRow>("select * from {access.conditions()} where id = any({ids})")
-  Map.of(found, row => (row.id, ConditionRow { ..row, became: end_of.get(row.id) else row.became }))
+  Descent { rows: Map.of(found, row => (row.id, row)), end_of }
 }
 
 // The condition at the end of a line of heirs, or none if the line is broken.
-spec fn end_of_line(row: ConditionRow, descent: Map<Int, ConditionRow>) -> ConditionRow? {
+spec fn end_of_line(row: ConditionRow, descent: Descent) -> ConditionRow? {
   decreases Int.max_value() - row.requirement
 
-  id = row.became else return row
-  heir = descent.get(id) else return none
-  if heir.requirement > row.requirement { end_of_line(heir, descent) } else { none }
+  heir = row.became else return row
+  later = descent.rows.get(descent.end_of.get(row.id) else heir) else return none
+  if later.requirement > row.requirement { end_of_line(later, descent) } else { none }
 }
 
-fn last_heir(row: ConditionRow, descent: Map<Int, ConditionRow>) -> ConditionRow? {
+fn live_end(row: ConditionRow, descent: Descent) -> ConditionRow? {
   claim result == end_of_line(row, descent)
   claim if result is some(end) { end.became is none }
 
   var latest = row
-  while latest.became is some(id) {
-    heir = try descent.get(id)
-    if heir.requirement <= latest.requirement { return none }
-    latest = heir
+  while latest.became is some(heir) {
+    later = try descent.rows.get(descent.end_of.get(latest.id) else heir)
+    if later.requirement <= latest.requirement { return none }
+    latest = later
   }
 
   latest
@@ -107,7 +113,7 @@ fn last_heir(row: ConditionRow, descent: Map<Int, ConditionRow>) -> ConditionRow
 
 // No proof can see what the query returns. So each line is followed again here, where a row that it
 // missed is a panic and not a shorter answer.
-fn holders(rows: [ConditionRow], descent: Map<Int, ConditionRow>) -> List<Int> {
+fn holders(rows: [ConditionRow], descent: Descent) -> List<Int> {
   claim every row in rows {
     end_of_line(row, descent) is some(end) and result.has(end.requirement)
   }
@@ -118,6 +124,6 @@ fn holders(rows: [ConditionRow], descent: Map<Int, ConditionRow>) -> List<Int> {
     }
   }
 
-  ends = rows.map(row => last_heir(row, descent) else panic("each heir is later, and was loaded"))
+  ends = rows.map(row => live_end(row, descent) else panic("each heir is later, and was loaded"))
   Set.of(ends.map(end => end.requirement)).keys().sorted()
 }

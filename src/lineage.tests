@@ -13,11 +13,22 @@ fn stored(id: Int, requirement: Int, became: Int? = none) -> ConditionRow {
   ConditionRow { id, requirement, wording_id: 1, became }
 }
 
+fn through(rows: [ConditionRow], end_of: [(Int, Int)] = []) -> Descent {
+  Descent { rows: Map.of(rows, row => (row.id, row)), end_of: Map.of_pairs(end_of) }
+}
+
 test "a line of heirs that's cut short or goes round has no end" {
   first = stored(1, requirement: 1, became: 2)
-  expect last_heir(first, Map.of_pairs([(2, stored(2, requirement: 5))]))?.requirement == 5
-  expect last_heir(first, Map.of_pairs([(2, stored(2, requirement: 5, became: 3))])) is none
-  expect last_heir(first, Map.of_pairs([(2, stored(2, requirement: 5, became: 2))])) is none
+  expect live_end(first, through([stored(2, requirement: 5)]))?.requirement == 5
+  expect live_end(first, through([stored(2, requirement: 5, became: 3)])) is none
+  expect live_end(first, through([stored(2, requirement: 5, became: 2)])) is none
+}
+
+test "an heir that has retired leads straight to its end, which has to be live" {
+  (first, heir) = (stored(1, requirement: 1, became: 2), stored(2, requirement: 5, became: 3))
+  (live, retired) = (stored(9, requirement: 8), stored(9, requirement: 8, became: 10))
+  expect live_end(first, through([heir, live], end_of: [(2, 9)])) == live
+  expect live_end(first, through([heir, retired], end_of: [(2, 9)])) is none
 }
 
 test "a number leads to all of its live successors, however far apart they are" {
