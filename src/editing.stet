@@ -10,9 +10,9 @@ import ./quotas
 import ./refusals
 import ./requirements { RequirementView }
 import ./reviews
-import ./rewordings
 import ./saving
 import ./settling
+import ./wording_history
 import ./wordings { NewWording, Sentence }
 
 pub fn add_routes(edit router: http.Router<Bearer>) {
@@ -54,5 +54,5 @@ fn save_rewording(edit tx: Tx, stored: ConditionRow, wording: Int) {
 
   reviews.mark_stale(edit tx, stored.id)
   saving.change(edit tx, stored, condition => condition.reword(wording))
-  rewordings.note_reworded(edit tx, stored.id)
+  wording_history.note_reworded(edit tx, stored.id)
 }

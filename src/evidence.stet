@@ -15,6 +15,9 @@ pub data Evidence {
   is_stale: Bool = false,
 }
 
+// The wording that a new result is for, and whether it arrives stale.
+pub data Basis { wording: Int, is_stale: Bool }
+
 pub type Link = not_run | ran(Evidence)
 
 // Identical wordings share an id, so comparing two ids compares the text and the limit. `links` has
@@ -148,8 +151,16 @@ spec fn is_kept_out(new: Evidence, link: Link, wording: Int) -> Bool {
     and (new.outcome is :passed or is_failure(link) or is_pass_against(link, wording))
 }
 
-// Returns the held result's id if that stays, and the new one is kept out. A run against another
-// wording says nothing about this one, so it's refused unless it's marked as stale.
+// Why this test can't give it a result, if it can't. A run against another wording says nothing
+// about this one, so it's refused unless it arrives stale.
+pub fn Condition.refusal(self, test: Text, basis: Basis) -> Refusal? {
+  claim (result is none) == (@links.has(test) and (basis.wording == @wording or basis.is_stale))
+
+  if not @links.has(test) { return :not_linked }
+  if basis.wording != @wording and not basis.is_stale { :wording_changed } else { none }
+}
+
+// Returns the held result's id if that stays, and the new one is kept out.
 pub fn Condition.record(edit self, test: Text, new: Evidence) -> Int? {
   claim succeeds == ((old @links).has(test) and (new.wording == @wording or new.is_stale))
   claim if succeeds
@@ -188,9 +199,9 @@ pub fn Condition.record(edit self, test: Text, new: Evidence) -> Int? {
         or (is_pass_against(:ran(kept), @wording) and kept.ran_at > new.ran_at))
   }
 
-  link = @links.get(test) else fail Refusal.not_linked
-  if new.wording != @wording and not new.is_stale { fail Refusal.wording_changed }
-  if link is :ran(held) {
+  basis = Basis { wording: new.wording, is_stale: new.is_stale }
+  if @refusal(test, basis) is some(refusal) { fail refusal }
+  if @links.get(test) is some(link) and link is :ran(held) {
     stays = match (link.status(@wording), new.outcome) {
       (:stale, :failed) => false
       (:passing | :stale_failure | :failing, :passed) if new.is_stale => true

@@ -20,7 +20,7 @@ import ./coverage
 import ./editing
 import ./results
 import ./requirements
-import ./rewordings
+import ./wording_history
 import ./wordings
 
 fn add_routes(edit router: http.Router<Bearer>) {
@@ -62,7 +62,7 @@ fn main() {
   opened.migrate<database.Migrations>()
 
   // The last run may have been stopped just after it saved a new wording.
-  with Db = opened { rewordings.settle() }
+  with Db = opened { wording_history.settle() }
 
   // Up to four cores serve requests. They share what's created above, and the database's
   // connections. Each has its own copy of anything that's created inside this call.

@@ -13,10 +13,11 @@ import server/verbs { Verbs }
 import ./access { Bearer, Member, Results }
 import ./condition_views { ConditionView }
 import ./conditions { ConditionRow }
-import ./evidence { Condition, Evidence, Outcome }
+import ./evidence { Basis, Condition, Evidence, Outcome }
+import ./late_results
 import ./lineage
 import ./names { TestName }
-import ./rewordings
+import ./refusals
 import ./saving
 import ./wordings { Remark }
 
@@ -88,6 +89,44 @@ const shown_columns: Sql = """
 
 fn all_results() -> sql.Rows<TestResult> { "select {shown_columns} from {access.results()}" }
 
+// What its sender says of a run. One with no `ran_at` ran when it was reported.
+data Run { test: Text, outcome: Outcome, reference: Text?, ran_at: Moment?, reported_by: Int }
+
+// Saves a result for each condition, on the basis that's beside it. They're returned by condition
+// id.
+fn Run.save(self, edit tx: Tx, rows: [ConditionRow], bases: [Basis]) -> List<TestResult> {
+  added = tx.execute_all<TestResult>("""
+    insert into {access.results()}
+      (test, condition_id, wording_id, arrived_stale, outcome, reference, reported_by, ran_at)
+    select {@test}, id, wording_id, is_stale, {@outcome}, {@reference}, {@reported_by}, {@ran_at}
+    from unnest(
+      {rows.map(it => it.id)}::bigint[],
+      {bases.map(it => it.wording)}::bigint[],
+      {bases.map(it => it.is_stale)}::boolean[]
+    ) as covered (id, wording_id, is_stale)
+    returning {shown_columns}
+    """)
+
+  added.sorted_by(it => it.condition_id)
+}
+
+// One of those results, as its condition judges it.
+fn Run.evidence(self, saved: TestResult, basis: Basis) -> Evidence {
+  Evidence {
+    result_id: saved.id.value,
+    wording: basis.wording,
+    outcome: @outcome,
+    ran_at: @ran_at else saved.reported_at,
+    is_stale: basis.is_stale,
+  }
+}
+
+// Callers can see that a refused result uses up an id, and that one whose reference can't be stored
+// gets 400 ahead of any 409. This keeps both, without saving anything.
+fn Run.discard(self, edit tx: Tx) {
+  tx.execute("select nextval('result_id_seq'), {@reference}::text")
+}
+
 // `overtaken_by` is the result that the condition holds instead, if this one was kept out.
 data Recorded is Json { added: Flat<TestResult>, overtaken_by: Int? }
 
@@ -98,52 +137,52 @@ fn record_result(
   test: TestName,
   new: NewResult,
 ) -> Created<Recorded> {
-  // It's judged by the sender's outcome and wording, or as stale exactly if a rewording was found.
+  // It's judged by the sender's outcome and wording, or on the basis that was found for its time.
   claim before Condition.record(_, named, given) {
     named == test
       and given.outcome == new.outcome
       and if new.ran_at is none {
         given.wording == new.wording_id and not given.is_stale
       } else {
-        last rewordings.for_single(_, _, asked, seen, _) returned found
+        last late_results.for_single(_, _, asked, seen, _) returned found
           and asked == test
           and seen == new.wording_id
-          and given.wording == (found else seen)
-          and given.is_stale == (found is not none)
+          and given.wording == found.wording
+          and given.is_stale == found.is_stale
       }
   }
 
   ran_at = if new.ran_at is some(sent) { time_of_run(edit tx, sent) } else { none }
+  run = Run {
+    test,
+    outcome: new.outcome,
+    reference: new.reference,
+    ran_at,
+    reported_by: caller.account,
+  }
 
   // A rig may not have heard of a split or a merge.
   addressed = conditions.find(edit tx, id)
-  stored = lineage.live_heir(edit tx, addressed)
-  former = if ran_at is some(began) {
-    rewordings.for_single(edit tx, stored, test, new.wording_id, began)
+  live = lineage.live_heir(edit tx, addressed)
+  basis = if ran_at is some(began) {
+    late_results.for_single(edit tx, live, test, new.wording_id, began)
   } else {
-    none
+    Basis { wording: new.wording_id, is_stale: false }
   }
 
-  // If it names any other wording, `record` refuses it, and this is rolled back.
-  added = row.required(tx.execute_one<TestResult>("""
-    insert into {access.results()}
-      (test, condition_id, wording_id, arrived_stale, outcome, reference, reported_by, ran_at)
-    values (
-      {test}, {stored.id}, {former else stored.wording_id}, {former is not none}, {new.outcome},
-      {new.reference}, {caller.account}, {ran_at})
-    returning {shown_columns}
-    """))
-
-  run = Evidence {
-    result_id: added.id.value,
-    wording: former else new.wording_id,
-    outcome: new.outcome,
-    ran_at: added.ran_at,
-    is_stale: former is not none,
+  before = conditions.load(edit tx, [live])[0]
+  if before.refusal(test, basis) is some(refusal) {
+    run.discard(edit tx)
+    fail refusals.error_for(refusal)
   }
 
-  var overtaken_by: Int? = none
-  saving.change(edit tx, stored, condition => { overtaken_by = condition.record(test, run) })
+  added = run.save(edit tx, [live], [basis])[0]
+  var after = copy before
+  overtaken_by = after.record(test, run.evidence(added, basis)) catch _ {
+    panic("it wasn't refused")
+  }
+
+  saving.save(edit tx, before, after)
   Created(Recorded { added: Flat(added), overtaken_by })
 }
 
@@ -152,51 +191,39 @@ data NewReport is Json { outcome: Outcome, ran_at: Text, reference: Remark? = no
 data Report is Json { items: List<Recorded> }
 
 fn record_report(caller: Member, edit tx: Tx, test: TestName, new: NewReport) -> Created<Report> {
-  // Each condition is judged by the sender's outcome, as stale exactly if a rewording was found.
+  // Each condition is judged by the sender's outcome, on the basis that was found for it.
   claim before saving.record_all(_, covered, named, given) {
     named == test
       and given.size == covered.size
-      and last rewordings.for_report(_, ids, asked, began) returned found
-      and ids == covered.map(it => it.id)
+      and last late_results.for_report(_, asked_of, asked, began) returned found
+      and asked_of == covered
       and asked == test
       and every at in 0..given.size {
         given[at].outcome == new.outcome
           and given[at].ran_at == began
-          and given[at].is_stale == found.has(covered[at].id)
+          and given[at].wording == found[at].wording
+          and given[at].is_stale == found[at].is_stale
       }
   }
 
   ran_at = time_of_run(edit tx, new.ran_at)
+  run = Run {
+    test,
+    outcome: new.outcome,
+    reference: new.reference,
+    ran_at,
+    reported_by: caller.account,
+  }
+
   rows = tx.all<ConditionRow>("select * from {conditions.covered_by(test)} order by id")
   if rows.is_empty() {
     fail error.conflict("That test doesn't cover any live condition.", code: "not_linked")
   }
 
-  // A condition that was reworded or added after the run began gets a stale result.
-  former = rewordings.for_report(edit tx, rows.map(it => it.id), test, ran_at)
-  added = tx.execute_all<TestResult>("""
-    insert into {access.results()}
-      (test, condition_id, wording_id, arrived_stale, outcome, reference, reported_by, ran_at)
-    select {test}, id, wording_id, is_stale, {new.outcome}, {new.reference}, {caller.account},
-      {ran_at}
-    from unnest(
-      {rows.map(it => it.id)}::bigint[],
-      {rows.map(it => former.get(it.id) else it.wording_id)}::bigint[],
-      {rows.map(it => former.has(it.id))}::boolean[]
-    ) as covered (id, wording_id, is_stale)
-    returning {shown_columns}
-    """)
-    .sorted_by(it => it.condition_id)
-
-  runs = List.filled_by(rows.size, at => Evidence {
-    result_id: added[at].id.value,
-    wording: added[at].wording_id,
-    outcome: new.outcome,
-    ran_at,
-    is_stale: former.has(rows[at].id),
-  })
-
-  overtaken_by = saving.record_all(edit tx, rows, test, runs)
+  bases = late_results.for_report(edit tx, rows, test, ran_at)
+  added = run.save(edit tx, rows, bases)
+  judged = List.filled_by(rows.size, at => run.evidence(added[at], bases[at]))
+  overtaken_by = saving.record_all(edit tx, rows, test, judged)
   Created(Report {
     items: List.filled_by(added.size, at => {
       Recorded { added: Flat(added[at]), overtaken_by: overtaken_by[at] }

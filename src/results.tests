@@ -48,6 +48,16 @@ test "a result has to be from a linked test, and against the condition's wording
   })
 }
 
+test "a refused result uses up an id, and gets 400 first if its reference can't be stored" {
+  with_fuel(() => {
+    expect send_result(1, "HIL-9", 999, "passed").text_at("code") == "not_linked"
+    expect send_result(1, "HIL-204", 999, "passed").text_at("code") == "wording_changed"
+    unstorable = `{"wording_id":999,"outcome":"passed","reference":"a\u0000"}`
+    expect lead().post("/conditions/1/tests/HIL-204/results", unstorable).status() == 400
+    expect send_result(1, "HIL-204", 1, "passed").int_at("id") == 3
+  })
+}
+
 test "only a lead can unlink a test that failed" {
   with_server(() => {
     (ann, (number, ids)) = (add_engineer("ann"), add_requirement([fuel]))

@@ -7,7 +7,7 @@ import ./conditions { ConditionRow, StoredLink }
 import ./evidence { Condition, Evidence, Link, Refusal, Status }
 import ./quotas
 import ./refusals
-import ./rewordings
+import ./wording_history
 
 // ## Changing one condition
 
@@ -19,7 +19,8 @@ pub fn change(edit tx: Tx, stored: ConditionRow, apply: fn(edit Condition) fails
   save(edit tx, before, after)
 }
 
-fn save(edit tx: Tx, before: Condition, after: Condition) {
+// `before` is a live condition as it was loaded.
+pub fn save(edit tx: Tx, before: Condition, after: Condition) {
   save_links(edit tx, before.id, before.links, after.links)
   tx.must_change("""
     update {access.conditions()}
@@ -108,7 +109,7 @@ fn insert(edit tx: Tx, new: [NewCondition]) -> List<Int> {
 pub fn add(edit tx: Tx, requirement: Int, wording_ids: [Int]) -> List<Int> {
   new = wording_ids.map(wording_id => NewCondition { requirement, wording_id, status: :unlinked })
   ids = insert(edit tx, new)
-  rewordings.note_added(edit tx, ids, wording_ids)
+  wording_history.note_added(edit tx, ids, wording_ids)
   ids
 }
 

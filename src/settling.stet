@@ -10,7 +10,7 @@ import server/repeats
 import server/row_ids { Searchable }
 import server/verbs { Caller, Outcome }
 import ./access { Bearer, Member }
-import ./rewordings
+import ./wording_history
 
 // A run that begins after the reply counts for the new wording. So if that can't be settled, the
 // request fails, as it does when the answer to its commit is lost.
@@ -28,7 +28,7 @@ pub inline fn change<A: record of Input, R: Searchable + Outcome of db.Recorded>
       handler(caller, edit tx, ..call.inputs<A>())
     })
 
-    db.beside_the_request(() => rewordings.settle())
+    db.beside_the_request(() => wording_history.settle())
     reply
   })
 }
