@@ -1,8 +1,8 @@
 # The database's own rules
 
-Each .sql file here is a migration that has shipped, so it can never be edited. To change a function,
-add a migration that replaces it, and bring this page up to date. src/database.stet gives the order
-in which they run, and has the rules that come from server/db_rules.
+Each .sql file here is a migration that has shipped, so it can never be edited. To change a
+function, add a migration that replaces it, and bring this page up to date. src/database.stet gives
+the order in which they run, and has the rules that come from server/db_rules.
 
 Two functions have been replaced, so **their earlier definitions no longer apply**, and nor do the
 comments on those. Every other function is in force as its file shows it.
@@ -16,5 +16,5 @@ The trigger that calls `verify_result` is still the one in staleness.sql. `verif
 run_order.sql, calls the `keeps_out` that's in force.
 
 [rewordings.sql](rewordings.sql) shows the table `rewording` as it began. Later steps in
-src/database.stet add the columns `kind` and `shown_by`, and it now also records when a condition was
-added.
+src/database.stet add the columns `kind` and `shown_by`, and it now also records when a condition
+was added.
