@@ -92,8 +92,8 @@ fn all_results() -> sql.Rows<TestResult> { "select {shown_columns} from {access.
 // What its sender says of a run. One with no `ran_at` ran when it was reported.
 data Run { test: Text, outcome: Outcome, reference: Text?, ran_at: Moment?, reported_by: Int }
 
-// Saves a result for each condition, on the basis that's beside it. They're returned by condition
-// id.
+// Saves a result for each condition, on the basis that's beside it. The rows have to be in order of
+// id, since the results are returned in that order.
 fn Run.save(self, edit tx: Tx, rows: [ConditionRow], bases: [Basis]) -> List<TestResult> {
   added = tx.execute_all<TestResult>("""
     insert into {access.results()}
